@@ -1,0 +1,57 @@
+// Who is calling, and what each kind of caller may do.
+import error
+import settings
+import server/auth
+import server/config
+import server/http { SignedIn }
+import server/verbs { NoDatabase }
+
+// Roles aren't ranks: an operator can't upload, or speak for an application.
+pub const user_role = 0
+pub const application_role = 1
+pub const operator_role = 2
+
+pub type Credentials { users: config.Tokens, applications: config.Tokens, operators: config.Tokens }
+
+pub fn Credentials.from_settings() -> Credentials {
+  users = config.tokens_from_env("USER_TOKENS")
+  applications = config.tokens_from_env("APP_TOKENS")
+  operators = config.tokens_from_env("OPERATOR_TOKENS")
+  if have_a_caller_in_common(applications, users) {
+    fail settings.invalid("APP_TOKENS", "it shares a name or a token with USER_TOKENS")
+  }
+
+  if have_a_caller_in_common(operators, users) or have_a_caller_in_common(operators, applications) {
+    fail settings.invalid("OPERATOR_TOKENS", "it shares a name or a token with another list")
+  }
+
+  Credentials { users, applications, operators }
+}
+
+// The library takes callers with the same name for one caller, whichever list they're in.
+fn have_a_caller_in_common(a: config.Tokens, b: config.Tokens) -> Bool {
+  a.overlaps(b) or a.names().any(name => b.has(name))
+}
+
+pub fn Credentials.sign_in(self, request: http.SignInRequest) -> auth.SignIn<Text> {
+  if auth.verify_token(request.bearer(), @operators) is some(proof) {
+    return auth.by_proof(proof, operator_role)
+  }
+
+  if auth.verify_token(request.bearer(), @applications) is some(proof) {
+    return auth.by_proof(proof, application_role)
+  }
+
+  auth.by_proof(auth.verify_token(request.bearer(), @users), user_role)
+}
+
+pub check User { pub caller: SignedIn<Text> }
+
+pub User is verbs.Caller<Text> {
+  checks = ["user"]
+
+  fn admit(take by: SignedIn<Text>, _given: (), edit _tx: NoDatabase) -> User {
+    if by.role != user_role { fail error.forbidden() }
+    User { caller: by }
+  }
+}

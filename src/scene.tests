@@ -1,0 +1,21 @@
+// What the scenario tests share. They run the real server on a simulated network, disk and clock.
+import server/scenarios { TestClient, as_user }
+import ./main
+
+pub fn token(name: Str) -> Text { "{name}-0123456789abcdef" }
+
+fn tokens(names: [Str]) -> Text { names.map(name => "{name}:{token(name)}").join(",") }
+
+pub fn with_server(scene: fn()) {
+  settings = [
+    "USER_TOKENS={tokens(["ann", "bo"])}",
+    "APP_TOKENS={tokens(["billing", "crm"])}",
+    "OPERATOR_TOKENS={tokens(["olga"])}",
+  ]
+
+  scenarios.run(main.main, settings: settings, scene)
+}
+
+pub fn client(name: Str) -> TestClient {
+  as_user(name).with_header("authorization", "Bearer {token(name)}")
+}
