@@ -5,6 +5,8 @@ import server/auth
 import server/config
 import server/http { SignedIn }
 import server/verbs { NoDatabase }
+import ./files { File }
+import ./state { State }
 
 // Roles aren't ranks: an operator can't upload, or speak for an application.
 pub const user_role = 0
@@ -54,4 +56,14 @@ pub User is verbs.Caller<Text> {
     if by.role != user_role { fail error.forbidden() }
     User { caller: by }
   }
+}
+
+// A file that the caller may not see gets 404, as if it didn't exist.
+pub fn visible_file(state: State, caller: SignedIn<Text>, id: Str) -> File {
+  claim if succeeds and caller.role == user_role { result.uploaded_by == caller.id }
+
+  file = error.found(state.files.get(id))
+  is_uploader = caller.role == user_role and file.uploaded_by == caller.id
+  if not (is_uploader or caller.role == operator_role) { fail error.not_found() }
+  file
 }

@@ -2,11 +2,12 @@
 import error
 import json { Json }
 import server/attachments
-import server/http { Created, Reply, Request }
+import server/http { Created, Reply, Request, SignedIn }
 import server/rules
 import server/verbs { Verbs }
 import ./access { User }
 import ./files { File, FileName, MediaType }
+import ./paging { Listing, Wanted }
 import ./state { database }
 
 const max_file_bytes = 1 << 30
@@ -15,6 +16,10 @@ pub fn add_routes(edit router: http.Router<Text>) {
   router.with(http.Options { max_body: max_file_bytes, stream_body: true }, group => {
     group.write_stream("POST /files", upload)
   })
+
+  router.read("GET /files", list_own)
+  router.read("GET /files/:id", show)
+  router.stream("GET /files/:id/contents", download)
 }
 
 data FileView is Json {
@@ -54,5 +59,29 @@ fn upload(user: User, edit out: http.Stream, request: Request, given: Upload) {
       id = files.add(edit state, edit tx, given.name, given.media_type, contents)
       Created(view(id, error.found(state.files.get(id)))).respond()
     },
+  )
+}
+
+fn list_own(user: User, request: Request, wanted: Wanted) -> Listing<FileView> {
+  database.read(request, state => {
+    own = state.files.all_with_key(it => it.uploader, user.caller.id)
+    paging.listing(own.page(wanted.from, wanted.limit, (id, file) => view(id, file)))
+  })
+}
+
+fn show(caller: SignedIn<Text>, request: Request, id: Str) -> FileView {
+  database.read(request, state => view(id, access.visible_file(state, caller, id)))
+}
+
+fn download(caller: SignedIn<Text>, edit out: http.Stream, request: Request, id: Str) {
+  file = database.read(request, state => access.visible_file(state, caller, id))
+  contents = error.found(file.contents)
+  attachments.send(
+    request,
+    database.upload_folder(),
+    contents,
+    file.media_type,
+    file.name,
+    edit out,
   )
 }

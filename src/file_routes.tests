@@ -1,5 +1,5 @@
-import server/scenarios { anonymous }
-import ./scene { client, with_server }
+import server/scenarios { anonymous, power_loss, start }
+import ./scene { client, new_file, with_server }
 
 with scenarios
 
@@ -21,5 +21,43 @@ test "only a user can upload, and the file needs a name" {
     expect client("billing").post("/files?name=a", "abc", :text).status() == 403
     expect client("olga").post("/files?name=a", "abc", :text).status() == 403
     expect client("ann").post("/files", "abc", :text).status() == 400
+  })
+}
+
+test "a file comes back byte for byte after a power failure" {
+  with_server(() => {
+    bytes = List.filled_by(each(0, 70_000), i => u8(i % 256))
+    id = client("ann").call_with_bytes("POST", "/files?name=scan.bin", bytes).text_at("id")
+    power_loss()
+    start([])
+    reply = client("ann").get("/files/{id}/contents")
+    expect reply.status() == 200 and reply.bytes() == bytes
+    expect reply.header("content-disposition").contains("scan.bin")
+  })
+}
+
+test "a file is hidden from everyone but its uploader and the operators" {
+  with_server(() => {
+    id = new_file()
+    for path in ["/files/{id}", "/files/{id}/contents"] {
+      expect client("ann").get(path).status() == 200
+      expect client("olga").get(path).status() == 200
+      expect client("bo").get(path).status() == 404
+      expect client("billing").get(path).status() == 404
+      expect anonymous().get(path).status() == 401
+    }
+
+    expect client("bo").get("/files").int_at("items.size") == 0
+  })
+}
+
+test "a user's files are listed in pages, oldest first" {
+  with_server(() => {
+    ids = [new_file(), new_file(), new_file()]
+    first = client("ann").get("/files?limit=2")
+    expect first.int_at("items.size") == 2 and first.text_at("items.0.id") == ids[0]
+    second = client("ann").get("/files?limit=2&from={first.text_at("next")}")
+    expect second.int_at("items.size") == 1 and second.text_at("items.0.id") == ids[2]
+    expect second.json_at("next") == "null"
   })
 }

@@ -1,6 +1,7 @@
 // Uploaded files.
 import server/attachments
 import server/saved_state { Tx }
+import server/store
 import ./state { State }
 
 pub type FileName = Text where 1 <= it.size <= 255
@@ -14,6 +15,12 @@ pub data File {
   uploaded_by: Text,
   uploaded_at: Moment,
   contents: attachments.File?,
+}
+
+pub data FileIndexes { uploader: store.Index<Text> }
+
+pub FileIndexes is store.Indexes<Text, File> {
+  fn add_keys(edit self, _id: Text, file: File) { @uploader.add(file.uploaded_by) }
 }
 
 // Returns the new file's id.

@@ -19,3 +19,8 @@ pub fn with_server(scene: fn()) {
 pub fn client(name: Str) -> TestClient {
   as_user(name).with_header("authorization", "Bearer {token(name)}")
 }
+
+// Ann uploads a file. Returns its id.
+pub fn new_file() -> Text {
+  client("ann").post("/files?name=a.txt", "abc", :text).text_at("id")
+}

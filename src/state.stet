@@ -1,10 +1,10 @@
 // The stored data. Rows are kept in memory, and each change is on disk before it's acknowledged.
 import server/saved_state { Tx }
 import server/store
-import ./files { File }
+import ./files { File, FileIndexes }
 
 pub type State {
-  pub files: store.Table<Text, File> = store.Table(),  // by id
+  pub files: store.Table<Text, File, store.InMemory, FileIndexes> = store.Table(),  // by id
 }
 
 pub State is store.Tables
