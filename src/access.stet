@@ -58,12 +58,61 @@ pub User is verbs.Caller<Text> {
   }
 }
 
+pub check Operator { pub caller: SignedIn<Text> }
+
+pub Operator is verbs.Caller<Text> {
+  checks = ["operator"]
+
+  fn admit(take by: SignedIn<Text>, _given: (), edit _tx: NoDatabase) -> Operator {
+    if by.role != operator_role { fail error.forbidden() }
+    Operator { caller: by }
+  }
+}
+
+pub data InApplication { app: Text }  // the path's :app
+
+fn is_application(caller: SignedIn<Text>, name: Str) -> Bool {
+  caller.role == application_role and caller.id == name
+}
+
+// The application that the path names.
+pub check Application { pub caller: SignedIn<Text> }
+
+pub Application is verbs.Caller<Text> {
+  checks = ["application"]
+
+  fn admit(take by: SignedIn<Text>, given: InApplication, edit _tx: NoDatabase) -> Application {
+    if not is_application(by, given.app) { fail error.forbidden() }
+    Application { caller: by }
+  }
+}
+
+// Someone who may read about the application that the path names.
+pub check ApplicationOrOperator { pub application: Text }
+
+pub ApplicationOrOperator is verbs.Caller<Text> {
+  checks = ["application or operator"]
+  may_write = false
+
+  fn admit(
+    take by: SignedIn<Text>,
+    given: InApplication,
+    edit _tx: NoDatabase,
+  ) -> ApplicationOrOperator {
+    if not (is_application(by, given.app) or by.role == operator_role) { fail error.forbidden() }
+    ApplicationOrOperator { application: given.app }
+  }
+}
+
 // A file that the caller may not see gets 404, as if it didn't exist.
 pub fn visible_file(state: State, caller: SignedIn<Text>, id: Str) -> File {
   claim if succeeds and caller.role == user_role { result.uploaded_by == caller.id }
 
   file = error.found(state.files.get(id))
   is_uploader = caller.role == user_role and file.uploaded_by == caller.id
-  if not (is_uploader or caller.role == operator_role) { fail error.not_found() }
+  has_linked = caller.role == application_role
+    and state.links.all_with_key(it => it.file, id).under(caller.id).count() > 0
+
+  if not (is_uploader or has_linked or caller.role == operator_role) { fail error.not_found() }
   file
 }

@@ -30,6 +30,7 @@ data FileView is Json {
   sha256: Text,
   uploaded_by: Text,
   uploaded_at: Moment,
+  status: Text,
 }
 
 fn view(id: Str, file: File) -> FileView {
@@ -41,6 +42,7 @@ fn view(id: Str, file: File) -> FileView {
     sha256: file.sha256,
     uploaded_by: file.uploaded_by,
     uploaded_at: file.uploaded_at,
+    status: file.status.name,
   }
 }
 

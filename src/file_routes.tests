@@ -36,7 +36,7 @@ test "a file comes back byte for byte after a power failure" {
   })
 }
 
-test "a file is hidden from everyone but its uploader and the operators" {
+test "a new file is hidden from everyone but its uploader and the operators" {
   with_server(() => {
     id = new_file()
     for path in ["/files/{id}", "/files/{id}/contents"] {

@@ -7,6 +7,8 @@ import ./state { State }
 pub type FileName = Text where 1 <= it.size <= 255
 pub type MediaType = Text where 1 <= it.size <= 255
 
+pub type Status = unattached | attached
+
 pub data File {
   name: FileName,
   media_type: MediaType,
@@ -15,6 +17,7 @@ pub data File {
   uploaded_by: Text,
   uploaded_at: Moment,
   contents: attachments.File?,
+  status: Status,
 }
 
 pub data FileIndexes { uploader: store.Index<Text> }
@@ -40,6 +43,7 @@ pub fn add(
     uploaded_by: tx.user_id,
     uploaded_at: tx.now,
     contents,
+    status: :unattached,
   })
 
   id

@@ -24,3 +24,13 @@ pub fn client(name: Str) -> TestClient {
 pub fn new_file() -> Text {
   client("ann").post("/files?name=a.txt", "abc", :text).text_at("id")
 }
+
+pub fn status_of(id: Str) -> Text { client("olga").get("/files/{id}").text_at("status") }
+
+pub fn link_path(app: Str, record: Str, id: Str) -> Text {
+  "/apps/{app}/records/{record}/files/{id}"
+}
+
+pub fn link(app: Str, record: Str, id: Str) {
+  expect client(app).put(link_path(app, record, id), "").status() == 201
+}

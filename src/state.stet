@@ -2,9 +2,11 @@
 import server/saved_state { Tx }
 import server/store
 import ./files { File, FileIndexes }
+import ./links { Link, LinkIndexes, LinkKey }
 
 pub type State {
   pub files: store.Table<Text, File, store.InMemory, FileIndexes> = store.Table(),  // by id
+  pub links: store.Table<LinkKey, Link, store.InMemory, LinkIndexes> = store.Table(),
 }
 
 pub State is store.Tables
