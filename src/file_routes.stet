@@ -6,7 +6,7 @@ import server/http { Created, Reply, Request, SignedIn }
 import server/rules
 import server/verbs { Verbs }
 import ./access { User }
-import ./files { File, FileName, MediaType }
+import ./files { File, FileName, MediaType, Orphan }
 import ./paging { Listing, Wanted }
 import ./state { database }
 
@@ -22,7 +22,7 @@ pub fn add_routes(edit router: http.Router<Text>) {
   router.stream("GET /files/:id/contents", download)
 }
 
-data FileView is Json {
+pub data FileView is Json {
   id: Text,
   name: Text,
   media_type: Text,
@@ -31,6 +31,7 @@ data FileView is Json {
   uploaded_by: Text,
   uploaded_at: Moment,
   status: Text,
+  orphan: Orphan? = none,
 }
 
 fn view(id: Str, file: File) -> FileView {
@@ -44,6 +45,11 @@ fn view(id: Str, file: File) -> FileView {
     uploaded_at: file.uploaded_at,
     status: file.status.name,
   }
+}
+
+// Only operators are shown this, since it names an application's record.
+pub fn operator_view(id: Str, file: File) -> FileView {
+  FileView { ..view(id, file), orphan: if file.status is :orphan(orphan) { orphan } else { none } }
 }
 
 data Upload is http.Query { name: FileName, media_type: MediaType = "application/octet-stream" }
@@ -72,7 +78,8 @@ fn list_own(user: User, request: Request, wanted: Wanted) -> Listing<FileView> {
 }
 
 fn show(caller: SignedIn<Text>, request: Request, id: Str) -> FileView {
-  database.read(request, state => view(id, access.visible_file(state, caller, id)))
+  file = database.read(request, state => access.visible_file(state, caller, id))
+  if caller.role == access.operator_role { operator_view(id, file) } else { view(id, file) }
 }
 
 fn download(caller: SignedIn<Text>, edit out: http.Stream, request: Request, id: Str) {

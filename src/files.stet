@@ -1,13 +1,21 @@
 // Uploaded files.
+import json { Json }
 import server/attachments
 import server/saved_state { Tx }
 import server/store
+import ./policy { Grace }
 import ./state { State }
 
 pub type FileName = Text where 1 <= it.size <= 255
 pub type MediaType = Text where 1 <= it.size <= 255
 
-pub type Status = unattached | attached
+pub type Status = unattached | attached | orphan(Orphan)
+
+// A file that has been set aside. It can be purged from `grace_ends` on.
+pub data Orphan is Json { since: Moment, grace_ends: Moment, last_link: LastLink? }
+
+// The link whose loss made a file an orphan.
+pub data LastLink { app: Text, record: Text }
 
 pub data File {
   name: FileName,
@@ -20,10 +28,16 @@ pub data File {
   status: Status,
 }
 
-pub data FileIndexes { uploader: store.Index<Text> }
+pub data FileIndexes {
+  uploader: store.Index<Text>,
+  grace_ends: store.Index<Moment>,  // only orphans
+}
 
 pub FileIndexes is store.Indexes<Text, File> {
-  fn add_keys(edit self, _id: Text, file: File) { @uploader.add(file.uploaded_by) }
+  fn add_keys(edit self, _id: Text, file: File) {
+    @uploader.add(file.uploaded_by)
+    if file.status is :orphan(orphan) { @grace_ends.add(orphan.grace_ends) }
+  }
 }
 
 // Returns the new file's id.
@@ -47,4 +61,11 @@ pub fn add(
   })
 
   id
+}
+
+// Makes the file an orphan, and starts its grace period.
+pub fn set_aside(edit state: State, tx: Tx, id: Str, grace: Grace, take last_link: LastLink?) {
+  var file = state.files.get(id) else panic("a file's row is never removed")
+  file.status = :orphan(Orphan { since: tx.now, grace_ends: tx.now + grace, last_link })
+  state.files.put(id, file)
 }

@@ -1,4 +1,4 @@
-// The routes that make and list links.
+// The routes that make, remove and list links.
 import error
 import json { Json }
 import server/http { Request, Response, WithSlashes }
@@ -6,10 +6,12 @@ import server/verbs { Verbs }
 import ./access { Application, ApplicationOrOperator, Operator }
 import ./links { Link, LinkKey, RecordId }
 import ./paging { Listing, Wanted }
+import ./policy
 import ./state { database }
 
 pub fn add_routes(edit router: http.Router<Text>) {
   router.write("PUT /apps/:app/records/:record*/files/:id", attach)
+  router.write("DELETE /apps/:app/records/:record*/files/:id", detach)
   router.read("GET /apps/:app/records/:record*/files", list_for_record)
   router.read("GET /files/:id/links", list_for_file)
 }
@@ -31,6 +33,15 @@ fn attach(application: Application, request: Request, record: WithSlashes, id: S
     key: LinkKey = (tx.user_id, checked_record, id)
     is_new = links.attach(edit state, tx, key)
     http.json_of(if is_new { 201 } else { 200 }, view(key, error.found(state.links.get(key))))
+  })
+}
+
+fn detach(application: Application, request: Request, record: WithSlashes, id: Str) -> Response {
+  checked_record = record_id(record)
+  grace = policy.current().grace
+  database.write(request, application.caller, (state, tx) => {
+    links.detach(edit state, tx, (tx.user_id, checked_record, id), grace)
+    http.empty(204)
   })
 }
 

@@ -1,5 +1,5 @@
 import server/scenarios
-import ./scene { client, link, link_path, new_file, status_of, with_server }
+import ./scene { client, link, link_path, new_file, new_orphan, status_of, unlink, with_server }
 
 with scenarios
 
@@ -47,5 +47,34 @@ test "nobody else can attach in an application's name" {
     path = link_path("billing", "r", new_file())
     for name in ["crm", "ann", "olga"] { expect client(name).put(path, "").status() == 403 }
     expect client("ann").put(link_path("ann", "r", new_file()), "").status() == 403
+  })
+}
+
+test "a file is set aside only when every application has let go" {
+  with_server(() => {
+    id = new_file()
+    link("billing", "r1", id)
+    link("billing", "r2", id)
+    link("crm", "r1", id)
+    unlink("billing", "r1", id)
+    unlink("billing", "r2", id)
+    expect status_of(id) == "attached"
+    expect client("billing").delete(link_path("billing", "r1", id)).status() == 404
+    expect client("billing").delete(link_path("crm", "r1", id)).status() == 403
+
+    unlink("crm", "r1", id)
+    expect status_of(id) == "orphan"
+    expect client("olga").get("/files/{id}").text_at("orphan.last_link.app") == "crm"
+    expect not client("ann").get("/files/{id}").contains("crm")
+    expect client("ann").get("/files/{id}/contents").body == "abc"
+  })
+}
+
+test "attaching an orphan rescues it" {
+  with_server(() => {
+    id = new_orphan()
+    link("crm", "r", id)
+    expect status_of(id) == "attached"
+    expect client("olga").get("/orphans").int_at("items.size") == 0
   })
 }

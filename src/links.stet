@@ -2,6 +2,8 @@
 import error
 import server/saved_state { Tx }
 import server/store
+import ./files { LastLink }
+import ./policy { Grace }
 import ./state { State }
 
 // An application's own name for one of its records.
@@ -20,7 +22,7 @@ pub LinkIndexes is store.Indexes<LinkKey, Link> {
   }
 }
 
-// Makes the link, unless it's already there. Returns whether it's new.
+// Makes the link, unless it's already there, which rescues an orphan. Returns whether it's new.
 pub fn attach(edit state: State, tx: Tx, key: LinkKey) -> Bool {
   (_, _, file_id) = key
   var file = error.found(state.files.get(file_id))
@@ -29,4 +31,14 @@ pub fn attach(edit state: State, tx: Tx, key: LinkKey) -> Bool {
   file.status = :attached
   state.files.put(file_id, file)
   true
+}
+
+// Removes the link, and sets its file aside if that was the last one.
+pub fn detach(edit state: State, tx: Tx, key: LinkKey, grace: Grace) {
+  if not state.links.has(key) { fail error.not_found() }
+  (app, record, file_id) = key
+  state.links.remove(key)
+  if state.links.count_by(it => it.file, file_id) == 0 {
+    files.set_aside(edit state, tx, file_id, grace, LastLink { app, record })
+  }
 }

@@ -11,6 +11,8 @@ import server/saved_state
 import ./access { Credentials }
 import ./file_routes
 import ./link_routes
+import ./orphan_routes
+import ./policy { Policy }
 import ./state { database }
 
 const user_quota = attachments.Options {
@@ -21,6 +23,7 @@ const user_quota = attachments.Options {
 fn add_routes(edit router: http.Router<Text>) {
   file_routes.add_routes(edit router)
   link_routes.add_routes(edit router)
+  orphan_routes.add_routes(edit router)
   router.health("/healthz", () => true)
 }
 
@@ -29,11 +32,13 @@ fn main() {
   host = settings.host("HOST") else "127.0.0.1"
   port = settings.port("PORT") else 8080
   credentials = Credentials.from_settings()
+  chosen_policy = Policy.from_settings()
   http_config = http.Config { max_body: 65_536 }
 
   // Check the settings first, since opening the data may upgrade it, and that can't be undone.
   http_config.validate(host)
-  with saved_state.Store = database.open(saved_state.Options { files: user_quota }) {
+  with settings.Given = settings.give(chosen_policy),
+      saved_state.Store = database.open(saved_state.Options { files: user_quota }) {
     cores.each(config.core_count(port), _ => {
       http.serve(
         host,

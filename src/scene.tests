@@ -34,3 +34,15 @@ pub fn link_path(app: Str, record: Str, id: Str) -> Text {
 pub fn link(app: Str, record: Str, id: Str) {
   expect client(app).put(link_path(app, record, id), "").status() == 201
 }
+
+pub fn unlink(app: Str, record: Str, id: Str) {
+  expect client(app).delete(link_path(app, record, id)).status() == 204
+}
+
+// Returns the id of a file that has just been set aside.
+pub fn new_orphan() -> Text {
+  id = new_file()
+  link("billing", "gone", id)
+  unlink("billing", "gone", id)
+  id
+}

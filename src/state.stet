@@ -3,6 +3,7 @@ import server/saved_state { Tx }
 import server/store
 import ./files { File, FileIndexes }
 import ./links { Link, LinkIndexes, LinkKey }
+import ./safety
 
 pub type State {
   pub files: store.Table<Text, File, store.InMemory, FileIndexes> = store.Table(),  // by id
@@ -18,5 +19,26 @@ pub State is saved_state.Stored {
 
   // This runs after every change, whichever route or job made it. If a rule is broken, nothing is
   // saved.
-  fn rules(_before: State, _after: State, edit _tx: Tx) {}
+  fn rules(before: State, after: State, edit tx: Tx) {
+    kept_attached = tx.keeps_rule(
+      "a file with a link is never set aside",
+      safety.linked_files_stay_attached(before, after),
+    )
+
+    proved require kept_attached
+
+    kept_set_aside = tx.keeps_rule(
+      "a file is set aside when its last link goes",
+      safety.abandoned_files_are_set_aside(before, after),
+    )
+
+    proved require kept_set_aside
+
+    kept_owners = tx.keeps_rule(
+      "an application changes only its own links",
+      safety.links_belong_to_their_application(before, after, tx),
+    )
+
+    proved require kept_owners
+  }
 }

@@ -1,0 +1,90 @@
+// These tests break each rule on purpose. The routes never do, so nothing else would notice if a
+// rule were weakened or removed.
+import server/attachments
+import server/saved_state
+import ./access { application_role }
+import ./files { File, Orphan, Status }
+import ./links { Link, LinkKey }
+
+const start_time = Moment.epoch()
+
+fn file_with(status: Status) -> File {
+  File {
+    name: "a",
+    media_type: "text/plain",
+    size: 0,
+    sha256: "",
+    uploaded_by: "ann",
+    uploaded_at: start_time,
+    contents: attachments.fake_file(),
+    status,
+  }
+}
+
+fn orphan_until(grace_ends: Moment) -> Status {
+  :orphan(Orphan { since: start_time, grace_ends, last_link: none })
+}
+
+fn any_link() -> Link { Link { attached_at: start_time } }
+fn key_of(application: Str) -> LinkKey { (application, "r", "f") }
+
+// A state with one file, "f", which these applications have linked.
+fn linked_by(applications: [Str]) -> State {
+  var state = State {}
+  state.files.put("f", file_with(if applications.is_empty() { :unattached } else { :attached }))
+  for application in applications { state.links.put(key_of(application), any_link()) }
+  state
+}
+
+fn by_application(name: Str) -> Tx { saved_state.fake_tx(name, start_time, application_role) }
+
+fn is_allowed(before: State, take tx: Tx, change: fn(edit State)) -> Bool {
+  var after = copy before
+  change(edit after)
+  saved_state.run_rules(before, after, edit tx)
+  tx.broken_rule is none
+}
+
+fn drop_and_set_aside(edit state: State, application: Str) {
+  state.links.remove(key_of(application))
+  state.files.put("f", file_with(orphan_until(start_time + 1h)))
+}
+
+test "a file is an orphan exactly when its last link has gone" {
+  (only, both) = (linked_by(["billing"]), linked_by(["billing", "crm"]))
+  expect is_allowed(
+    only,
+    by_application("billing"),
+    state => drop_and_set_aside(edit state, "billing"),
+  )
+  expect not is_allowed(
+    both,
+    by_application("billing"),
+    state => drop_and_set_aside(edit state, "billing"),
+  )
+  expect not is_allowed(
+    only,
+    by_application("billing"),
+    state => state.links.remove(key_of("billing")),
+  )
+  expect not is_allowed(
+    linked_by([]),
+    by_application("crm"),
+    state => state.links.put(key_of("crm"), any_link()),
+  )
+}
+
+test "an application can't make or drop another's links" {
+  before = linked_by(["billing", "crm"])
+  expect is_allowed(before, by_application("crm"), state => state.links.remove(key_of("crm")))
+  expect not is_allowed(
+    before,
+    by_application("billing"),
+    state => state.links.remove(key_of("crm")),
+  )
+  expect not is_allowed(
+    before,
+    by_application("billing"),
+    state => state.links.put(key_of("hr"), any_link()),
+  )
+}
