@@ -4,6 +4,7 @@ import settings
 import server/auth
 import server/config
 import server/http { SignedIn }
+import server/saved_state { Tx }
 import server/verbs { NoDatabase }
 import ./files { File }
 import ./state { State }
@@ -67,6 +68,11 @@ pub Operator is verbs.Caller<Text> {
     if by.role != operator_role { fail error.forbidden() }
     Operator { caller: by }
   }
+}
+
+// A proof of the rules doesn't know which route a change came from, so the change asks again.
+pub fn check_operator(tx: Tx) {
+  if tx.role != operator_role { fail error.forbidden() }
 }
 
 pub data InApplication { app: Text }  // the path's :app

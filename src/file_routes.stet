@@ -6,7 +6,7 @@ import server/http { Created, Reply, Request, SignedIn }
 import server/rules
 import server/verbs { Verbs }
 import ./access { User }
-import ./files { File, FileName, MediaType, Orphan }
+import ./files { File, FileName, MediaType, Orphan, Purge }
 import ./paging { Listing, Wanted }
 import ./state { database }
 
@@ -32,6 +32,7 @@ pub data FileView is Json {
   uploaded_at: Moment,
   status: Text,
   orphan: Orphan? = none,
+  purged: Purge? = none,
 }
 
 fn view(id: Str, file: File) -> FileView {
@@ -49,7 +50,11 @@ fn view(id: Str, file: File) -> FileView {
 
 // Only operators are shown this, since it names an application's record.
 pub fn operator_view(id: Str, file: File) -> FileView {
-  FileView { ..view(id, file), orphan: if file.status is :orphan(orphan) { orphan } else { none } }
+  match file.status {
+    :unattached | :attached => view(id, file)
+    :orphan(orphan) => FileView { ..view(id, file), orphan }
+    :purged(purged) => FileView { ..view(id, file), purged }
+  }
 }
 
 data Upload is http.Query { name: FileName, media_type: MediaType = "application/octet-stream" }
@@ -84,7 +89,7 @@ fn show(caller: SignedIn<Text>, request: Request, id: Str) -> FileView {
 
 fn download(caller: SignedIn<Text>, edit out: http.Stream, request: Request, id: Str) {
   file = database.read(request, state => access.visible_file(state, caller, id))
-  contents = error.found(file.contents)
+  contents = file.contents else fail files.gone()
   attachments.send(
     request,
     database.upload_folder(),

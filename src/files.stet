@@ -1,15 +1,17 @@
-// Uploaded files.
+// Uploaded files, from their arrival to their purge.
+import error
 import json { Json }
 import server/attachments
 import server/saved_state { Tx }
 import server/store
+import ./access
 import ./policy { Grace }
 import ./state { State }
 
 pub type FileName = Text where 1 <= it.size <= 255
 pub type MediaType = Text where 1 <= it.size <= 255
 
-pub type Status = unattached | attached | orphan(Orphan)
+pub type Status = unattached | attached | orphan(Orphan) | purged(Purge)
 
 // A file that has been set aside. It can be purged from `grace_ends` on.
 pub data Orphan is Json { since: Moment, grace_ends: Moment, last_link: LastLink? }
@@ -17,6 +19,9 @@ pub data Orphan is Json { since: Moment, grace_ends: Moment, last_link: LastLink
 // The link whose loss made a file an orphan.
 pub data LastLink { app: Text, record: Text }
 
+pub data Purge is Json { at: Moment, by: Text }
+
+// A purged file keeps its row, so that a reference to it can be told from one that was never valid.
 pub data File {
   name: FileName,
   media_type: MediaType,
@@ -24,7 +29,7 @@ pub data File {
   sha256: Text,
   uploaded_by: Text,
   uploaded_at: Moment,
-  contents: attachments.File?,
+  contents: attachments.File?,  // none once it's purged, which deletes them from the disk
   status: Status,
 }
 
@@ -66,6 +71,59 @@ pub fn add(
 // Makes the file an orphan, and starts its grace period.
 pub fn set_aside(edit state: State, tx: Tx, id: Str, grace: Grace, take last_link: LastLink?) {
   var file = state.files.get(id) else panic("a file's row is never removed")
+  if file.status is :orphan(_) | :purged(_) { panic("a file is set aside only once") }
   file.status = :orphan(Orphan { since: tx.now, grace_ends: tx.now + grace, last_link })
   state.files.put(id, file)
 }
+
+pub type PurgeRefusal = unknown_file | not_an_orphan | in_grace_period | already_purged
+
+fn purge_refusal(status: Status, now: Moment) -> PurgeRefusal? {
+  claim (result is none) == (status is :orphan(orphan) and orphan.grace_ends <= now)
+
+  match status {
+    :unattached | :attached => :not_an_orphan
+    :orphan(orphan) => if now < orphan.grace_ends { :in_grace_period } else { none }
+    :purged(_) => :already_purged
+  }
+}
+
+spec fn is_same_or_purged(before: State, after: State, id: Text, now: Moment) -> Bool {
+  identical(after.files.row(id), before.files.row(id))
+    or (before.files.row(id)?.status is some(:orphan(orphan))
+      and orphan.grace_ends <= now
+      and before.links.count_by(it => it.file, id) == 0
+      and after.files.row(id)?.status is some(:purged(_)))
+}
+
+pub data Refused { file: Text, reason: PurgeRefusal }
+pub data PurgeOutcome is Json { purged: List<Text> = [], refused: List<Refused> = [] }
+
+// Deletes the contents of each file that may be purged, and says why the others may not.
+pub fn purge(edit state: State, tx: Tx, ids: [Text]) -> PurgeOutcome {
+  access.check_operator(tx)
+  var outcome = PurgeOutcome {}
+  for id in ids {
+    invariant every other: Text { is_same_or_purged(old state, state, other, tx.now) }
+
+    var file = state.files.get(id) else {
+      outcome.refused.push(Refused { file: id, reason: :unknown_file })
+      continue
+    }
+
+    if purge_refusal(file.status, tx.now) is some(reason) {
+      outcome.refused.push(Refused { file: id, reason })
+      continue
+    }
+
+    if state.links.count_by(it => it.file, id) > 0 { panic("an orphan has no links") }
+    file.status = :purged(Purge { at: tx.now, by: tx.user_id })
+    file.contents = none
+    state.files.put(id, file)
+    outcome.purged.push(id)
+  }
+
+  outcome
+}
+
+pub fn gone() -> error.Error { error.new(410, "The file has been purged.", code: "purged") }

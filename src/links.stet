@@ -26,6 +26,7 @@ pub LinkIndexes is store.Indexes<LinkKey, Link> {
 pub fn attach(edit state: State, tx: Tx, key: LinkKey) -> Bool {
   (_, _, file_id) = key
   var file = error.found(state.files.get(file_id))
+  if file.status is :purged(_) { fail files.gone() }
   if state.links.has(key) { return false }
   state.links.insert(key, Link { attached_at: tx.now })
   file.status = :attached

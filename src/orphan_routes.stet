@@ -1,12 +1,17 @@
 // The routes with which an operator deals with abandoned files.
-import server/http { Request }
+import json { Json }
+import server/http { Request, Response }
 import server/verbs { Verbs }
 import ./access { Operator }
 import ./file_routes { FileView, operator_view }
+import ./files
 import ./paging { Listing, Wanted }
 import ./state { database }
 
-pub fn add_routes(edit router: http.Router<Text>) { router.read("GET /orphans", list_orphans) }
+pub fn add_routes(edit router: http.Router<Text>) {
+  router.read("GET /orphans", list_orphans)
+  router.write("POST /purges", purge)
+}
 
 data OrphanFilter is http.Query { only_purgeable: Bool = false }
 
@@ -21,5 +26,16 @@ fn list_orphans(
     all = state.files.all_by(it => it.grace_ends)
     rows = if latest is some(now) { all.through(now) } else { all }
     paging.listing(rows.page(wanted.from, wanted.limit, (id, file) => operator_view(id, file)))
+  })
+}
+
+// The operator names each file, so an approval never covers one that they haven't seen.
+type FileIds = List<Text> where 1 <= it.size <= 1_000
+data Approval is Json { files: FileIds }
+
+fn purge(operator: Operator, request: Request, approval: Approval) -> Response {
+  database.write(request, operator.caller, (state, tx) => {
+    tx.allow_when_full()
+    http.json_of(200, files.purge(edit state, tx, approval.files))
   })
 }

@@ -1,5 +1,8 @@
-import server/scenarios { day, move_clock, start, kill }
-import ./scene { client, link, new_file, new_orphan, with_server }
+import tasks
+import server/scenarios { becomes_true, count_files_containing, day, kill, move_clock, start, wait }
+import ./scene {
+  client, link, link_path, new_file, new_orphan, purge_as, status_of, unlink, with_server,
+}
 
 with scenarios
 
@@ -31,5 +34,67 @@ test "a new grace period applies to the files that are set aside from then on" {
     listed = client("olga").get("/orphans")
     expect listed.is_time_near("items.0.orphan.grace_ends", day * 2)
     expect listed.is_time_near("items.1.orphan.grace_ends", day * 30)
+  })
+}
+
+test "an orphan stays until an operator purges it, and then it leaves the disk" {
+  with_server(() => {
+    id = client("ann").post("/files?name=a", "the only copy", :text).text_at("id")
+    link("billing", "r", id)
+    unlink("billing", "r", id)
+    move_clock(day * 400)
+    wait(1m)
+    for name in ["ann", "billing"] { expect purge_as(name, [id]).status() == 403 }
+    expect status_of(id) == "orphan" and count_files_containing("the only copy") == 1
+
+    expect purge_as("olga", [id]).text_at("purged.0") == id
+    expect becomes_true(1m, () => count_files_containing("the only copy") == 0)
+    expect client("olga").get("/files/{id}").text_at("purged.by") == "olga"
+    expect client("ann").get("/files/{id}/contents").status() == 410
+    expect client("billing").put(link_path("billing", "r", id), "").status() == 410
+  })
+}
+
+test "a purge says why it left each file that it did" {
+  with_server(() => {
+    (due, rescued, unattached) = (new_orphan(), new_orphan(), new_file())
+    move_clock(day * 30)
+    link("crm", "r", rescued)
+    reply = purge_as("olga", [rescued, unattached, new_orphan(), "unknown", due, due])
+    expect reply.int_at("purged.size") == 1 and reply.text_at("purged.0") == due
+    reasons = List.filled_by(reply.int_at("refused.size"), i => reply.text_at("refused.{i}.reason"))
+    expect reasons.join(" ")
+      == "not_an_orphan not_an_orphan in_grace_period unknown_file already_purged"
+  })
+}
+
+test "a file that's rescued and let go again gets a whole new grace period" {
+  with_server(() => {
+    id = new_orphan()
+    move_clock(day * 29)
+    link("crm", "r", id)
+    unlink("crm", "r", id)
+    move_clock(day * 30 - 1m)
+    expect purge_as("olga", [id]).text_at("refused.0.reason") == "in_grace_period"
+    move_clock(1m)
+    expect purge_as("olga", [id]).text_at("purged.0") == id
+  })
+}
+
+test "when a purge and an attach race, exactly one of them wins" {
+  with_server(() => {
+    id = new_orphan()
+    move_clock(day * 30)
+    (purged, attached) = simulate(
+      only: [],
+      () => tasks.all(
+        () => purge_as("olga", [id]),
+        () => client("crm").put(link_path("crm", "r", id), ""),
+      ),
+    )
+
+    was_purged = purged.int_at("purged.size") == 1
+    expect attached.status() == if was_purged { 410 } else { 201 }
+    expect client("ann").get("/files/{id}/contents").status() == if was_purged { 410 } else { 200 }
   })
 }

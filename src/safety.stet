@@ -2,6 +2,7 @@
 // with the state after it, and looks only at the rows that changed. They call nothing that the
 // routes use, so that one slip can't change both.
 import server/saved_state { Tx }
+import ./access { operator_role }
 import ./state { State }
 
 fn link_count(state: State, file_id: Str) -> Int { state.links.count_by(it => it.file, file_id) }
@@ -31,4 +32,25 @@ pub fn abandoned_files_are_set_aside(before: State, after: State) -> Bool {
 // Only the application that a link belongs to can make it or remove it.
 pub fn links_belong_to_their_application(before: State, after: State, tx: Tx) -> Bool {
   after.links.all_changes(before.links, ((application, _, _), _, _) => application == tx.user_id)
+}
+
+// A file's row is never removed, and its contents change only when an operator purges an orphan
+// whose grace period has ended.
+pub fn only_approved_purges_delete(before: State, after: State, tx: Tx) -> Bool {
+  after.files.all_changes(before.files, (_, old_file, new_file) => {
+    was = old_file else return true
+    file = new_file else return false
+    is_purged_now = file.status is :purged(_) and was.status is not :purged(_)
+    if file.contents == was.contents and not is_purged_now { return true }
+    tx.role == operator_role and was.status is :orphan(orphan) and orphan.grace_ends <= tx.now
+  })
+}
+
+// A grace period starts when its file is set aside, and is never cut short.
+pub fn grace_periods_run_in_full(before: State, after: State, tx: Tx) -> Bool {
+  after.files.all_changes(before.files, (_, old_file, new_file) => {
+    some(:orphan(orphan)) = new_file?.status else return true
+    if old_file?.status is some(:orphan(was)) { return was.grace_ends <= orphan.grace_ends }
+    orphan.since == tx.now and tx.now < orphan.grace_ends
+  })
 }

@@ -3,7 +3,7 @@
 import server/attachments
 import server/saved_state
 import ./access { application_role }
-import ./files { File, Orphan, Status }
+import ./files { File, Orphan, Purge, Status }
 import ./links { Link, LinkKey }
 
 const start_time = Moment.epoch()
@@ -37,6 +37,8 @@ fn linked_by(applications: [Str]) -> State {
 }
 
 fn by_application(name: Str) -> Tx { saved_state.fake_tx(name, start_time, application_role) }
+
+fn by_operator(now: Moment) -> Tx { saved_state.fake_tx("olga", now, operator_role) }
 
 fn is_allowed(before: State, take tx: Tx, change: fn(edit State)) -> Bool {
   var after = copy before
@@ -87,4 +89,31 @@ test "an application can't make or drop another's links" {
     by_application("billing"),
     state => state.links.put(key_of("hr"), any_link()),
   )
+}
+
+fn orphaned_until(grace_ends: Moment) -> State {
+  var state = State {}
+  state.files.put("f", file_with(orphan_until(grace_ends)))
+  state
+}
+
+fn purge_file(edit state: State) {
+  purged = file_with(:purged(Purge { at: start_time, by: "olga" }))
+  state.files.put("f", File { ..purged, contents: none })
+}
+
+test "only an operator deletes a file, and only an orphan whose grace period has ended" {
+  end = start_time + 1h
+  expect is_allowed(orphaned_until(end), by_operator(end), purge_file)
+  expect not is_allowed(orphaned_until(end), by_operator(end - 1ms), purge_file)
+  expect not is_allowed(orphaned_until(start_time), by_application("crm"), purge_file)
+  expect not is_allowed(linked_by([]), by_operator(end), purge_file)
+  expect not is_allowed(orphaned_until(end), by_operator(end), state => state.files.remove("f"))
+}
+
+test "a grace period is never cut short" {
+  before = each(orphaned_until(start_time + 1h), linked_by([]))
+  expect not is_allowed(before, by_operator(start_time), state => {
+    state.files.put("f", file_with(orphan_until(start_time)))
+  })
 }

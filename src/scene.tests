@@ -1,5 +1,6 @@
 // What the scenario tests share. They run the real server on a simulated network, disk and clock.
-import server/scenarios { TestClient, as_user }
+import json
+import server/scenarios { Reply, TestClient, as_user }
 import ./main
 
 pub fn token(name: Str) -> Text { "{name}-0123456789abcdef" }
@@ -45,4 +46,8 @@ pub fn new_orphan() -> Text {
   link("billing", "gone", id)
   unlink("billing", "gone", id)
   id
+}
+
+pub fn purge_as(name: Str, ids: [Text]) -> Reply {
+  client(name).post("/purges", json.object().put("files", ids).finish())
 }

@@ -40,5 +40,19 @@ pub State is saved_state.Stored {
     )
 
     proved require kept_owners
+
+    kept_contents = tx.keeps_rule(
+      "only an operator deletes a file, and only an orphan whose grace period has ended",
+      safety.only_approved_purges_delete(before, after, tx),
+    )
+
+    proved require kept_contents
+
+    kept_grace = tx.keeps_rule(
+      "a grace period is never cut short",
+      safety.grace_periods_run_in_full(before, after, tx),
+    )
+
+    proved require kept_grace
   }
 }
