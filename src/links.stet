@@ -3,6 +3,7 @@ import error
 import server/saved_state { Tx }
 import server/store
 import ./files { LastLink }
+import ./inventories
 import ./policy { Grace }
 import ./state { State }
 
@@ -11,7 +12,9 @@ pub type RecordId = Text where 1 <= it.size <= 255
 
 pub type LinkKey = (Text, Text, Text)  // the application, its record and the file's id
 
-pub data Link { attached_at: Moment }
+// `made_during` is the number of the application's latest inventory when the link was made, and
+// `confirmed_during` is that number when the link was last attached or listed.
+pub data Link { attached_at: Moment, made_during: Int, confirmed_during: Int }
 
 pub data LinkIndexes { file: store.Index<Text> }
 
@@ -22,15 +25,25 @@ pub LinkIndexes is store.Indexes<LinkKey, Link> {
   }
 }
 
-// Makes the link, unless it's already there, which rescues an orphan. Returns whether it's new.
+// Makes the link, which rescues an orphan, or confirms it if it's already there. Either way, no
+// inventory that has already begun can drop it. Returns whether it's new.
 pub fn attach(edit state: State, tx: Tx, key: LinkKey) -> Bool {
-  (_, _, file_id) = key
+  (application, _, file_id) = key
   var file = error.found(state.files.get(file_id))
   if file.status is :purged(_) { fail files.gone() }
-  if state.links.has(key) { return false }
-  state.links.insert(key, Link { attached_at: tx.now })
-  file.status = :attached
-  state.files.put(file_id, file)
+  if file.status is not :attached {
+    file.status = :attached
+    state.files.put(file_id, file)
+  }
+
+  latest = inventories.latest_number(state, application)
+  if state.links.update(key, link => { link.confirmed_during = latest }) { return false }
+  state.links.insert(key, Link {
+    attached_at: tx.now,
+    made_during: latest,
+    confirmed_during: latest,
+  })
+
   true
 }
 

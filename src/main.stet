@@ -10,6 +10,7 @@ import server/http
 import server/saved_state
 import ./access { Credentials }
 import ./file_routes
+import ./inventory_routes
 import ./link_routes
 import ./orphan_routes
 import ./policy { Policy }
@@ -23,6 +24,7 @@ const user_quota = attachments.Options {
 fn add_routes(edit router: http.Router<Text>) {
   file_routes.add_routes(edit router)
   link_routes.add_routes(edit router)
+  inventory_routes.add_routes(edit router)
   orphan_routes.add_routes(edit router)
   router.health("/healthz", () => true)
 }

@@ -25,7 +25,10 @@ fn orphan_until(grace_ends: Moment) -> Status {
   :orphan(Orphan { since: start_time, grace_ends, last_link: none })
 }
 
-fn any_link() -> Link { Link { attached_at: start_time } }
+fn any_link() -> Link {
+  Link { attached_at: start_time, made_during: 0, confirmed_during: 0 }
+}
+
 fn key_of(application: Str) -> LinkKey { (application, "r", "f") }
 
 // A state with one file, "f", which these applications have linked.

@@ -51,3 +51,19 @@ pub fn new_orphan() -> Text {
 pub fn purge_as(name: Str, ids: [Text]) -> Reply {
   client(name).post("/purges", json.object().put("files", ids).finish())
 }
+
+pub data Begun { app: Text, path: Text }
+
+pub fn begin_inventory(app: Str) -> Begun {
+  number = client(app).post("/apps/{app}/inventories", "").int_at("number")
+  Begun { app, path: "/apps/{app}/inventories/{number}" }
+}
+
+// Each reference is a record and a file's id.
+pub fn send_page(inventory: Begun, page: Int, references: [(Text, Text)]) -> Reply {
+  items = references.map(
+    ((record, file)) => json.object().put("record", record).put("file", file).finish()
+  )
+  client(inventory.app)
+    .put("{inventory.path}/pages/{page}", "\{\"references\":[{items.join(",")}]}")
+}

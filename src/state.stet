@@ -2,12 +2,17 @@
 import server/saved_state { Tx }
 import server/store
 import ./files { File, FileIndexes }
+import ./inventories { Finding, FindingKey, Inventory, InventoryKey, Page, PageKey }
 import ./links { Link, LinkIndexes, LinkKey }
 import ./safety
 
 pub type State {
   pub files: store.Table<Text, File, store.InMemory, FileIndexes> = store.Table(),  // by id
   pub links: store.Table<LinkKey, Link, store.InMemory, LinkIndexes> = store.Table(),
+  pub latest_inventory: store.Table<Text, Int> = store.Table(),  // its number, by application
+  pub inventories: store.Table<InventoryKey, Inventory> = store.Table(),
+  pub pages: store.Table<PageKey, Page> = store.Table(),
+  pub findings: store.Table<FindingKey, Finding> = store.Table(),
 }
 
 pub State is store.Tables

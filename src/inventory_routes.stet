@@ -1,0 +1,107 @@
+// The routes with which applications send inventories, and read what they showed.
+import json { Json }
+import server/http { Request, Response }
+import server/verbs { Verbs }
+import ./access { Application, ApplicationOrOperator }
+import ./inventories {
+  DanglingReason, Inventory, InventoryKey, PageNumber, References, Report, Status,
+}
+import ./paging { Listing, Wanted }
+import ./state { database, State }
+
+// This fits a full page of the longest references, even with every byte escaped.
+const max_page_bytes = 4 << 20
+
+pub fn add_routes(edit router: http.Router<Text>) {
+  router.write("POST /apps/:app/inventories", begin)
+  router.with(http.Options { max_body: max_page_bytes }, group => {
+    group.write("PUT /apps/:app/inventories/:number/pages/:page", add_page)
+  })
+
+  router.read("GET /apps/:app/inventories", list)
+  router.read("GET /apps/:app/inventories/:number", show)
+  router.read("GET /apps/:app/inventories/:number/:report", show_report)
+}
+
+data InventoryView is Json {
+  app: Text,
+  number: Int,
+  status: Status,
+  begun_at: Moment,
+  pages: Int,
+  references: Int,
+  dangling: Int,
+  adopted: Int,
+}
+
+fn view(state: State, key: InventoryKey, inventory: Inventory) -> InventoryView {
+  (app, number) = key
+  InventoryView {
+    app,
+    number,
+    status: inventory.status,
+    begun_at: inventory.begun_at,
+    pages: state.pages.count_under(key),
+    references: inventory.references,
+    dangling: state.findings.count_under((app, number, Report.dangling.name)),
+    adopted: state.findings.count_under((app, number, Report.adopted.name)),
+  }
+}
+
+fn respond(status: u16, state: State, key: InventoryKey) -> Response {
+  http.json_of(status, view(state, key, inventories.find(state, key)))
+}
+
+fn begin(application: Application, request: Request) -> Response {
+  database.write(request, application.caller, (state, tx) => {
+    key = inventories.begin(edit state, tx)
+    respond(201, state, key)
+  })
+}
+
+data NewPage is Json { references: References }
+
+fn add_page(
+  application: Application,
+  request: Request,
+  number: Int,
+  page: PageNumber,
+  new: NewPage,
+) -> Response {
+  database.write(request, application.caller, (state, tx) => {
+    inventories.add_page(edit state, tx, number, page, new.references)
+    respond(200, state, (tx.user_id, number))
+  })
+}
+
+fn list(reader: ApplicationOrOperator, request: Request, wanted: Wanted) -> Listing<InventoryView> {
+  database.read(request, state => {
+    rows = state.inventories.all().under(reader.application).reversed()
+    paging.listing(
+      rows.page(wanted.from, wanted.limit, (key, inventory) => view(state, key, inventory))
+    )
+  })
+}
+
+fn show(reader: ApplicationOrOperator, request: Request, number: Int) -> InventoryView {
+  key: InventoryKey = (reader.application, number)
+  database.read(request, state => view(state, key, inventories.find(state, key)))
+}
+
+data FindingView is Json { record: Text, file: Text, reason: DanglingReason? }
+
+fn show_report(
+  reader: ApplicationOrOperator,
+  request: Request,
+  number: Int,
+  report: Report,
+  wanted: Wanted,
+) -> Listing<FindingView> {
+  database.read(request, state => {
+    _ = inventories.find(state, (reader.application, number))
+    rows = state.findings.all().under((reader.application, number, report.name))
+    paging.listing(rows.page(wanted.from, wanted.limit, ((_, _, _, record, file), finding) => {
+      FindingView { record, file, reason: finding.reason }
+    }))
+  })
+}
