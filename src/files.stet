@@ -16,8 +16,8 @@ pub type Status = unattached | attached | orphan(Orphan) | purged(Purge)
 // A file that has been set aside. It can be purged from `grace_ends` on.
 pub data Orphan is Json { since: Moment, grace_ends: Moment, last_link: LastLink? }
 
-// The link whose loss made a file an orphan.
-pub data LastLink { app: Text, record: Text }
+// The link whose loss made a file an orphan, and the inventory that dropped it, if one did.
+pub data LastLink { app: Text, record: Text, inventory: Int? }
 
 pub data Purge is Json { at: Moment, by: Text }
 

@@ -7,17 +7,42 @@ import error
 import json { Json }
 import sha256
 import server/saved_state { Tx }
+import server/store
 import ./links { LinkKey, RecordId }
+import ./policy { Policy }
 import ./state { State }
 
 pub type InventoryKey = (Text, Int)  // the application, and the inventory's number
 
-pub type Status = open | abandoned
+pub type Status =
+  | open
+  | abandoned         // The application began another without finishing it.
+  | held              // It's finished, and waits for an operator.
+  | applying(Moment)  // It's accepted, and its next batch of links is dropped at this time.
+  | applied
+
+// How things stood when an inventory was finished. `compared` counts the links that it had to
+// account for, and `missing` those of them that it didn't.
+pub data Finish is Json { at: Moment, pages: Int, compared: Int, missing: Int, hold_percent: Int }
 
 // `references` counts those in all of its pages so far, with any repeats.
-pub data Inventory { begun_at: Moment, status: Status = :open, references: Int = 0 }
+pub data Inventory {
+  begun_at: Moment,
+  status: Status = :open,
+  references: Int = 0,
+  finish: Finish? = none,
+}
+
+pub data InventoryIndexes { next_batch: store.Due }
+
+pub InventoryIndexes is store.Indexes<InventoryKey, Inventory> {
+  fn add_keys(edit self, _key: InventoryKey, inventory: Inventory) {
+    if inventory.status is :applying(due) { @next_batch.add(due) }
+  }
+}
 
 pub type PageNumber = Int where 1 <= it <= 100_000
+pub type PageCount = Int where 0 <= it <= 100_000
 pub type PageKey = (Text, Int, Int)  // the inventory's key, and the page's number
 
 // The references themselves aren't kept. Their hash tells a retry from a different page.
@@ -30,7 +55,7 @@ pub data Reference is Json { record: RecordId, file: ListedFile }
 pub type References = List<Reference> where it.size <= 1_000
 
 // An inventory's reports, each of which is a list of references.
-pub type Report = dangling | adopted
+pub type Report = dangling | adopted | dropped
 pub Report is Json
 
 // The inventory's key, the report's name, the record and the file.
@@ -62,7 +87,7 @@ pub fn find(state: State, key: InventoryKey) -> Inventory {
 fn find_open(state: State, key: InventoryKey) -> Inventory {
   inventory = find(state, key)
   if inventory.status is not :open {
-    fail error.conflict("The inventory is {inventory.status}.", code: "not_open")
+    fail error.conflict("The inventory is no longer open.", code: "not_open")
   }
 
   (application, number) = key
@@ -105,7 +130,7 @@ fn reconcile(edit state: State, tx: Tx, number: Int, reference: Reference) {
   }
 }
 
-fn report(
+pub fn report(
   edit state: State,
   number: Int,
   kind: Report,
@@ -114,4 +139,39 @@ fn report(
 ) {
   (application, record, file) = key
   state.findings.put((application, number, kind.name, record, file), Finding { reason })
+}
+
+// Finishes one of the caller's inventories, which is then either accepted or held for review. It
+// fails unless exactly the pages from 1 to `pages` have arrived. A repeat changes nothing.
+pub fn finish(edit state: State, tx: Tx, number: Int, pages: PageCount, policy: Policy) {
+  key: InventoryKey = (tx.user_id, number)
+  if find(state, key).finish?.pages == some(pages) { return }
+  var inventory = find_open(state, key)
+  check_pages(state, key, pages)
+
+  missing = links.unconfirmed(state, tx.user_id, number).count()
+  compared = links.count_older(state, tx.user_id, number)
+  inventory.finish = Finish {
+    at: tx.now,
+    pages,
+    compared,
+    missing,
+    hold_percent: policy.hold_percent,
+  }
+
+  inventory.status = if policy.is_suspicious(missing, compared) { :held } else { :applying(tx.now) }
+  state.inventories.put(key, inventory)
+}
+
+fn check_pages(state: State, key: InventoryKey, pages: PageCount) {
+  (application, number) = key
+  for page in 1..pages + 1 {
+    if not state.pages.has((application, number, page)) {
+      fail error.conflict("Page {page} hasn't arrived.", code: "missing_page")
+    }
+  }
+
+  if state.pages.count_under(key) != pages {
+    fail error.conflict("There are pages after page {pages}.", code: "extra_pages")
+  }
 }

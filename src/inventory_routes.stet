@@ -4,9 +4,10 @@ import server/http { Request, Response }
 import server/verbs { Verbs }
 import ./access { Application, ApplicationOrOperator }
 import ./inventories {
-  DanglingReason, Inventory, InventoryKey, PageNumber, References, Report, Status,
+  DanglingReason, Finish, Inventory, InventoryKey, PageCount, PageNumber, References, Report,
 }
 import ./paging { Listing, Wanted }
+import ./policy
 import ./state { database, State }
 
 // This fits a full page of the longest references, even with every byte escaped.
@@ -18,6 +19,7 @@ pub fn add_routes(edit router: http.Router<Text>) {
     group.write("PUT /apps/:app/inventories/:number/pages/:page", add_page)
   })
 
+  router.write("POST /apps/:app/inventories/:number/finish", finish)
   router.read("GET /apps/:app/inventories", list)
   router.read("GET /apps/:app/inventories/:number", show)
   router.read("GET /apps/:app/inventories/:number/:report", show_report)
@@ -26,12 +28,14 @@ pub fn add_routes(edit router: http.Router<Text>) {
 data InventoryView is Json {
   app: Text,
   number: Int,
-  status: Status,
+  status: Text,
   begun_at: Moment,
   pages: Int,
   references: Int,
   dangling: Int,
   adopted: Int,
+  dropped: Int,
+  finish: Finish?,
 }
 
 fn view(state: State, key: InventoryKey, inventory: Inventory) -> InventoryView {
@@ -39,12 +43,14 @@ fn view(state: State, key: InventoryKey, inventory: Inventory) -> InventoryView 
   InventoryView {
     app,
     number,
-    status: inventory.status,
+    status: inventory.status.name,
     begun_at: inventory.begun_at,
     pages: state.pages.count_under(key),
     references: inventory.references,
     dangling: state.findings.count_under((app, number, Report.dangling.name)),
     adopted: state.findings.count_under((app, number, Report.adopted.name)),
+    dropped: state.findings.count_under((app, number, Report.dropped.name)),
+    finish: inventory.finish,
   }
 }
 
@@ -70,6 +76,16 @@ fn add_page(
 ) -> Response {
   database.write(request, application.caller, (state, tx) => {
     inventories.add_page(edit state, tx, number, page, new.references)
+    respond(200, state, (tx.user_id, number))
+  })
+}
+
+data Ending is Json { pages: PageCount }
+
+fn finish(application: Application, request: Request, number: Int, ending: Ending) -> Response {
+  chosen_policy = policy.current()
+  database.write(request, application.caller, (state, tx) => {
+    inventories.finish(edit state, tx, number, ending.pages, chosen_policy)
     respond(200, state, (tx.user_id, number))
   })
 }

@@ -40,7 +40,7 @@ fn detach(application: Application, request: Request, record: WithSlashes, id: S
   checked_record = record_id(record)
   grace = policy.current().grace
   database.write(request, application.caller, (state, tx) => {
-    links.detach(edit state, tx, (tx.user_id, checked_record, id), grace)
+    links.detach(edit state, tx, checked_record, id, grace)
     http.empty(204)
   })
 }

@@ -16,12 +16,14 @@ pub type LinkKey = (Text, Text, Text)  // the application, its record and the fi
 // `confirmed_during` is that number when the link was last attached or listed.
 pub data Link { attached_at: Moment, made_during: Int, confirmed_during: Int }
 
-pub data LinkIndexes { file: store.Index<Text> }
+pub type Stamp = (Text, Int, Int)  // the application, `confirmed_during` and `made_during`
+pub data LinkIndexes { file: store.Index<Text>, stamp: store.Index<Stamp> }
 
 pub LinkIndexes is store.Indexes<LinkKey, Link> {
-  fn add_keys(edit self, key: LinkKey, _link: Link) {
-    (_, _, file_id) = key
+  fn add_keys(edit self, key: LinkKey, link: Link) {
+    (application, _, file_id) = key
     @file.add(file_id)
+    @stamp.add((application, link.confirmed_during, link.made_during))
   }
 }
 
@@ -47,12 +49,34 @@ pub fn attach(edit state: State, tx: Tx, key: LinkKey) -> Bool {
   true
 }
 
-// Removes the link, and sets its file aside if that was the last one.
-pub fn detach(edit state: State, tx: Tx, key: LinkKey, grace: Grace) {
+// Removes one of the caller's links.
+pub fn detach(edit state: State, tx: Tx, record: RecordId, file_id: Str, grace: Grace) {
+  key: LinkKey = (tx.user_id, record, file_id)
   if not state.links.has(key) { fail error.not_found() }
+  remove(edit state, tx, key, grace, inventory: none)
+}
+
+// Removes the link, and sets its file aside if that was the last one.
+pub fn remove(edit state: State, tx: Tx, key: LinkKey, grace: Grace, inventory: Int?) {
   (app, record, file_id) = key
   state.links.remove(key)
   if state.links.count_by(it => it.file, file_id) == 0 {
-    files.set_aside(edit state, tx, file_id, grace, LastLink { app, record })
+    files.set_aside(edit state, tx, file_id, grace, LastLink { app, record, inventory })
   }
+}
+
+pub type Walk = store.Iter<LinkKey, Link, store.InMemory, store.ByIndex<Stamp>>
+
+// The application's links that haven't been attached or listed since inventory `number` began.
+pub fn unconfirmed(state: State, application: Str, number: Int) -> Walk {
+  state.links.all_by(it => it.stamp).under(application).before((application, number))
+}
+
+// Counts the links that are left of those that the application had when its latest inventory began.
+pub fn count_older(state: State, application: Str, latest: Int) -> Size {
+  state.links
+    .all_by(it => it.stamp)
+    .under(application)
+    .before((application, latest, latest))
+    .count()
 }

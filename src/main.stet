@@ -15,6 +15,7 @@ import ./link_routes
 import ./orphan_routes
 import ./policy { Policy }
 import ./state { database }
+import ./sweep
 
 const user_quota = attachments.Options {
   max_bytes_per_owner: 100 << 30,
@@ -26,6 +27,7 @@ fn add_routes(edit router: http.Router<Text>) {
   link_routes.add_routes(edit router)
   inventory_routes.add_routes(edit router)
   orphan_routes.add_routes(edit router)
+  sweep.add_job(edit router)
   router.health("/healthz", () => true)
 }
 

@@ -2,11 +2,14 @@
 import settings
 
 const default_grace = 720h  // 30 days
+const default_hold_percent = 10
 
 pub type Grace = Duration where it > 0s
+pub type HoldPercent = Int where 0 <= it <= 99
 
-// `grace` is how long an orphan is kept before it may be purged.
-pub data Policy { grace: Grace }
+// `grace` is how long an orphan is kept before it may be purged. An inventory is held for review if
+// it would drop more than `hold_percent` of its application's links.
+pub data Policy { grace: Grace, hold_percent: HoldPercent }
 
 pub fn Policy.from_settings() -> Policy {
   given_grace = settings.duration("GRACE") else default_grace
@@ -14,11 +17,23 @@ pub fn Policy.from_settings() -> Policy {
     fail settings.invalid("GRACE", "it must be from 1s to 36500d")
   }
 
-  Policy { grace: given_grace }
+  hold_percent = settings.int("HOLD_PERCENT", 0, 99) else default_hold_percent
+  Policy { grace: given_grace, hold_percent }
 }
 
 // The policy that main read.
 pub fn current() -> Policy {
   given = settings.Given<Policy>.get()
-  Policy { grace: given.grace }
+  Policy { grace: given.grace, hold_percent: given.hold_percent }
+}
+
+pub fn Policy.is_suspicious(self, missing: Size, compared: Size) -> Bool {
+  claim result == (missing > compared * @hold_percent / 100)
+
+  // Whatever the setting, an inventory that would wipe out an application's links is held, and one
+  // that would drop nothing isn't.
+  claim if missing == compared and compared > 0 { result }
+  claim if missing == 0 { not result }
+
+  missing * 100 > compared * @hold_percent
 }

@@ -29,9 +29,25 @@ pub fn abandoned_files_are_set_aside(before: State, after: State) -> Bool {
   })
 }
 
-// Only the application that a link belongs to can make it or remove it.
+// Only the application that a link belongs to can make it or detach it. Otherwise, it can only be
+// dropped by an accepted inventory of that application's which began after it was last confirmed.
 pub fn links_belong_to_their_application(before: State, after: State, tx: Tx) -> Bool {
-  after.links.all_changes(before.links, ((application, _, _), _, _) => application == tx.user_id)
+  // A request that touches an inventory isn't a detach, even though the application sent it.
+  may_detach = after.inventories.all_changes(before.inventories, (_, _, _) => false)
+  after.links.all_changes(before.links, ((application, _, _), old_link, new_link) => {
+    is_owner = application == tx.user_id
+    if new_link is not none { return is_owner }
+    link = old_link else return true
+    (is_owner and may_detach)
+      or is_applying_after(before, after, application, link.confirmed_during)
+  })
+}
+
+// Whether this change moves on an accepted inventory of the application's with a later number.
+fn is_applying_after(before: State, after: State, application: Str, stamp: Int) -> Bool {
+  not after.inventories.all_changes(before.inventories, ((owner, number), old_inventory, _) => {
+    not (owner == application and number > stamp and old_inventory?.status is some(:applying(_)))
+  })
 }
 
 // A file's row is never removed, and its contents change only when an operator purges an orphan

@@ -4,6 +4,7 @@ import server/attachments
 import server/saved_state
 import ./access { application_role }
 import ./files { File, Orphan, Purge, Status }
+import ./inventories { Inventory }
 import ./links { Link, LinkKey }
 
 const start_time = Moment.epoch()
@@ -42,6 +43,7 @@ fn linked_by(applications: [Str]) -> State {
 fn by_application(name: Str) -> Tx { saved_state.fake_tx(name, start_time, application_role) }
 
 fn by_operator(now: Moment) -> Tx { saved_state.fake_tx("olga", now, operator_role) }
+fn by_job() -> Tx { saved_state.fake_tx("", start_time) }
 
 fn is_allowed(before: State, take tx: Tx, change: fn(edit State)) -> Bool {
   var after = copy before
@@ -119,4 +121,29 @@ test "a grace period is never cut short" {
   expect not is_allowed(before, by_operator(start_time), state => {
     state.files.put("f", file_with(orphan_until(start_time)))
   })
+}
+
+// Billing and the CRM have linked the file, and billing's link was last confirmed during its
+// inventory `stamp`. Its inventory 2 has this status.
+fn with_inventory(status: inventories.Status, stamp: Int = 1) -> State {
+  var state = linked_by(["billing", "crm"])
+  state.links.put(key_of("billing"), Link { ..any_link(), confirmed_during: stamp })
+  state.latest_inventory.put("billing", 2)
+  state.inventories.put(("billing", 2), Inventory { begun_at: start_time, status })
+  state
+}
+
+fn may_sweep(before: State, take tx: Tx, application: Str) -> Bool {
+  is_allowed(before, tx, state => {
+    state.links.remove(key_of(application))
+    _ = state.inventories.update(("billing", 2), inventory => { inventory.references += 1 })
+  })
+}
+
+test "an inventory drops a link only once it's accepted, and only an older one of its own" {
+  expect may_sweep(with_inventory(:applying(start_time)), by_job(), "billing")
+  expect not may_sweep(with_inventory(:applying(start_time)), by_job(), "crm")
+  expect not may_sweep(with_inventory(:applying(start_time), stamp: 2), by_job(), "billing")
+  expect not may_sweep(with_inventory(each(:open, :abandoned, :held)), by_job(), "billing")
+  expect not may_sweep(with_inventory(:open), by_application("billing"), "billing")
 }

@@ -67,3 +67,22 @@ pub fn send_page(inventory: Begun, page: Int, references: [(Text, Text)]) -> Rep
   client(inventory.app)
     .put("{inventory.path}/pages/{page}", "\{\"references\":[{items.join(",")}]}")
 }
+
+pub fn finish(inventory: Begun, pages: Int) -> Reply {
+  client(inventory.app).post("{inventory.path}/finish", json.object().put("pages", pages).finish())
+}
+
+// Gives the application more links for its inventories to list, so that one can drop a few others
+// without being held. It takes an inventory to make them, which is left unfinished.
+pub fn link_ballast(app: Str, count: Size) -> List<(Text, Text)> {
+  id = new_file()
+  references: List<(Text, Text)> = List.filled_by(count, i => ("ballast {i}", id))
+  inventory = begin_inventory(app)
+  var page = 0
+  for chunk in references.chunks(1_000) {
+    page += 1
+    expect send_page(inventory, page, chunk).status() == 200
+  }
+
+  references
+}

@@ -2,7 +2,9 @@
 import server/saved_state { Tx }
 import server/store
 import ./files { File, FileIndexes }
-import ./inventories { Finding, FindingKey, Inventory, InventoryKey, Page, PageKey }
+import ./inventories {
+  Finding, FindingKey, Inventory, InventoryIndexes, InventoryKey, Page, PageKey,
+}
 import ./links { Link, LinkIndexes, LinkKey }
 import ./safety
 
@@ -10,7 +12,8 @@ pub type State {
   pub files: store.Table<Text, File, store.InMemory, FileIndexes> = store.Table(),  // by id
   pub links: store.Table<LinkKey, Link, store.InMemory, LinkIndexes> = store.Table(),
   pub latest_inventory: store.Table<Text, Int> = store.Table(),  // its number, by application
-  pub inventories: store.Table<InventoryKey, Inventory> = store.Table(),
+  pub inventories: store.Table<InventoryKey, Inventory, store.InMemory, InventoryIndexes> =
+    store.Table(),
   pub pages: store.Table<PageKey, Page> = store.Table(),
   pub findings: store.Table<FindingKey, Finding> = store.Table(),
 }
@@ -40,7 +43,7 @@ pub State is saved_state.Stored {
     proved require kept_set_aside
 
     kept_owners = tx.keeps_rule(
-      "an application changes only its own links",
+      "a link is changed only by its application, or by an accepted inventory that missed it",
       safety.links_belong_to_their_application(before, after, tx),
     )
 

@@ -1,0 +1,99 @@
+import server/scenarios { wait }
+import ./scene {
+  begin_inventory, client, finish, link, link_ballast, link_path, new_file, send_page, status_of,
+  with_server,
+}
+
+with scenarios
+
+test "a finished inventory drops the links that it leaves out, and sets orphans aside" {
+  with_server(() => {
+    (forgotten, shared_file) = (new_file(), new_file())
+    link("billing", "old", forgotten)
+    link("billing", "old", shared_file)
+    link("crm", "c", shared_file)
+    ballast = link_ballast("billing", 18)
+
+    inventory = begin_inventory("billing")
+    _ = send_page(inventory, 1, ballast)
+    reply = finish(inventory, 1)
+    expect reply.int_at("finish.compared") == 20 and reply.int_at("finish.missing") == 2
+    wait(5s)
+
+    shown = client("billing").get(inventory.path)
+    expect shown.text_at("status") == "applied" and shown.int_at("dropped") == 2
+    expect client("billing").get("{inventory.path}/dropped").text_at("items.0.file") == forgotten
+    expect status_of(forgotten) == "orphan" and status_of(shared_file) == "attached"
+    expect client("olga").get("/files/{forgotten}").int_at("orphan.last_link.inventory") == 2
+  })
+}
+
+test "an unfinished inventory condemns nothing" {
+  with_server(() => {
+    id = new_file()
+    link("billing", "on-page-2", id)
+    ballast = link_ballast("billing", 9)
+    inventory = begin_inventory("billing")
+    _ = send_page(inventory, 3, [])
+    _ = send_page(inventory, 1, ballast)
+    expect finish(inventory, 1).text_at("error") == "extra_pages"
+    expect finish(inventory, 2).text_at("error") == "missing_page"
+    expect finish(inventory, 3).text_at("message") == "Page 2 hasn't arrived."
+
+    _ = begin_inventory("billing")
+    expect finish(inventory, 3).text_at("error") == "not_open"
+    wait(1m)
+    expect status_of(id) == "attached"
+  })
+}
+
+test "an inventory doesn't condemn a file that was attached after it began, but the next one does" {
+  with_server(() => {
+    id = new_file()
+    if each(false, true) { link("billing", "r", id) }
+    ballast = link_ballast("billing", 9)
+    first = begin_inventory("billing")
+    _ = client("billing").put(link_path("billing", "r", id), "")
+    _ = send_page(first, 1, ballast)
+    expect finish(first, 1).int_at("finish.missing") == 0
+    wait(5s)
+    expect status_of(id) == "attached"
+
+    second = begin_inventory("billing")
+    _ = send_page(second, 1, ballast)
+    _ = finish(second, 1)
+    wait(5s)
+    expect status_of(id) == "orphan"
+  })
+}
+
+test "a file that moved to another record isn't condemned" {
+  with_server(() => {
+    id = new_file()
+    link("billing", "draft", id)
+    ballast = link_ballast("billing", 9)
+    inventory = begin_inventory("billing")
+    _ = send_page(inventory, 1, ballast)
+    _ = send_page(inventory, 2, [("final", id)])
+    _ = finish(inventory, 2)
+    wait(5s)
+    listed = client("olga").get("/files/{id}/links")
+    expect listed.int_at("items.size") == 1 and listed.text_at("items.0.record") == "final"
+  })
+}
+
+test "an inventory that leaves out too much is held, however many links are made meanwhile" {
+  with_server(() => {
+    id = new_file()
+    link("billing", "r", id)
+    ballast = link_ballast("billing", 8)
+    inventory = begin_inventory("billing")
+    link("billing", "attached-meanwhile", new_file())
+    _ = send_page(inventory, 1, ballast + [("adopted-meanwhile", new_file())])
+    for _ in 0..2 { expect finish(inventory, 1).text_at("status") == "held" }
+    expect finish(inventory, 2).status() == 409
+    expect send_page(inventory, 2, []).status() == 409
+    wait(1m)
+    expect status_of(id) == "attached"
+  })
+}
