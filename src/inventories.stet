@@ -16,8 +16,10 @@ pub type InventoryKey = (Text, Int)  // the application, and the inventory's num
 
 pub type Status =
   | open
-  | abandoned         // The application began another without finishing it.
-  | held              // It's finished, and waits for an operator.
+  | abandoned  // The application began another without finishing it.
+  | held       // It's finished, and waits for an operator.
+  | rejected
+  | superseded        // It was held, and the application finished a newer one.
   | applying(Moment)  // It's accepted, and its next batch of links is dropped at this time.
   | applied
 
@@ -25,18 +27,26 @@ pub type Status =
 // account for, and `missing` those of them that it didn't.
 pub data Finish is Json { at: Moment, pages: Int, compared: Int, missing: Int, hold_percent: Int }
 
+pub data Review is Json { at: Moment, by: Text }
+
 // `references` counts those in all of its pages so far, with any repeats.
 pub data Inventory {
   begun_at: Moment,
   status: Status = :open,
   references: Int = 0,
   finish: Finish? = none,
+  review: Review? = none,
 }
 
-pub data InventoryIndexes { next_batch: store.Due }
+pub data InventoryIndexes {
+  held: store.Index<Text>,  // by application, which has at most one
+  next_batch: store.Due,
+}
 
 pub InventoryIndexes is store.Indexes<InventoryKey, Inventory> {
-  fn add_keys(edit self, _key: InventoryKey, inventory: Inventory) {
+  fn add_keys(edit self, key: InventoryKey, inventory: Inventory) {
+    (application, _) = key
+    if inventory.status is :held { @held.add_unique(application) }
     if inventory.status is :applying(due) { @next_batch.add(due) }
   }
 }
@@ -148,6 +158,7 @@ pub fn finish(edit state: State, tx: Tx, number: Int, pages: PageCount, policy: 
   if find(state, key).finish?.pages == some(pages) { return }
   var inventory = find_open(state, key)
   check_pages(state, key, pages)
+  supersede_held(edit state, tx.user_id)
 
   missing = links.unconfirmed(state, tx.user_id, number).count()
   compared = links.count_older(state, tx.user_id, number)
@@ -161,6 +172,11 @@ pub fn finish(edit state: State, tx: Tx, number: Int, pages: PageCount, policy: 
 
   inventory.status = if policy.is_suspicious(missing, compared) { :held } else { :applying(tx.now) }
   state.inventories.put(key, inventory)
+}
+
+fn supersede_held(edit state: State, application: Str) {
+  (key, held) = state.inventories.find(it => it.held, application) else return
+  state.inventories.put(key, Inventory { ..held, status: :superseded })
 }
 
 fn check_pages(state: State, key: InventoryKey, pages: PageCount) {

@@ -5,6 +5,7 @@ import server/verbs { Verbs }
 import ./access { Application, ApplicationOrOperator }
 import ./inventories {
   DanglingReason, Finish, Inventory, InventoryKey, PageCount, PageNumber, References, Report,
+  Review,
 }
 import ./paging { Listing, Wanted }
 import ./policy
@@ -25,7 +26,7 @@ pub fn add_routes(edit router: http.Router<Text>) {
   router.read("GET /apps/:app/inventories/:number/:report", show_report)
 }
 
-data InventoryView is Json {
+pub data InventoryView is Json {
   app: Text,
   number: Int,
   status: Text,
@@ -36,9 +37,10 @@ data InventoryView is Json {
   adopted: Int,
   dropped: Int,
   finish: Finish?,
+  review: Review?,
 }
 
-fn view(state: State, key: InventoryKey, inventory: Inventory) -> InventoryView {
+pub fn view(state: State, key: InventoryKey, inventory: Inventory) -> InventoryView {
   (app, number) = key
   InventoryView {
     app,
@@ -51,10 +53,11 @@ fn view(state: State, key: InventoryKey, inventory: Inventory) -> InventoryView 
     adopted: state.findings.count_under((app, number, Report.adopted.name)),
     dropped: state.findings.count_under((app, number, Report.dropped.name)),
     finish: inventory.finish,
+    review: inventory.review,
   }
 }
 
-fn respond(status: u16, state: State, key: InventoryKey) -> Response {
+pub fn respond(status: u16, state: State, key: InventoryKey) -> Response {
   http.json_of(status, view(state, key, inventories.find(state, key)))
 }
 

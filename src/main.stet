@@ -14,6 +14,7 @@ import ./inventory_routes
 import ./link_routes
 import ./orphan_routes
 import ./policy { Policy }
+import ./reviews
 import ./state { database }
 import ./sweep
 
@@ -26,6 +27,7 @@ fn add_routes(edit router: http.Router<Text>) {
   file_routes.add_routes(edit router)
   link_routes.add_routes(edit router)
   inventory_routes.add_routes(edit router)
+  reviews.add_routes(edit router)
   orphan_routes.add_routes(edit router)
   sweep.add_job(edit router)
   router.health("/healthz", () => true)

@@ -72,6 +72,10 @@ pub fn finish(inventory: Begun, pages: Int) -> Reply {
   client(inventory.app).post("{inventory.path}/finish", json.object().put("pages", pages).finish())
 }
 
+pub fn review_as(name: Str, inventory: Begun, decision: Str) -> Reply {
+  client(name).post("{inventory.path}/review", json.object().put("decision", decision).finish())
+}
+
 // Gives the application more links for its inventories to list, so that one can drop a few others
 // without being held. It takes an inventory to make them, which is left unfinished.
 pub fn link_ballast(app: Str, count: Size) -> List<(Text, Text)> {

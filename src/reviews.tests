@@ -1,0 +1,108 @@
+import tasks
+import server/scenarios { wait }
+import ./scene {
+  Begun, begin_inventory, client, finish, link, link_path, new_file, review_as, send_page,
+  status_of, with_server,
+}
+
+with scenarios
+
+// Billing sends an empty inventory, which is held if it has any links.
+fn held_inventory() -> Begun {
+  inventory = begin_inventory("billing")
+  expect finish(inventory, 0).text_at("status") == "held"
+  inventory
+}
+
+fn linked_file() -> Text {
+  id = new_file()
+  link("billing", "r", id)
+  id
+}
+
+test "an operator sees what a held inventory would drop, and approves it" {
+  with_server(() => {
+    id = linked_file()
+    inventory = held_inventory()
+    expect client("olga").get("/reviews").int_at("items.0.finish.missing") == 1
+    expect client("olga").get("{inventory.path}/missing").text_at("items.0.file") == id
+    expect client("crm").get("{inventory.path}/missing").status() == 403
+    for name in ["billing", "ann"] {
+      expect client(name).get("/reviews").status() == 403
+      expect review_as(name, inventory, "approve").status() == 403
+    }
+
+    expect review_as("olga", inventory, "approve").text_at("review.by") == "olga"
+    wait(5s)
+    expect status_of(id) == "orphan"
+    expect client("olga").get("/reviews").int_at("items.size") == 0
+  })
+}
+
+test "a rejected inventory drops nothing, and sending it again doesn't get past the review" {
+  with_server(() => {
+    id = linked_file()
+    inventory = held_inventory()
+    expect review_as("olga", inventory, "reject").text_at("status") == "rejected"
+    expect review_as("olga", inventory, "approve").text_at("error") == "not_held"
+    expect finish(inventory, 0).text_at("status") == "rejected"
+    _ = held_inventory()
+    wait(1m)
+    expect status_of(id) == "attached"
+  })
+}
+
+test "an unfinished inventory can't be approved" {
+  with_server(() => {
+    expect review_as("olga", begin_inventory("billing"), "approve").text_at("error") == "not_held"
+  })
+}
+
+test "a late approval spares whatever has been attached or listed since" {
+  with_server(() => {
+    (gone, attached_again, listed) = (linked_file(), linked_file(), linked_file())
+    inventory = held_inventory()
+    newer = linked_file()
+    expect client("billing").put(link_path("billing", "r", attached_again), "").status() == 200
+    _ = send_page(begin_inventory("billing"), 1, [("r", listed)])
+    expect client("olga").get("{inventory.path}/missing").int_at("items.size") == 1
+
+    expect review_as("olga", inventory, "approve").status() == 200
+    wait(5s)
+    expect status_of(gone) == "orphan"
+    for id in [attached_again, listed, newer] { expect status_of(id) == "attached" }
+  })
+}
+
+test "finishing a newer inventory supersedes the application's held one" {
+  with_server(() => {
+    id = linked_file()
+    link("crm", "r", id)
+    _ = finish(begin_inventory("crm"), 0)
+    held = held_inventory()
+    newer = begin_inventory("billing")
+    _ = send_page(newer, 1, [("r", id)])
+    _ = finish(newer, 1)
+    expect client("olga").get(held.path).text_at("status") == "superseded"
+    expect review_as("olga", held, "approve").status() == 409
+    waiting = client("olga").get("/reviews")
+    expect waiting.int_at("items.size") == 1 and waiting.text_at("items.0.app") == "crm"
+  })
+}
+
+test "when an approval and a rejection race, only one of them counts" {
+  with_server(() => {
+    id = linked_file()
+    inventory = held_inventory()
+    (approved, rejected) = simulate(
+      only: [],
+      () => tasks.all(
+        () => review_as("olga", inventory, "approve").status(),
+        () => review_as("olga", inventory, "reject").status(),
+      ),
+    )
+
+    wait(5s)
+    expect (approved, rejected, status_of(id)) is (200, 409, "orphan") | (409, 200, "attached")
+  })
+}
