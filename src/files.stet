@@ -35,12 +35,14 @@ pub data File {
 
 pub data FileIndexes {
   uploader: store.Index<Text>,
-  grace_ends: store.Index<Moment>,  // only orphans
+  unattached_since: store.Index<Moment>,  // only files that have never been attached
+  grace_ends: store.Index<Moment>,        // only orphans
 }
 
 pub FileIndexes is store.Indexes<Text, File> {
   fn add_keys(edit self, _id: Text, file: File) {
     @uploader.add(file.uploaded_by)
+    if file.status is :unattached { @unattached_since.add(file.uploaded_at) }
     if file.status is :orphan(orphan) { @grace_ends.add(orphan.grace_ends) }
   }
 }
@@ -74,6 +76,20 @@ pub fn set_aside(edit state: State, tx: Tx, id: Str, grace: Grace, take last_lin
   if file.status is :orphan(_) | :purged(_) { panic("a file is set aside only once") }
   file.status = :orphan(Orphan { since: tx.now, grace_ends: tx.now + grace, last_link })
   state.files.put(id, file)
+}
+
+// No application will ever let go of an upload that none has attached, so an operator has to.
+pub fn set_aside_unattached(edit state: State, tx: Tx, id: Str, grace: Grace) {
+  access.check_operator(tx)
+  if error.found(state.files.get(id)).status is not :unattached {
+    fail error.conflict(
+      "Only an unattached upload can be set aside by hand.",
+      code: "not_unattached",
+    )
+  }
+
+  if state.links.count_by(it => it.file, id) > 0 { panic("an unattached file has no links") }
+  set_aside(edit state, tx, id, grace, last_link: none)
 }
 
 pub type PurgeRefusal = unknown_file | not_an_orphan | in_grace_period | already_purged

@@ -1,4 +1,5 @@
 // The routes with which an operator deals with abandoned files.
+import error
 import json { Json }
 import server/http { Request, Response }
 import server/verbs { Verbs }
@@ -6,11 +7,29 @@ import ./access { Operator }
 import ./file_routes { FileView, operator_view }
 import ./files
 import ./paging { Listing, Wanted }
+import ./policy
 import ./state { database }
 
 pub fn add_routes(edit router: http.Router<Text>) {
+  router.read("GET /unattached", list_unattached)
+  router.write("POST /unattached/:id/set-aside", set_aside)
   router.read("GET /orphans", list_orphans)
   router.write("POST /purges", purge)
+}
+
+fn list_unattached(_: Operator, request: Request, wanted: Wanted) -> Listing<FileView> {
+  database.read(request, state => {
+    rows = state.files.all_by(it => it.unattached_since)
+    paging.listing(rows.page(wanted.from, wanted.limit, (id, file) => operator_view(id, file)))
+  })
+}
+
+fn set_aside(operator: Operator, request: Request, id: Str) -> Response {
+  grace = policy.current().grace
+  database.write(request, operator.caller, (state, tx) => {
+    files.set_aside_unattached(edit state, tx, id, grace)
+    http.json_of(200, operator_view(id, error.found(state.files.get(id))))
+  })
 }
 
 data OrphanFilter is http.Query { only_purgeable: Bool = false }
