@@ -10,6 +10,7 @@ import server/saved_state { Tx }
 import server/store
 import ./links { LinkKey, RecordId }
 import ./policy { Policy }
+import ./retention
 import ./state { State }
 
 pub type InventoryKey = (Text, Int)  // the application, and the inventory's number
@@ -36,11 +37,15 @@ pub data Inventory {
   references: Int = 0,
   finish: Finish? = none,
   review: Review? = none,
+  discard_at: Moment? = none,  // Once this is set, the inventory is treated as gone.
 }
+
+pub data Discard {}
 
 pub data InventoryIndexes {
   held: store.Index<Text>,  // by application, which has at most one
   next_batch: store.Due,
+  discard_at: store.Due<Discard>,
 }
 
 pub InventoryIndexes is store.Indexes<InventoryKey, Inventory> {
@@ -48,6 +53,7 @@ pub InventoryIndexes is store.Indexes<InventoryKey, Inventory> {
     (application, _) = key
     if inventory.status is :held { @held.add_unique(application) }
     if inventory.status is :applying(due) { @next_batch.add(due) }
+    @discard_at.add(inventory.discard_at)
   }
 }
 
@@ -85,13 +91,16 @@ pub fn begin(edit state: State, tx: Tx) -> InventoryKey {
     if inventory.status is :open { inventory.status = :abandoned }
   })
 
+  retention.expire_old(edit state, tx, tx.user_id, previous + 1)
   state.latest_inventory.put(tx.user_id, previous + 1)
   state.inventories.insert((tx.user_id, previous + 1), Inventory { begun_at: tx.now })
   (tx.user_id, previous + 1)
 }
 
 pub fn find(state: State, key: InventoryKey) -> Inventory {
-  error.found(state.inventories.get(key))
+  inventory = error.found(state.inventories.get(key))
+  if inventory.discard_at is not none { fail error.not_found() }
+  inventory
 }
 
 fn find_open(state: State, key: InventoryKey) -> Inventory {

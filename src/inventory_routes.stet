@@ -96,9 +96,9 @@ fn finish(application: Application, request: Request, number: Int, ending: Endin
 fn list(reader: ApplicationOrOperator, request: Request, wanted: Wanted) -> Listing<InventoryView> {
   database.read(request, state => {
     rows = state.inventories.all().under(reader.application).reversed()
-    paging.listing(
-      rows.page(wanted.from, wanted.limit, (key, inventory) => view(state, key, inventory))
-    )
+    paging.listing(rows.page(wanted.from, wanted.limit, (key, inventory) => {
+      if inventory.discard_at is none { view(state, key, inventory) } else { none }
+    }))
   })
 }
 

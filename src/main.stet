@@ -14,6 +14,7 @@ import ./inventory_routes
 import ./link_routes
 import ./orphan_routes
 import ./policy { Policy }
+import ./retention
 import ./reviews
 import ./state { database }
 import ./sweep
@@ -30,6 +31,7 @@ fn add_routes(edit router: http.Router<Text>) {
   reviews.add_routes(edit router)
   orphan_routes.add_routes(edit router)
   sweep.add_job(edit router)
+  retention.add_job(edit router)
   router.health("/healthz", () => true)
 }
 

@@ -1,0 +1,44 @@
+// Discards old inventories. Each one reports the same dangling references again, so keeping them
+// all would fill the store.
+import server/http
+import server/jobs
+import server/saved_state { Tx }
+import ./inventories { InventoryKey }
+import ./state { database, State }
+
+const inventories_kept = 30
+const rows_per_change = 1_000
+
+pub fn add_job(edit router: http.Router<Text>) {
+  router.background(() => {
+    jobs.when_due(database, state => state.inventories.times(it => it.discard_at), discard_batch)
+  })
+}
+
+// Hides the application's old inventories at once, and leaves their rows for the job to remove.
+// One that's held or being applied stays until a later call.
+pub fn expire_old(edit state: State, tx: Tx, application: Str, latest: Int) {
+  for key in state.inventories.all()
+      .under(application)
+      .through((application, latest - inventories_kept))
+      .keys() {
+    _ = state.inventories.update(key, inventory => {
+      if inventory.status is :abandoned | :rejected | :superseded | :applied {
+        inventory.discard_at = inventory.discard_at else tx.now
+      }
+    })
+  }
+}
+
+fn discard_batch(edit state: State, edit _tx: Tx, key: InventoryKey) {
+  _ = state.findings.remove_range(:under(key), rows_per_change)
+  _ = state.pages.remove_range(:under(key), rows_per_change)
+  if state.findings.count_under(key) == 0 and state.pages.count_under(key) == 0 {
+    state.inventories.remove(key)
+    return
+  }
+
+  _ = state.inventories.update(key, inventory => {
+    inventory.discard_at = inventory.discard_at.map(due => due + 1ms)
+  })
+}
