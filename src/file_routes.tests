@@ -61,3 +61,14 @@ test "a user's files are listed in pages, oldest first" {
     expect second.json_at("next") == "null"
   })
 }
+
+test "whatever fails, an upload that's retried under its key is stored once" {
+  with_server(() => {
+    ann = client("ann").with_header("idempotency-key", "k")
+    first = simulate(() => ann.post("/files?name=a", "abc", :text))
+    id = ann.post("/files?name=a", "abc", :text).text_at("id")
+    if first.end is :status(201) { expect first.text_at("id") == id }
+    expect client("ann").get("/files").int_at("items.size") == 1
+    expect client("ann").get("/files/{id}/contents").body == "abc"
+  })
+}

@@ -116,3 +116,16 @@ test "an upload that was never attached stays until an operator sets it aside" {
     expect purge_as("olga", [stray]).text_at("refused.0.reason") == "in_grace_period"
   })
 }
+
+test "whatever fails, a purge deletes the approved file and no other" {
+  with_server(() => {
+    (approved, other) = (new_orphan(), new_orphan())  // They have the same contents.
+    move_clock(day * 30)
+    reply = simulate(() => purge_as("olga", [approved]))
+    if reply.end is :status(200) { expect status_of(approved) == "purged" }
+    is_purged = status_of(approved) == "purged"
+    expect client("ann").get("/files/{approved}/contents").status()
+      == if is_purged { 410 } else { 200 }
+    expect client("ann").get("/files/{other}/contents").body == "abc"
+  })
+}

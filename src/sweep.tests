@@ -1,7 +1,8 @@
-import server/scenarios { wait }
+import tasks
+import server/scenarios { becomes_true, power_loss, start, wait }
 import ./scene {
-  begin_inventory, client, finish, link, link_ballast, link_path, new_file, send_page, status_of,
-  with_server,
+  begin_inventory, client, finish, link, link_ballast, link_path, new_file, review_as, send_page,
+  status_of, with_server,
 }
 
 with scenarios
@@ -95,5 +96,73 @@ test "an inventory that leaves out too much is held, however many links are made
     expect send_page(inventory, 2, []).status() == 409
     wait(1m)
     expect status_of(id) == "attached"
+  })
+}
+
+test "files that are attached while an inventory is finished and applied are kept" {
+  with_server(() => {
+    (forgotten, contested) = (new_file(), new_file())
+    link("billing", "r", forgotten)
+    link("billing", "r", contested)
+    ballast = link_ballast("billing", 18)
+    inventory = begin_inventory("billing")
+    _ = send_page(inventory, 1, ballast)
+    (_, _, newcomer) = simulate(
+      only: [],
+      () => tasks.all(
+        () => finish(inventory, 1),
+        () => client("billing").put(link_path("billing", "r", contested), ""),
+        () => {
+          id = new_file()
+          link("billing", "r", id)
+          id
+        },
+      ),
+    )
+
+    wait(5s)
+    expect status_of(forgotten) == "orphan"
+    expect status_of(contested) == "attached" and status_of(newcomer) == "attached"
+  })
+}
+
+test "whatever fails, a retried inventory drops just what it left out" {
+  with_server(() => {
+    (forgotten, listed) = (new_file(), new_file())
+    link("billing", "r", forgotten)
+    link("billing", "r", listed)
+    ballast = link_ballast("billing", 8)
+    inventory = begin_inventory("billing")
+    _ = send_page(inventory, 1, ballast)
+    simulate(() => {
+      _ = send_page(inventory, 2, [("r", listed)])
+      _ = finish(inventory, 2)
+      wait(1s)
+    })
+
+    expect status_of(listed) == "attached"
+    _ = send_page(inventory, 2, [("r", listed)])
+    expect finish(inventory, 2).status() == 200
+    expect becomes_true(
+      2m,
+      () => client("billing").get(inventory.path).text_at("status") == "applied",
+    )
+    expect client("billing").get(inventory.path).int_at("dropped") == 1
+    expect status_of(forgotten) == "orphan" and status_of(listed) == "attached"
+  })
+}
+
+test "a sweep of several batches goes on after a power failure" {
+  with_server(() => {
+    ballast = link_ballast("billing", 2_500)
+    inventory = begin_inventory("billing")
+    _ = finish(inventory, 0)
+    _ = review_as("olga", inventory, "approve")
+    power_loss()
+    start([])
+    wait(5s)
+    shown = client("billing").get(inventory.path)
+    expect shown.text_at("status") == "applied" and shown.int_at("dropped") == 2_500
+    expect status_of(ballast[0].1) == "orphan"
   })
 }
