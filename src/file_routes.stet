@@ -10,7 +10,7 @@ import ./files { File, FileName, MediaType, Orphan, Purge }
 import ./paging { Listing, Wanted }
 import ./state { database }
 
-const max_file_bytes = 1 << 30
+const max_file_bytes = 100 << 20
 
 pub fn add_routes(edit router: http.Router<Text>) {
   router.with(http.Options { max_body: max_file_bytes, stream_body: true }, group => {
