@@ -3,6 +3,7 @@
 // routes use, so that one slip can't change both.
 import server/saved_state { Tx }
 import ./access { operator_role }
+import ./inventories { InventoryKey }
 import ./state { State }
 
 fn link_count(state: State, file_id: Str) -> Int { state.links.count_by(it => it.file, file_id) }
@@ -68,5 +69,67 @@ pub fn grace_periods_run_in_full(before: State, after: State, tx: Tx) -> Bool {
     some(:orphan(orphan)) = new_file?.status else return true
     if old_file?.status is some(:orphan(was)) { return was.grace_ends <= orphan.grace_ends }
     orphan.since == tx.now and tx.now < orphan.grace_ends
+  })
+}
+
+fn latest(state: State, application: Str) -> Int { state.latest_inventory.get(application) else 0 }
+
+// A link is stamped with its application's latest number, and a new inventory's number is higher
+// than any before it. So an inventory whose number is above a link's stamp began after that stamp.
+pub fn stamps_tell_the_order(before: State, after: State) -> Bool {
+  links_are_stamped = after.links.all_changes(before.links, ((application, _, _), _, new_link) => {
+    link = new_link else return true
+    link.confirmed_during == latest(after, application)
+  })
+
+  numbers_rise = after.latest_inventory.all_changes(
+    before.latest_inventory,
+    (application, _, _) => { latest(before, application) < latest(after, application) },
+  )
+
+  new_are_latest = after.inventories.all_changes(
+    before.inventories,
+    ((application, number), old_inventory, _) => {
+      old_inventory is not none
+        or latest(before, application) < number == latest(after, application)
+    },
+  )
+
+  links_are_stamped and numbers_rise and new_are_latest
+}
+
+// An inventory is held or accepted only from open, with every page there, or accepted from held.
+pub fn only_complete_inventories_count(before: State, after: State) -> Bool {
+  after.inventories.all_changes(before.inventories, (key, old_inventory, new_inventory) => {
+    inventory = new_inventory else return true
+    match (old_inventory?.status, inventory.status) {
+      (some(:open), :held | :applying(_)) =>
+        inventory.finish is some(finish) and has_pages(before, key, finish.pages)
+      (some(:held), :held | :applying(_)) | (some(:applying(_)), :applying(_)) => true
+      (_, :held | :applying(_)) => false
+      (none | some(:open), :open) => true
+      (_, :open) => false
+      (_, :abandoned | :rejected | :superseded | :applied) => true
+    }
+  })
+}
+
+fn has_pages(state: State, key: InventoryKey, pages: Int) -> Bool {
+  (application, number) = key
+  state.pages.count_under(key) == pages
+    and every page in 0..pages { state.pages.has((application, number, page + 1)) }
+}
+
+// An inventory is accepted without an operator only if its recorded counts are within the limit.
+pub fn suspicious_inventories_wait(before: State, after: State, tx: Tx) -> Bool {
+  after.inventories.all_changes(before.inventories, (_, old_inventory, new_inventory) => {
+    inventory = new_inventory else return true
+    if inventory.status is not :applying(_) or old_inventory?.status is some(:applying(_)) {
+      return true
+    }
+
+    if old_inventory?.status is some(:held) { return tx.role == operator_role }
+    inventory.finish is some(finish)
+      and i128(finish.missing) * 100 <= i128(finish.compared) * i128(finish.hold_percent)
   })
 }

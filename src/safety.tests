@@ -4,7 +4,7 @@ import server/attachments
 import server/saved_state
 import ./access { application_role }
 import ./files { File, Orphan, Purge, Status }
-import ./inventories { Inventory }
+import ./inventories { Finish, Inventory, Page }
 import ./links { Link, LinkKey }
 
 const start_time = Moment.epoch()
@@ -146,4 +146,60 @@ test "an inventory drops a link only once it's accepted, and only an older one o
   expect not may_sweep(with_inventory(:applying(start_time), stamp: 2), by_job(), "billing")
   expect not may_sweep(with_inventory(each(:open, :abandoned, :held)), by_job(), "billing")
   expect not may_sweep(with_inventory(:open), by_application("billing"), "billing")
+}
+
+test "stamps tell whether a link or an inventory came first" {
+  before = with_inventory(:open)
+  for stamp in 0..=3 {
+    link = Link { ..any_link(), confirmed_during: stamp }
+    expect (stamp == 2) == is_allowed(before, by_application("billing"), state => {
+      state.links.put(("billing", "other", "f"), link)
+    })
+  }
+
+  expect not is_allowed(
+    before,
+    by_application("billing"),
+    state => state.latest_inventory.put("billing", 1),
+  )
+  expect not is_allowed(before, by_application("billing"), state => {
+    state.inventories.put(("billing", 3), Inventory { begun_at: start_time })
+  })
+}
+
+// Returns whether an inventory that has these pages can be accepted as one of two pages, which
+// misses this many of 10 links.
+fn may_accept(status: inventories.Status, take tx: Tx, pages: [Int], missing: Int) -> Bool {
+  var before = with_inventory(status)
+  for page in pages {
+    before.pages.put(("billing", 2, page), Page { sha256: [0; 32] })
+  }
+
+  finish = Finish { at: start_time, pages: 2, compared: 10, missing, hold_percent: 10 }
+  is_allowed(before, tx, state => {
+    state.inventories.put(("billing", 2), Inventory {
+      begun_at: start_time,
+      status: :applying(start_time),
+      finish,
+    })
+  })
+}
+
+test "an unfinished inventory is never accepted" {
+  expect may_accept(:open, by_application("billing"), [1, 2], missing: 0)
+  expect not may_accept(:open, by_application("billing"), [1], missing: 0)
+  expect not may_accept(:open, by_application("billing"), [1, 3], missing: 0)
+  expect not may_accept(:open, by_application("billing"), [1, 2, 3], missing: 0)
+  expect not may_accept(
+    each(:abandoned, :rejected, :superseded),
+    by_operator(start_time),
+    [1, 2],
+    missing: 0,
+  )
+}
+
+test "only an operator accepts a suspicious inventory" {
+  expect may_accept(:open, by_application("billing"), [1, 2], missing: 1)
+  expect not may_accept(each(:open, :held), by_application("billing"), [1, 2], missing: 2)
+  expect may_accept(:held, by_operator(start_time), [1, 2], missing: 2)
 }

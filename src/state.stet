@@ -49,6 +49,27 @@ pub State is saved_state.Stored {
 
     proved require kept_owners
 
+    kept_stamps = tx.keeps_rule(
+      "stamps tell whether a link or an inventory came first",
+      safety.stamps_tell_the_order(before, after),
+    )
+
+    proved require kept_stamps
+
+    kept_complete = tx.keeps_rule(
+      "an unfinished inventory is never accepted",
+      safety.only_complete_inventories_count(before, after),
+    )
+
+    proved require kept_complete
+
+    kept_review = tx.keeps_rule(
+      "only an operator accepts a suspicious inventory",
+      safety.suspicious_inventories_wait(before, after, tx),
+    )
+
+    proved require kept_review
+
     kept_contents = tx.keeps_rule(
       "only an operator deletes a file, and only an orphan whose grace period has ended",
       safety.only_approved_purges_delete(before, after, tx),
