@@ -133,10 +133,40 @@ pub fn add_page(
   state.pages.insert((tx.user_id, number, page_number), page)
   inventory.references += references.size
   state.inventories.put(key, inventory)
-  for reference in references { reconcile(edit state, tx, number, reference) }
+  reconcile_all(edit state, tx, number, references)
 }
 
-// This takes effect whether or not the inventory is ever finished, since it can only keep a file.
+// This takes effect whether or not the inventory is ever finished, since it can only keep files.
+fn reconcile_all(edit state: State, tx: Tx, number: Int, references: [Reference]) {
+  claim links.only_confirms(old state, state, tx.user_id)
+  claim if succeeds {
+    every reference in references { is_accounted_for(state, tx.user_id, number, reference) }
+  }
+
+  for at, reference in references {
+    invariant links.only_confirms(old state, state, tx.user_id)
+    invariant every i in 0..at { is_accounted_for(state, tx.user_id, number, references[i]) }
+
+    reconcile(edit state, tx, number, reference)
+  }
+}
+
+// A reference to a file that's stored has a confirmed link, and any other is reported as dangling.
+spec fn is_accounted_for(
+  state: State,
+  application: Text,
+  number: Int,
+  reference: Reference,
+) -> Bool {
+  if state.files.row(reference.file)?.status is none | some(:purged(_)) {
+    state.findings.row(
+      (application, number, Report.dangling.name, reference.record, reference.file)
+    ) is not none
+  } else {
+    links.is_confirmed(state, (application, reference.record, reference.file))
+  }
+}
+
 fn reconcile(edit state: State, tx: Tx, number: Int, reference: Reference) {
   key: LinkKey = (tx.user_id, reference.record, reference.file)
   match state.files.get(reference.file)?.status {
@@ -191,6 +221,8 @@ fn supersede_held(edit state: State, application: Str) {
 fn check_pages(state: State, key: InventoryKey, pages: PageCount) {
   (application, number) = key
   for page in 1..pages + 1 {
+    invariant every earlier in 1..page { state.pages.has((application, number, earlier)) }
+
     if not state.pages.has((application, number, page)) {
       fail error.conflict("Page {page} hasn't arrived.", code: "missing_page")
     }

@@ -2,7 +2,7 @@
 import error
 import server/saved_state { Tx }
 import server/store
-import ./files { LastLink }
+import ./files { File, LastLink }
 import ./inventories
 import ./policy { Grace }
 import ./state { State }
@@ -27,9 +27,34 @@ pub LinkIndexes is store.Indexes<LinkKey, Link> {
   }
 }
 
+// The link is there, with its application's latest number, and its file is attached.
+pub spec fn is_confirmed(state: State, key: LinkKey) -> Bool {
+  state.links.row(key) is some(link)
+    and link.confirmed_during == (state.latest_inventory.row(key.0) else 0)
+    and state.files.row(key.2)?.status is some(:attached)
+}
+
+// All that differs is that some of the application's links are confirmed, and files are attached.
+pub spec fn only_confirms(before: State, after: State, application: Text) -> Bool {
+  (every key: LinkKey {
+    identical(after.links.row(key), before.links.row(key))
+      or (key.0 == application and is_confirmed(after, key))
+  })
+    and every id: Text {
+      identical(after.files.row(id), before.files.row(id))
+        or (before.files.row(id) is some(was)
+          and was.status is not :purged(_)
+          and after.files.row(id) is some(file)
+          and file.status is :attached
+          and file.contents == was.contents)
+    }
+}
+
 // Makes the link, which rescues an orphan, or confirms it if it's already there. Either way, no
 // inventory that has already begun can drop it. Returns whether it's new.
 pub fn attach(edit state: State, tx: Tx, key: LinkKey) -> Bool {
+  claim if succeeds { is_confirmed(state, key) }
+
   (application, _, file_id) = key
   var file = error.found(state.files.get(file_id))
   if file.status is :purged(_) { fail files.gone() }
@@ -56,8 +81,36 @@ pub fn detach(edit state: State, tx: Tx, record: RecordId, file_id: Str, grace: 
   remove(edit state, tx, key, grace, inventory: none)
 }
 
+pub spec fn link_count(state: State, file_id: Text) -> Int {
+  state.links.rows_with(it => it.file, file_id).size()
+}
+
+// The file has just begun its grace period, and still has its contents.
+pub spec fn is_set_aside(before: File?, after: File?, now: Moment) -> Bool {
+  before is some(was)
+    and was.status is :unattached | :attached
+    and after is some(file)
+    and file.contents == was.contents
+    and file.status is :orphan(orphan)
+    and orphan.since == now
+    and now < orphan.grace_ends
+}
+
+// The file has gained no links. It's as it was, unless it has none left and has been set aside.
+pub spec fn follows_removal(before: State, after: State, id: Text, now: Moment) -> Bool {
+  had = link_count(before, id)
+  has = link_count(after, id)
+  0 <= has <= had
+    and ((has == 0 and is_set_aside(before.files.row(id), after.files.row(id), now))
+      or ((has > 0 or had == 0) and identical(after.files.row(id), before.files.row(id))))
+}
+
 // Removes the link, and sets its file aside if that was the last one.
 pub fn remove(edit state: State, tx: Tx, key: LinkKey, grace: Grace, inventory: Int?) {
+  claim state.links.row(key) is none and state.links.differs_only_at(old state.links, key)
+  claim every id: Text { follows_removal(old state, state, id, tx.now) }
+  claim link_count(state, key.2) > 0 or state.files.row(key.2)?.status is some(:orphan(_))
+
   (app, record, file_id) = key
   state.links.remove(key)
   if state.links.count_by(it => it.file, file_id) == 0 {

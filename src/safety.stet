@@ -39,16 +39,17 @@ pub fn links_belong_to_their_application(before: State, after: State, tx: Tx) ->
     is_owner = application == tx.user_id
     if new_link is not none { return is_owner }
     link = old_link else return true
-    (is_owner and may_detach)
-      or is_applying_after(before, after, application, link.confirmed_during)
+    (is_owner and may_detach) or is_applying_after(before, application, link.confirmed_during)
   })
 }
 
-// Whether this change moves on an accepted inventory of the application's with a later number.
-fn is_applying_after(before: State, after: State, application: Str, stamp: Int) -> Bool {
-  not after.inventories.all_changes(before.inventories, ((owner, number), old_inventory, _) => {
-    not (owner == application and number > stamp and old_inventory?.status is some(:applying(_)))
-  })
+// Whether the application has an accepted inventory whose number is above the stamp.
+fn is_applying_after(state: State, application: Str, stamp: Int) -> Bool {
+  state.inventories.all()
+    .under(application)
+    .after((application, stamp))
+    .to_list()
+    .any((((_, number), inventory)) => { number > stamp and inventory.status is :applying(_) })
 }
 
 // A file's row is never removed, and its contents change only when an operator purges an orphan
@@ -117,7 +118,7 @@ pub fn only_complete_inventories_count(before: State, after: State) -> Bool {
 fn has_pages(state: State, key: InventoryKey, pages: Int) -> Bool {
   (application, number) = key
   state.pages.count_under(key) == pages
-    and every page in 0..pages { state.pages.has((application, number, page + 1)) }
+    and every page in 1..=pages { state.pages.has((application, number, page)) }
 }
 
 // An inventory is accepted without an operator only if its recorded counts are within the limit.

@@ -4,7 +4,7 @@ import server/http
 import server/jobs
 import server/saved_state { Tx }
 import ./inventories { InventoryKey }
-import ./links
+import ./links { LinkKey }
 import ./policy { Grace }
 import ./state { database, State }
 
@@ -28,11 +28,81 @@ pub fn drop_batch(edit state: State, tx: Tx, key: InventoryKey, grace: Grace, ba
   :applying(due) = inventory.status else panic("only an inventory that's being applied is due")
   (application, number) = key
   batch = links.unconfirmed(state, application, number).limit(batch_size).keys()
-  for link_key in batch {
-    links.remove(edit state, tx, link_key, grace, number)
-    inventories.report(edit state, number, :dropped, link_key)
-  }
-
+  drop_links(edit state, tx, application, number, batch, grace)
+  for dropped in batch { inventories.report(edit state, number, :dropped, dropped) }
   inventory.status = if batch.size < batch_size { :applied } else { :applying(due + 1ms) }
   state.inventories.put(key, inventory)
+}
+
+fn drop_links(
+  edit state: State,
+  tx: Tx,
+  application: Text,
+  number: Int,
+  keys: [LinkKey],
+  grace: Grace,
+) {
+  claim every other: LinkKey {
+    is_kept_or_dropped(old state, state, other, application, number)
+  }
+
+  claim every id: Text { is_kept_or_set_aside(old state, state, id, tx.now) }
+
+  for key in keys {
+    invariant every other: LinkKey {
+      is_kept_or_dropped(old state, state, other, application, number)
+    }
+
+    invariant every id: Text { is_kept_or_set_aside(old state, state, id, tx.now) }
+
+    link = state.links.get(key) else panic("a link in an index is there")
+    if key.0 != application or link.confirmed_during >= number {
+      panic("the link is one that was missed")
+    }
+
+    spec earlier = state
+    links.remove(edit state, tx, key, grace, number)
+    prove every id: Text { is_kept_or_set_aside(old state, state, id, tx.now) } by {
+      file_step(old state, earlier, state, id, tx.now)
+    }
+
+    prove every other: LinkKey {
+      is_kept_or_dropped(old state, state, other, application, number)
+    } by {
+      prove is_kept_or_dropped(old state, earlier, other, application, number)
+      prove links.follows_removal(earlier, state, other.2, tx.now)
+      cases other == key
+    }
+  }
+}
+
+// The link is as it was. Or else this inventory missed it and it's gone, and its file has another
+// link or is an orphan.
+spec fn is_kept_or_dropped(
+  before: State,
+  after: State,
+  key: LinkKey,
+  application: Text,
+  number: Int,
+) -> Bool {
+  identical(after.links.row(key), before.links.row(key))
+    or (after.links.row(key) is none
+      and key.0 == application
+      and before.links.row(key) is some(link)
+      and link.confirmed_during < number
+      and (links.link_count(after, key.2) > 0
+        or after.files.row(key.2)?.status is some(:orphan(_))))
+}
+
+// The file is as it was, or else it has no links and has just been set aside.
+spec fn is_kept_or_set_aside(before: State, after: State, id: Text, now: Moment) -> Bool {
+  identical(after.files.row(id), before.files.row(id))
+    or (links.is_set_aside(before.files.row(id), after.files.row(id), now)
+      and links.link_count(after, id) == 0)
+}
+
+proof fn file_step(before: State, earlier: State, after: State, id: Text, now: Moment) {
+  require is_kept_or_set_aside(before, earlier, id, now)
+  require links.follows_removal(earlier, after, id, now)
+  claim is_kept_or_set_aside(before, after, id, now)
 }
