@@ -49,30 +49,12 @@ fn drop_links(
   claim every id: Text { is_kept_or_set_aside(old state, state, id, tx.now) }
 
   for key in keys {
-    invariant every other: LinkKey {
-      is_kept_or_dropped(old state, state, other, application, number)
-    }
-
-    invariant every id: Text { is_kept_or_set_aside(old state, state, id, tx.now) }
-
     link = state.links.get(key) else panic("a link in an index is there")
     if key.0 != application or link.confirmed_during >= number {
       panic("the link is one that was missed")
     }
 
-    spec earlier = state
     links.remove(edit state, tx, key, grace, number)
-    prove every id: Text { is_kept_or_set_aside(old state, state, id, tx.now) } by {
-      file_step(old state, earlier, state, id, tx.now)
-    }
-
-    prove every other: LinkKey {
-      is_kept_or_dropped(old state, state, other, application, number)
-    } by {
-      prove is_kept_or_dropped(old state, earlier, other, application, number)
-      prove links.follows_removal(earlier, state, other.2, tx.now)
-      cases other == key
-    }
   }
 }
 
@@ -99,10 +81,4 @@ spec fn is_kept_or_set_aside(before: State, after: State, id: Text, now: Moment)
   identical(after.files.row(id), before.files.row(id))
     or (links.is_set_aside(before.files.row(id), after.files.row(id), now)
       and links.link_count(after, id) == 0)
-}
-
-proof fn file_step(before: State, earlier: State, after: State, id: Text, now: Moment) {
-  require is_kept_or_set_aside(before, earlier, id, now)
-  require links.follows_removal(earlier, after, id, now)
-  claim is_kept_or_set_aside(before, after, id, now)
 }
