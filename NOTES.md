@@ -20,3 +20,31 @@
 5. A file's contents are deleted only by an operator, and only once it has been an orphan for the
    whole grace period.
 6. One application can't make or drop another's links, and one user can't see another's files.
+
+## Other rules
+- An application that knows a file's id can attach it, and can read it for as long as it has a link.
+  Ids can't be guessed.
+- Attaching a file again, or listing it in any page, protects that link from every inventory that
+  has already begun, including one that's held or being applied.
+- A page adopts links and reports dangling references as it arrives, even if its inventory is never
+  finished. So a page that was read before a detach brings that link back until the next inventory.
+- Detaching a file's last link sets it aside at once, with no review.
+- An orphan can still be downloaded by its uploader and by operators. Attaching or listing it rescues
+  it, and it gets a whole new grace period if it's let go again.
+- A change of `GRACE` applies to the files that are set aside from then on. Grace periods go by the
+  machine's clock.
+- A purge deletes a file's contents and keeps its details. Downloading or attaching it gets 410.
+- Only operators are shown which link an orphan lost last, and who purged a file.
+- An application has one open inventory, which never expires. Beginning another abandons it.
+- A page that's sent again with different references gets 409, and the first one stands.
+- An inventory with no pages can be finished, and says that the application has no references.
+- The share that an inventory drops is out of the links that its application had when it began and
+  still has when it finishes. Links that are made meanwhile don't dilute it.
+- A held inventory waits until an operator decides, or until its application finishes a newer one,
+  which supersedes it and is judged afresh.
+- An application that stops sending inventories keeps its links. To retire one, have it send an
+  empty inventory, and approve that.
+- An application's latest 30 inventories are kept with their reports, as is an older one that's
+  still held or being applied.
+- A path can't hold a control character, so a record whose id has one can only be linked and let go
+  by inventories.
