@@ -122,8 +122,16 @@ test "whatever fails, a purge deletes the approved file and no other" {
     (approved, other) = (new_orphan(), new_orphan())  // They have the same contents.
     move_clock(day * 30)
     reply = simulate(() => purge_as("olga", [approved]))
-    if reply.end is :status(200) { expect status_of(approved) == "purged" }
     is_purged = status_of(approved) == "purged"
+    if reply.end is :status(200) {
+      expect is_purged == (reply.int_at("purged.size") == 1)
+
+      // One of the faults sets the clock back, into the grace period.
+      if not is_purged {
+        expect reply.text_at("refused.0.reason") == "in_grace_period"
+      }
+    }
+
     expect client("ann").get("/files/{approved}/contents").status()
       == if is_purged { 410 } else { 200 }
     expect client("ann").get("/files/{other}/contents").body == "abc"
