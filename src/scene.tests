@@ -7,15 +7,15 @@ pub fn token(name: Str) -> Text { "{name}-0123456789abcdef" }
 
 fn tokens(names: [Str]) -> Text { names.map(name => "{name}:{token(name)}").join(",") }
 
-pub fn with_server(scene: fn()) {
-  settings = [
+pub fn token_settings() -> List<Text> {
+  [
     "USER_TOKENS={tokens(["ann", "bo"])}",
     "APP_TOKENS={tokens(["billing", "crm"])}",
     "OPERATOR_TOKENS={tokens(["olga"])}",
   ]
-
-  scenarios.run(main.main, settings: settings, scene)
 }
+
+pub fn with_server(scene: fn()) { scenarios.run(main.main, settings: token_settings(), scene) }
 
 pub fn client(name: Str) -> TestClient {
   as_user(name).with_header("authorization", "Bearer {token(name)}")
