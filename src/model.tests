@@ -6,8 +6,8 @@ import server/attachments
 import server/saved_state { Tx }
 import ./access
 import ./files
-import ./inventories { Reference, References }
-import ./links
+import ./inventories { InventoryKey, Reference, References, Report }
+import ./links { LinkKey }
 import ./policy { Policy }
 import ./reviews { Decision }
 import ./state { State }
@@ -20,6 +20,7 @@ data Use { record: Record, file: FileNumber }
 type Uses = List<Use> where it.size <= 4
 type Page = Int where 1 <= it <= 2
 type Pages = Int where 0 <= it <= 2
+type BatchSize = Int where 1 <= it <= 2
 
 type Step =
   | attach(App, Use)
@@ -29,23 +30,31 @@ type Step =
   | finish(App, Pages)
   | whole_inventory(App, Uses)
   | review(App, Decision)
-  | sweep
+  | batch(App, BatchSize)  // Each of its accepted inventories drops one batch.
+  | sweep                  // Every accepted inventory is applied to its end.
   | hour_passes
   | set_aside(FileNumber)
   | purge(FileNumber)
 
 const grace_hours = 2
 const hold_percent = 50
+const inventories_kept = 30
 
 type Stage = open | abandoned | held | rejected | superseded | applying | applied
+
+data Counts { compared: Int, missing: Int }
 
 data ModelInventory {
   app: App,
   stage: Stage = :open,
   pages: Map<Int, List<Use>> = Map(),
-  had: Set<Use>,          // the links that it began with, while they last
-  unaccounted: Set<Use>,  // those of them that nobody has mentioned since
+  had: Set<Use>,           // the links that it began with, while they last
+  unaccounted: Set<Use>,   // those of them that nobody has mentioned since
+  counts: Counts? = none,  // the sizes of those two when it was finished
   dangling: Set<Use> = Set(),
+  adopted: Set<Use> = Set(),
+  dropped: Set<Use> = Set(),
+  is_discarded: Bool = false,
 }
 
 type Fate = unattached | attached | orphan(since_hour: Int) | purged
@@ -87,6 +96,15 @@ fn Model.begin(edit self, app: App) {
   if @find(app, :open) is some(at) { @inventories[at].stage = :abandoned }
   had = Set.of(@links.filter_map(((owner, use)) => if owner == app { some(use) } else { none }))
   @inventories.push(ModelInventory { app, had, unaccounted: had })
+
+  var newer = @inventories.count(inventory => inventory.app == app)
+  for edit inventory in @inventories {
+    if inventory.app != app { continue }
+    newer -= 1
+    if newer >= inventories_kept and inventory.stage is not :held | :applying {
+      inventory.is_discarded = true
+    }
+  }
 }
 
 fn Model.page(edit self, app: App, page: Int, uses: [Use]) {
@@ -94,7 +112,12 @@ fn Model.page(edit self, app: App, page: Int, uses: [Use]) {
   if @inventories[at].pages.has(page) { return }
   @inventories[at].pages[page] = copy uses
   for use in uses {
-    if not @mention(app, use) { @inventories[at].dangling.add(use) }
+    was_linked = @links.has((app, use))
+    if not @mention(app, use) {
+      @inventories[at].dangling.add(use)
+    } else if not was_linked {
+      @inventories[at].adopted.add(use)
+    }
   }
 }
 
@@ -103,6 +126,7 @@ fn Model.finish(edit self, app: App, pages: Int) {
   if @inventories[at].pages.keys().sorted() != List.filled_by(pages, i => i + 1) { return }
   if @find(app, :held) is some(older) { @inventories[older].stage = :superseded }
   edit inventory = @inventories[at]
+  inventory.counts = Counts { compared: inventory.had.size, missing: inventory.unaccounted.size }
   inventory.stage = if inventory.unaccounted.size * 2 > inventory.had.size {
     :held
   } else {
@@ -110,15 +134,40 @@ fn Model.finish(edit self, app: App, pages: Int) {
   }
 }
 
+fn Model.drop(edit self, at: Int, use: Use) {
+  @inventories[at].dropped.add(use)
+  @let_go(@inventories[at].app, use)
+}
+
 fn Model.sweep(edit self) {
   for at in 0..@inventories.size {
     if @inventories[at].stage != :applying { continue }
-    for use in @inventories[at].unaccounted.keys() { @let_go(@inventories[at].app, use) }
+    for use in @inventories[at].unaccounted.keys() { @drop(at, use) }
     @inventories[at].stage = :applied
   }
 }
 
-fn Model.apply(edit self, step: Step) {
+// The spec doesn't say which links go first. So the model is told which ones each of the real
+// batches took, and expects a full batch of those that were unaccounted for.
+fn Model.batch(edit self, app: App, size: BatchSize, batches: [List<Use>]) {
+  var done = 0
+  for at in 0..@inventories.size {
+    if @inventories[at].app != app or @inventories[at].stage != :applying { continue }
+    taken = batches[done]
+    done += 1
+    expect taken.size == min(size, @inventories[at].unaccounted.size)
+    for use in taken {
+      expect @inventories[at].unaccounted.has(use)
+      @drop(at, use)
+    }
+
+    if taken.size < size { @inventories[at].stage = :applied }
+  }
+
+  expect done == batches.size
+}
+
+fn Model.apply(edit self, step: Step, batches: [List<Use>]) {
   match step {
     :attach(app, use) => _ = @mention(app, use)
     :detach(app, use) => @let_go(app, use)
@@ -133,6 +182,7 @@ fn Model.apply(edit self, step: Step) {
     :review(app, decision) => if @find(app, :held) is some(at) {
       @inventories[at].stage = if decision == :approve { :applying } else { :rejected }
     }
+    :batch(app, size) => @batch(app, size, batches)
     :sweep => @sweep()
     :hour_passes => @hour += 1
     :set_aside(file) => if @fates[file] is :unattached { @fates[file] = :orphan(@hour) }
@@ -142,7 +192,12 @@ fn Model.apply(edit self, step: Step) {
   }
 }
 
-type Real { state: State = State {}, now: Moment = Moment.epoch(), ids: List<Text> = [] }
+type Real {
+  state: State = State {},
+  now: Moment = Moment.epoch(),
+  ids: List<Text> = [],
+  batches: List<List<Use>> = [],  // the links that each batch of the latest `:batch` step dropped
+}
 
 const real_policy = Policy { grace: 1h * grace_hours, hold_percent }
 
@@ -177,6 +232,33 @@ fn Real.as_operator(edit self, change: fn(edit State, Tx) fails error.Error) {
   @change("olga", access.operator_role, change)
 }
 
+fn Real.use_of(self, record: Str, id: Str) -> Use {
+  Use {
+    record: Record.from_name(record) else panic("an unknown record"),
+    file: @ids.find(id) else panic("an unknown file"),
+  }
+}
+
+fn Real.uses(self, keys: [LinkKey]) -> List<Use> {
+  keys.map(((_, record, id)) => @use_of(record, id))
+}
+
+fn Real.reported(self, key: InventoryKey, report: Report) -> Set<Use> {
+  keys = @state.findings.all().under((key.0, key.1, report.name)).keys()
+  Set.of(keys.map(((_, _, _, record, id)) => @use_of(record, id)))
+}
+
+fn Real.is_applying(self, key: InventoryKey) -> Bool {
+  @state.inventories.get(key)?.status is some(:applying(_))
+}
+
+// Returns the links that have gone.
+fn Real.drop_batch(edit self, key: InventoryKey, size: BatchSize) -> List<Use> {
+  had = @state.links.all().keys()
+  @change("", 0, (state, tx) => sweep.drop_batch(edit state, tx, key, real_policy.grace, size))
+  @uses(had.filter(link => not @state.links.has(link)))
+}
+
 fn Real.apply(edit self, step: Step) {
   ids = copy @ids
   match step {
@@ -204,10 +286,16 @@ fn Real.apply(edit self, step: Step) {
     :review(app, decision) => for key in @state.inventories.all().under(app.name).keys() {
       @as_operator((state, tx) => reviews.decide(edit state, tx, key, decision))
     }
-    :sweep => for key in @state.inventories.all().keys() {
-      while @state.inventories.get(key)?.status is some(:applying(_)) {
-        @change("", 0, (state, tx) => sweep.drop_batch(edit state, tx, key, real_policy.grace, 2))
+    :batch(app, size) => {
+      @batches.clear()
+      for key in @state.inventories.all().under(app.name).keys() {
+        if not @is_applying(key) { continue }
+        gone = @drop_batch(key, size)
+        @batches.push(gone)
       }
+    }
+    :sweep => for key in @state.inventories.all().keys() {
+      while @is_applying(key) { _ = @drop_batch(key, 2) }
     }
     :hour_passes => @now += 1h
     :set_aside(file) => @as_operator((state, tx) => {
@@ -221,6 +309,10 @@ fn expect_same(real: Real, model: Model) {
   for at, fate in model.fates {
     file = real.state.files.get(real.ids[at]) else panic("a file's row is gone")
     expect file.status.name == fate.name and (file.contents is none) == (fate is :purged)
+    if fate is :orphan(since_hour) {
+      expect file.status is :orphan(orphan)
+        and orphan.grace_ends == Moment.epoch() + 1h * (since_hour + grace_hours)
+    }
   }
 
   expect real.state.links.size() == model.links.size
@@ -230,20 +322,71 @@ fn expect_same(real: Real, model: Model) {
 
   for app in App.all {
     for at, expected in model.inventories.filter(inventory => inventory.app == app) {
-      expect real.state.inventories.get((app.name, at + 1))?.status.name
-        == some(expected.stage.name)
-      expect real.state.findings.count_under((app.name, at + 1, "dangling"))
-        == expected.dangling.size
+      expect_same_inventory(real, (app.name, at + 1), expected)
     }
+  }
+}
+
+fn expect_same_inventory(real: Real, key: InventoryKey, expected: ModelInventory) {
+  if expected.is_discarded {
+    expect inventories.find(real.state, key) fails error.Error { status: 404, .. }
+    return
+  }
+
+  inventory = inventories.find(real.state, key)
+  expect inventory.status.name == expected.stage.name
+  expect inventory.references == expected.pages.values().sum(uses => uses.size)
+  expect inventory.finish.map(it => Counts { compared: it.compared, missing: it.missing })
+    == expected.counts
+
+  expect real.reported(key, :dangling) == expected.dangling
+  expect real.reported(key, :adopted) == expected.adopted
+  expect real.reported(key, :dropped) == expected.dropped
+  expect Set.of(real.uses(links.unconfirmed(real.state, key.0, key.1).keys()))
+    == expected.unaccounted
+
+  // Whoever approved it by its count is never surprised by more.
+  expect real.reported(key, :dropped).size <= (inventory.finish?.missing else 0)
+}
+
+fn expect_agreement(steps: [Step]) {
+  var real = Real.with_files(), model = Model {}
+  for step in steps {
+    real.apply(step)
+    model.apply(step, real.batches)
+    expect_same(real, model)
   }
 }
 
 // The first steps make sure that every history is long enough to reach a purge.
 test "the store agrees with a plain model" (first: [Step; 60], rest: List<Step>) {
-  var real = Real.with_files(), model = Model {}
-  for step in copy first[..] + rest {
-    real.apply(step)
-    model.apply(step)
-    expect_same(real, model)
+  expect_agreement(copy first[..] + rest)
+}
+
+// Few generated histories have a long sweep, so this one starts with one of six batches.
+test "the store agrees with the model whatever comes between batches" (gaps: [[Step; 3]; 6]) {
+  var steps = List<Step>()
+  for record in Record.all {
+    for file in 0..=2 { steps.push(:attach(:billing, Use { record, file })) }
   }
+
+  steps.push(:whole_inventory(:billing, []))
+  steps.push(:review(:billing, :approve))
+  for gap in gaps {
+    steps.push(:batch(:billing, 1))
+    steps.extend(gap.filter(step => step is not :sweep))
+  }
+
+  steps.push(:sweep)
+  expect_agreement(steps)
+}
+
+test "the store agrees with the model on which old inventories are discarded" {
+  first_steps: List<Step> = [
+    :attach(:billing, Use { record: :first, file: 0 }),
+    :whole_inventory(:billing, []),
+    each(Step.hour_passes, :review(:billing, :approve), :review(:billing, :reject)),
+  ]
+
+  expect_agreement(first_steps + List.filled(inventories_kept + 1, Step.begin(:billing)))
 }
