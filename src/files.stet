@@ -5,6 +5,7 @@ import server/attachments
 import server/saved_state { Tx }
 import server/store
 import ./access
+import ./links
 import ./policy { Grace }
 import ./state { State }
 
@@ -88,7 +89,7 @@ pub fn set_aside_unattached(edit state: State, tx: Tx, id: Str, grace: Grace) {
     )
   }
 
-  if state.links.count_by(it => it.file, id) > 0 { panic("an unattached file has no links") }
+  if links.has_links(state, id) { panic("an unattached file has no links") }
   set_aside(edit state, tx, id, grace, last_link: none)
 }
 
@@ -106,10 +107,14 @@ fn purge_refusal(status: Status, now: Moment) -> PurgeRefusal? {
 
 spec fn is_same_or_purged(before: State, after: State, id: Text, now: Moment) -> Bool {
   identical(after.files.row(id), before.files.row(id))
-    or (before.files.row(id)?.status is some(:orphan(orphan))
+    or (before.files.row(id) is some(was)
+      and was.status is :orphan(orphan)
       and orphan.grace_ends <= now
-      and before.links.count_by(it => it.file, id) == 0
-      and after.files.row(id)?.status is some(:purged(_)))
+      and not links.is_linked(before, id)
+      and after.files.row(id) is some(file)
+      and file.status is :purged(_)
+      and file.contents is none
+      and file.uploaded_by == was.uploaded_by)
 }
 
 pub data Refused { file: Text, reason: PurgeRefusal }
@@ -132,7 +137,7 @@ pub fn purge(edit state: State, tx: Tx, ids: [Text]) -> PurgeOutcome {
       continue
     }
 
-    if state.links.count_by(it => it.file, id) > 0 { panic("an orphan has no links") }
+    if links.has_links(state, id) { panic("an orphan has no links") }
     file.status = :purged(Purge { at: tx.now, by: tx.user_id })
     file.contents = none
     state.files.put(id, file)

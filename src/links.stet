@@ -46,7 +46,9 @@ pub spec fn only_confirms(before: State, after: State, application: Text) -> Boo
           and was.status is not :purged(_)
           and after.files.row(id) is some(file)
           and file.status is :attached
-          and file.contents == was.contents)
+          and file.contents == was.contents
+          and file.uploaded_by == was.uploaded_by
+          and is_linked(after, id))
     }
 }
 
@@ -81,8 +83,15 @@ pub fn detach(edit state: State, tx: Tx, record: RecordId, file_id: Str, grace: 
   remove(edit state, tx, key, grace, inventory: none)
 }
 
-pub spec fn link_count(state: State, file_id: Text) -> Int {
-  state.links.rows_with(it => it.file, file_id).size()
+// This looks at the links themselves, so a claim that uses it doesn't rely on their index.
+pub spec fn is_linked(state: State, file_id: Text) -> Bool {
+  any key: LinkKey { key.2 == file_id and state.links.row(key) is not none }
+}
+
+pub fn has_links(state: State, file_id: Text) -> Bool {
+  claim result == is_linked(state, file_id)
+
+  state.links.count_by(it => it.file, file_id) > 0
 }
 
 // The file has just begun its grace period, and still has its contents.
@@ -91,29 +100,32 @@ pub spec fn is_set_aside(before: File?, after: File?, now: Moment) -> Bool {
     and was.status is :unattached | :attached
     and after is some(file)
     and file.contents == was.contents
+    and file.uploaded_by == was.uploaded_by
     and file.status is :orphan(orphan)
     and orphan.since == now
     and now < orphan.grace_ends
 }
 
-// The file has gained no links. It's as it was, unless it has none left and has been set aside.
+// The file is as it was, unless it has lost its last link and has been set aside.
 pub spec fn follows_removal(before: State, after: State, id: Text, now: Moment) -> Bool {
-  had = link_count(before, id)
-  has = link_count(after, id)
-  0 <= has <= had
-    and ((has == 0 and is_set_aside(before.files.row(id), after.files.row(id), now))
-      or ((has > 0 or had == 0) and identical(after.files.row(id), before.files.row(id))))
+  if is_linked(before, id) and not is_linked(after, id) {
+    is_set_aside(before.files.row(id), after.files.row(id), now)
+  } else {
+    identical(after.files.row(id), before.files.row(id))
+  }
 }
 
 // Removes the link, and sets its file aside if that was the last one.
 pub fn remove(edit state: State, tx: Tx, key: LinkKey, grace: Grace, inventory: Int?) {
+  proved require state.links.row(key) is not none
+
   claim state.links.row(key) is none and state.links.differs_only_at(old state.links, key)
   claim every id: Text { follows_removal(old state, state, id, tx.now) }
-  claim link_count(state, key.2) > 0 or state.files.row(key.2)?.status is some(:orphan(_))
+  claim is_linked(state, key.2) or state.files.row(key.2)?.status is some(:orphan(_))
 
   (app, record, file_id) = key
   state.links.remove(key)
-  if state.links.count_by(it => it.file, file_id) == 0 {
+  if not has_links(state, file_id) {
     files.set_aside(edit state, tx, file_id, grace, LastLink { app, record, inventory })
   }
 }

@@ -4,16 +4,21 @@
 import server/saved_state { Tx }
 import ./access { operator_role }
 import ./inventories { InventoryKey }
+import ./links
 import ./state { State }
 
-fn link_count(state: State, file_id: Str) -> Int { state.links.count_by(it => it.file, file_id) }
+fn has_links(state: State, file_id: Text) -> Bool {
+  claim result == links.is_linked(state, file_id)
+
+  state.links.count_by(it => it.file, file_id) > 0
+}
 
 // A file can't stop being attached while it has a link, and a link can't be made without attaching
 // its file.
 pub fn linked_files_stay_attached(before: State, after: State) -> Bool {
   files_are_right = after.files.all_changes(before.files, (id, old_file, new_file) => {
     is_new_upload = old_file is none and new_file?.status is some(:unattached)
-    is_new_upload or new_file?.status is some(:attached) or link_count(after, id) == 0
+    is_new_upload or new_file?.status is some(:attached) or not has_links(after, id)
   })
 
   files_are_right and after.links.all_changes(before.links, ((_, _, id), _, new_link) => {
@@ -24,9 +29,22 @@ pub fn linked_files_stay_attached(before: State, after: State) -> Bool {
 // A file that loses its last link is set aside in the same change.
 pub fn abandoned_files_are_set_aside(before: State, after: State) -> Bool {
   after.links.all_changes(before.links, ((_, _, id), _, new_link) => {
-    new_link is not none
-      or link_count(after, id) > 0
-      or after.files.get(id)?.status is some(:orphan(_))
+    new_link is not none or has_links(after, id) or after.files.get(id)?.status is some(:orphan(_))
+  })
+}
+
+// A file without a link could otherwise be left attached or unattached, and never be set aside, or
+// be set aside though nobody had let go of it.
+pub fn statuses_have_a_cause(before: State, after: State, tx: Tx) -> Bool {
+  after.files.all_changes(before.files, (id, old_file, new_file) => {
+    file = new_file else return true
+    match (old_file?.status, file.status) {
+      (_, :attached) => has_links(after, id)
+      (none | some(:unattached), :unattached) | (some(:orphan(_)), :orphan(_)) => true
+      (_, :unattached) => false
+      (_, :orphan(_)) => has_links(before, id) or tx.role == operator_role
+      (_, :purged(_)) => old_file?.status is some(:orphan(_) | :purged(_))
+    }
   })
 }
 
@@ -61,6 +79,25 @@ pub fn only_approved_purges_delete(before: State, after: State, tx: Tx) -> Bool 
     is_purged_now = file.status is :purged(_) and was.status is not :purged(_)
     if file.contents == was.contents and not is_purged_now { return true }
     tx.role == operator_role and was.status is :orphan(orphan) and orphan.grace_ends <= tx.now
+  })
+}
+
+// A purged file never changes again. A file gets its contents when it's uploaded, and loses them
+// exactly when it's purged.
+pub fn purges_are_final(before: State, after: State) -> Bool {
+  after.files.all_changes(before.files, (_, old_file, new_file) => {
+    file = new_file else return false
+    was = old_file else return file.contents is not none
+    if was.status is :purged(_) { return false }
+    if file.status is :purged(_) { file.contents is none } else { file.contents == was.contents }
+  })
+}
+
+// A user may see the files that are in their name, so that's never anyone's but the uploader's.
+pub fn files_keep_their_uploader(before: State, after: State, tx: Tx) -> Bool {
+  after.files.all_changes(before.files, (_, old_file, new_file) => {
+    file = new_file else return true
+    file.uploaded_by == (old_file?.uploaded_by else tx.user_id)
   })
 }
 

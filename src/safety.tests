@@ -116,6 +116,65 @@ test "only an operator deletes a file, and only an orphan whose grace period has
   expect not is_allowed(orphaned_until(end), by_operator(end), state => state.files.remove("f"))
 }
 
+test "a file is attached only by a link, and never becomes a new upload again" {
+  before = each(linked_by([]), orphaned_until(start_time + 1h))
+  expect is_allowed(before, by_application("crm"), state => attach_file(edit state, "crm"))
+  expect not is_allowed(
+    before,
+    by_application("crm"),
+    state => state.files.put("f", file_with(:attached)),
+  )
+  expect not is_allowed(
+    orphaned_until(start_time + 1h),
+    by_operator(start_time),
+    state => state.files.put("f", file_with(:unattached)),
+  )
+}
+
+fn attach_file(edit state: State, application: Str) {
+  _ = state.files.update("f", file => { file.status = :attached })
+  state.links.put(key_of(application), any_link())
+}
+
+fn set_file_aside(edit state: State) {
+  state.files.put("f", file_with(orphan_until(start_time + 1h)))
+}
+
+test "only an operator sets aside a file that was never linked" {
+  expect is_allowed(linked_by([]), by_operator(start_time), set_file_aside)
+  expect not is_allowed(linked_by([]), each(by_job(), by_application("crm")), set_file_aside)
+}
+
+test "a purged file stays purged" {
+  var before = State {}
+  purge_file(edit before)
+  expect not is_allowed(before, by_application("crm"), state => attach_file(edit state, "crm"))
+  expect not is_allowed(before, by_operator(start_time), state => {
+    _ = state.files.update("f", file => { file.status = orphan_until(start_time + 1h) })
+  })
+}
+
+test "a file loses its contents exactly when it's purged" {
+  before = orphaned_until(start_time)
+  purged = file_with(:purged(Purge { at: start_time, by: "olga" }))
+  expect not is_allowed(before, by_operator(start_time), state => state.files.put("f", purged))
+  expect not is_allowed(before, by_operator(start_time), state => {
+    _ = state.files.update("f", file => { file.contents = none })
+  })
+}
+
+test "a file is always in its uploader's name" {
+  for name in ["ann", "bo"] {
+    expect (name == "ann") == is_allowed(State {}, saved_state.fake_tx(name, start_time), state => {
+      state.files.put("f", file_with(:unattached))
+    })
+  }
+
+  expect not is_allowed(linked_by([]), saved_state.fake_tx("bo", start_time), state => {
+    _ = state.files.update("f", file => { file.uploaded_by = "bo" })
+  })
+}
+
 test "a grace period is never cut short" {
   before = each(orphaned_until(start_time + 1h), linked_by([]))
   expect not is_allowed(before, by_operator(start_time), state => {

@@ -42,6 +42,13 @@ pub State is saved_state.Stored {
 
     proved require kept_set_aside
 
+    kept_causes = tx.keeps_rule(
+      "only a link attaches a file, and only its loss or an operator sets one aside",
+      safety.statuses_have_a_cause(before, after, tx),
+    )
+
+    proved require kept_causes
+
     kept_owners = tx.keeps_rule(
       "a link is changed only by its application, or by an accepted inventory that missed it",
       safety.links_belong_to_their_application(before, after, tx),
@@ -76,6 +83,20 @@ pub State is saved_state.Stored {
     )
 
     proved require kept_contents
+
+    kept_purges = tx.keeps_rule(
+      "a purge deletes the contents, and is never undone",
+      safety.purges_are_final(before, after),
+    )
+
+    proved require kept_purges
+
+    kept_uploaders = tx.keeps_rule(
+      "a file is always in its uploader's name",
+      safety.files_keep_their_uploader(before, after, tx),
+    )
+
+    proved require kept_uploaders
 
     kept_grace = tx.keeps_rule(
       "a grace period is never cut short",

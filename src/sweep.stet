@@ -72,13 +72,13 @@ spec fn is_kept_or_dropped(
       and key.0 == application
       and before.links.row(key) is some(link)
       and link.confirmed_during < number
-      and (links.link_count(after, key.2) > 0
-        or after.files.row(key.2)?.status is some(:orphan(_))))
+      and (links.is_linked(after, key.2) or after.files.row(key.2)?.status is some(:orphan(_))))
 }
 
 // The file is as it was, or else it has no links and has just been set aside.
 spec fn is_kept_or_set_aside(before: State, after: State, id: Text, now: Moment) -> Bool {
   identical(after.files.row(id), before.files.row(id))
     or (links.is_set_aside(before.files.row(id), after.files.row(id), now)
-      and links.link_count(after, id) == 0)
+      and links.is_linked(before, id)
+      and not links.is_linked(after, id))
 }
