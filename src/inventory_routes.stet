@@ -86,9 +86,8 @@ fn add_page(
 data Ending is Json { pages: PageCount }
 
 fn finish(application: Application, request: Request, number: Int, ending: Ending) -> Response {
-  chosen_policy = policy.current()
   database.write(request, application.caller, (state, tx) => {
-    inventories.finish(edit state, tx, number, ending.pages, chosen_policy)
+    inventories.finish(edit state, tx, number, ending.pages, policy.current())
     respond(200, state, (tx.user_id, number))
   })
 }

@@ -38,9 +38,8 @@ fn attach(application: Application, request: Request, record: WithSlashes, id: S
 
 fn detach(application: Application, request: Request, record: WithSlashes, id: Str) -> Response {
   checked_record = record_id(record)
-  grace = policy.current().grace
   database.write(request, application.caller, (state, tx) => {
-    links.detach(edit state, tx, checked_record, id, grace)
+    links.detach(edit state, tx, checked_record, id, policy.current().grace)
     http.empty(204)
   })
 }

@@ -95,7 +95,7 @@ pub fn has_links(state: State, file_id: Text) -> Bool {
 }
 
 // The file has just begun its grace period, and still has its contents.
-pub spec fn is_set_aside(before: File?, after: File?, now: Moment) -> Bool {
+pub spec fn is_set_aside(before: File?, after: File?, now: Moment, grace: Grace) -> Bool {
   before is some(was)
     and was.status is :unattached | :attached
     and after is some(file)
@@ -104,12 +104,19 @@ pub spec fn is_set_aside(before: File?, after: File?, now: Moment) -> Bool {
     and file.status is :orphan(orphan)
     and orphan.since == now
     and now < orphan.grace_ends
+    and orphan.grace_ends == now + grace
 }
 
 // The file is as it was, unless it has lost its last link and has been set aside.
-pub spec fn follows_removal(before: State, after: State, id: Text, now: Moment) -> Bool {
+pub spec fn follows_removal(
+  before: State,
+  after: State,
+  id: Text,
+  now: Moment,
+  grace: Grace,
+) -> Bool {
   if is_linked(before, id) and not is_linked(after, id) {
-    is_set_aside(before.files.row(id), after.files.row(id), now)
+    is_set_aside(before.files.row(id), after.files.row(id), now, grace)
   } else {
     identical(after.files.row(id), before.files.row(id))
   }
@@ -120,7 +127,7 @@ pub fn remove(edit state: State, tx: Tx, key: LinkKey, grace: Grace, inventory: 
   proved require state.links.row(key) is not none
 
   claim state.links.row(key) is none and state.links.differs_only_at(old state.links, key)
-  claim every id: Text { follows_removal(old state, state, id, tx.now) }
+  claim every id: Text { follows_removal(old state, state, id, tx.now, grace) }
   claim is_linked(state, key.2) or state.files.row(key.2)?.status is some(:orphan(_))
 
   (app, record, file_id) = key

@@ -2,6 +2,7 @@
 // them after each step. The model has no stamps: each of its inventories copies the application's
 // links when it begins, and crosses them off.
 import error
+import settings
 import server/attachments
 import server/saved_state { Tx }
 import ./access
@@ -200,6 +201,8 @@ type Real {
 }
 
 const real_policy = Policy { grace: 1h * grace_hours, hold_percent }
+
+with settings.Given = settings.give(real_policy)
 
 // Makes a change as the store would: a refusal saves nothing, and the rules are run on the rest.
 fn Real.change(edit self, who: Str, role: Int, change: fn(edit State, Tx) fails error.Error) {

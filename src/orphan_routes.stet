@@ -25,9 +25,8 @@ fn list_unattached(_: Operator, request: Request, wanted: Wanted) -> Listing<Fil
 }
 
 fn set_aside(operator: Operator, request: Request, id: Str) -> Response {
-  grace = policy.current().grace
   database.write(request, operator.caller, (state, tx) => {
-    files.set_aside_unattached(edit state, tx, id, grace)
+    files.set_aside_unattached(edit state, tx, id, policy.current().grace)
     http.json_of(200, operator_view(id, error.found(state.files.get(id))))
   })
 }

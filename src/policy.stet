@@ -21,7 +21,8 @@ pub fn Policy.from_settings() -> Policy {
   Policy { grace: given_grace, hold_percent }
 }
 
-// The policy that main read.
+// The policy that main read. Call this inside a change, so that a proof knows that the change and
+// the store's rules have the same one.
 pub fn current() -> Policy {
   given = settings.Given<Policy>.get()
   Policy { grace: given.grace, hold_percent: given.hold_percent }

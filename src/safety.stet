@@ -5,6 +5,7 @@ import server/saved_state { Tx }
 import ./access { operator_role }
 import ./inventories { InventoryKey }
 import ./links
+import ./policy { Policy }
 import ./state { State }
 
 fn has_links(state: State, file_id: Text) -> Bool {
@@ -101,12 +102,15 @@ pub fn files_keep_their_uploader(before: State, after: State, tx: Tx) -> Bool {
   })
 }
 
-// A grace period starts when its file is set aside, and is never cut short.
-pub fn grace_periods_run_in_full(before: State, after: State, tx: Tx) -> Bool {
+// A grace period starts when its file is set aside, is as long as the policy says, and is never
+// cut short.
+pub fn grace_periods_run_in_full(before: State, after: State, tx: Tx, policy: Policy) -> Bool {
   after.files.all_changes(before.files, (_, old_file, new_file) => {
     some(:orphan(orphan)) = new_file?.status else return true
     if old_file?.status is some(:orphan(was)) { return was.grace_ends <= orphan.grace_ends }
-    orphan.since == tx.now and tx.now < orphan.grace_ends
+    orphan.since == tx.now
+      and tx.now < orphan.grace_ends
+      and orphan.grace_ends == tx.now + policy.grace
   })
 }
 
@@ -158,8 +162,9 @@ fn has_pages(state: State, key: InventoryKey, pages: Int) -> Bool {
     and every page in 1..=pages { state.pages.has((application, number, page)) }
 }
 
-// An inventory is accepted without an operator only if its recorded counts are within the limit.
-pub fn suspicious_inventories_wait(before: State, after: State, tx: Tx) -> Bool {
+// An inventory is accepted without an operator only if its recorded counts are within the
+// policy's limit.
+pub fn suspicious_inventories_wait(before: State, after: State, tx: Tx, policy: Policy) -> Bool {
   after.inventories.all_changes(before.inventories, (_, old_inventory, new_inventory) => {
     inventory = new_inventory else return true
     if inventory.status is not :applying(_) or old_inventory?.status is some(:applying(_)) {
@@ -168,6 +173,6 @@ pub fn suspicious_inventories_wait(before: State, after: State, tx: Tx) -> Bool 
 
     if old_inventory?.status is some(:held) { return tx.role == operator_role }
     inventory.finish is some(finish)
-      and i128(finish.missing) * 100 <= i128(finish.compared) * i128(finish.hold_percent)
+      and i128(finish.missing) * 100 <= i128(finish.compared) * i128(policy.hold_percent)
   })
 }

@@ -1,5 +1,6 @@
 // These tests break each rule on purpose. The routes never do, so nothing else would notice if a
 // rule were weakened or removed.
+import settings
 import server/attachments
 import server/saved_state
 import ./access { application_role }
@@ -8,6 +9,8 @@ import ./inventories { Finish, Inventory, Page }
 import ./links { Link, LinkKey }
 
 const start_time = Moment.epoch()
+
+with settings.Given = settings.give(Policy { grace: 1h, hold_percent: 10 })
 
 fn file_with(status: Status) -> File {
   File {
@@ -182,6 +185,13 @@ test "a grace period is never cut short" {
   })
 }
 
+test "a grace period is as long as the policy says" {
+  grace = each(1ms, 1h - 1ms, 1h, 1h + 1ms)
+  expect (grace == 1h) == is_allowed(linked_by([]), by_operator(start_time), state => {
+    state.files.put("f", file_with(orphan_until(start_time + grace)))
+  })
+}
+
 // Billing and the CRM have linked the file, and billing's link was last confirmed during its
 // inventory `stamp`. Its inventory 2 has this status.
 fn with_inventory(status: inventories.Status, stamp: Int = 1) -> State {
@@ -228,13 +238,19 @@ test "stamps tell whether a link or an inventory came first" {
 
 // Returns whether an inventory that has these pages can be accepted as one of two pages, which
 // misses this many of 10 links.
-fn may_accept(status: inventories.Status, take tx: Tx, pages: [Int], missing: Int) -> Bool {
+fn may_accept(
+  status: inventories.Status,
+  take tx: Tx,
+  pages: [Int],
+  missing: Int,
+  hold_percent: Int = 10,
+) -> Bool {
   var before = with_inventory(status)
   for page in pages {
     before.pages.put(("billing", 2, page), Page { sha256: [0; 32] })
   }
 
-  finish = Finish { at: start_time, pages: 2, compared: 10, missing, hold_percent: 10 }
+  finish = Finish { at: start_time, pages: 2, compared: 10, missing, hold_percent }
   is_allowed(before, tx, state => {
     state.inventories.put(("billing", 2), Inventory {
       begun_at: start_time,
@@ -261,4 +277,8 @@ test "only an operator accepts a suspicious inventory" {
   expect may_accept(:open, by_application("billing"), [1, 2], missing: 1)
   expect not may_accept(each(:open, :held), by_application("billing"), [1, 2], missing: 2)
   expect may_accept(:held, by_operator(start_time), [1, 2], missing: 2)
+}
+
+test "an inventory can't choose its own limit" {
+  expect not may_accept(:open, by_application("billing"), [1, 2], missing: 2, hold_percent: 50)
 }

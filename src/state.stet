@@ -6,6 +6,7 @@ import ./inventories {
   Finding, FindingKey, Inventory, InventoryIndexes, InventoryKey, Page, PageKey,
 }
 import ./links { Link, LinkIndexes, LinkKey }
+import ./policy
 import ./safety
 
 pub type State {
@@ -72,7 +73,7 @@ pub State is saved_state.Stored {
 
     kept_review = tx.keeps_rule(
       "only an operator accepts a suspicious inventory",
-      safety.suspicious_inventories_wait(before, after, tx),
+      safety.suspicious_inventories_wait(before, after, tx, policy.current()),
     )
 
     proved require kept_review
@@ -99,8 +100,8 @@ pub State is saved_state.Stored {
     proved require kept_uploaders
 
     kept_grace = tx.keeps_rule(
-      "a grace period is never cut short",
-      safety.grace_periods_run_in_full(before, after, tx),
+      "a grace period is as long as GRACE, and is never cut short",
+      safety.grace_periods_run_in_full(before, after, tx, policy.current()),
     )
 
     proved require kept_grace

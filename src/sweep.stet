@@ -12,11 +12,12 @@ const links_per_change = 1_000
 
 pub fn add_job(edit router: http.Router<Text>) {
   router.background(() => {
-    grace = policy.current().grace
     jobs.when_due(
       database,
       state => state.inventories.times(it => it.next_batch),
-      (state, tx, key) => { drop_batch(edit state, tx, key, grace, links_per_change) },
+      (state, tx, key) => {
+        drop_batch(edit state, tx, key, policy.current().grace, links_per_change)
+      },
     )
   })
 }
@@ -46,7 +47,7 @@ fn drop_links(
     is_kept_or_dropped(old state, state, other, application, number)
   }
 
-  claim every id: Text { is_kept_or_set_aside(old state, state, id, tx.now) }
+  claim every id: Text { is_kept_or_set_aside(old state, state, id, tx.now, grace) }
 
   for key in keys {
     link = state.links.get(key) else panic("a link in an index is there")
@@ -76,9 +77,15 @@ spec fn is_kept_or_dropped(
 }
 
 // The file is as it was, or else it has no links and has just been set aside.
-spec fn is_kept_or_set_aside(before: State, after: State, id: Text, now: Moment) -> Bool {
+spec fn is_kept_or_set_aside(
+  before: State,
+  after: State,
+  id: Text,
+  now: Moment,
+  grace: Grace,
+) -> Bool {
   identical(after.files.row(id), before.files.row(id))
-    or (links.is_set_aside(before.files.row(id), after.files.row(id), now)
+    or (links.is_set_aside(before.files.row(id), after.files.row(id), now, grace)
       and links.is_linked(before, id)
       and not links.is_linked(after, id))
 }
