@@ -8,7 +8,7 @@ import json { Json }
 import sha256
 import server/saved_state { Tx }
 import server/store
-import ./links { LinkKey, RecordId }
+import ./links { LinkKey, RecordId, Tally }
 import ./policy { Policy }
 import ./retention
 import ./state { State }
@@ -111,6 +111,7 @@ fn find_open(state: State, key: InventoryKey) -> Inventory {
 
   (application, number) = key
   if number != latest_number(state, application) { panic("only the latest inventory is open") }
+  if inventory.finish is not none { panic("an open inventory has never been finished") }
   inventory
 }
 
@@ -199,8 +200,7 @@ pub fn finish(edit state: State, tx: Tx, number: Int, pages: PageCount, policy: 
   check_pages(state, key, pages)
   supersede_held(edit state, tx.user_id)
 
-  missing = links.unconfirmed(state, tx.user_id, number).count()
-  compared = links.count_older(state, tx.user_id, number)
+  Tally { compared, missing } = links.tally(state, tx.user_id, number)
   inventory.finish = Finish {
     at: tx.now,
     pages,

@@ -16,14 +16,15 @@ pub type LinkKey = (Text, Text, Text)  // the application, its record and the fi
 // `confirmed_during` is that number when the link was last attached or listed.
 pub data Link { attached_at: Moment, made_during: Int, confirmed_during: Int }
 
-pub type Stamp = (Text, Int, Int)  // the application, `confirmed_during` and `made_during`
+// The application, `confirmed_during`, and whether the link was also made then.
+pub type Stamp = (Text, Int, Bool)
 pub data LinkIndexes { file: store.Index<Text>, stamp: store.Index<Stamp> }
 
 pub LinkIndexes is store.Indexes<LinkKey, Link> {
   fn add_keys(edit self, key: LinkKey, link: Link) {
     (application, _, file_id) = key
     @file.add(file_id)
-    @stamp.add((application, link.confirmed_during, link.made_during))
+    @stamp.add((application, link.confirmed_during, link.made_during == link.confirmed_during))
   }
 }
 
@@ -38,7 +39,10 @@ pub spec fn is_confirmed(state: State, key: LinkKey) -> Bool {
 pub spec fn only_confirms(before: State, after: State, application: Text) -> Bool {
   (every key: LinkKey {
     identical(after.links.row(key), before.links.row(key))
-      or (key.0 == application and is_confirmed(after, key))
+      or (key.0 == application
+        and is_confirmed(after, key)
+        and after.links.row(key)?.made_during
+          == some(before.links.row(key)?.made_during else after.latest_inventory.row(key.0) else 0))
   })
     and every id: Text {
       identical(after.files.row(id), before.files.row(id))
@@ -144,11 +148,15 @@ pub fn unconfirmed(state: State, application: Str, number: Int) -> Walk {
   state.links.all_by(it => it.stamp).under(application).before((application, number))
 }
 
-// Counts the links that are left of those that the application had when its latest inventory began.
-pub fn count_older(state: State, application: Str, latest: Int) -> Size {
-  state.links
-    .all_by(it => it.stamp)
-    .under(application)
-    .before((application, latest, latest))
-    .count()
+// `compared` counts the links that are left of those that an application had when its latest
+// inventory began, and `missing` those of them that haven't been attached or listed since.
+pub data Tally { compared: Size, missing: Size }
+
+// A proof knows what the count of one index key means, but not that of a range such as
+// `unconfirmed`. So this takes away the links that have the latest stamp.
+pub fn tally(state: State, application: Str, latest: Int) -> Tally {
+  total = state.links.all().under(application).count()
+  compared = total - state.links.count_by(it => it.stamp, (application, latest, true))
+  missing = compared - state.links.count_by(it => it.stamp, (application, latest, false))
+  Tally { compared, missing }
 }

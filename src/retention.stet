@@ -3,7 +3,7 @@
 import server/http
 import server/jobs
 import server/saved_state { Tx }
-import ./inventories { InventoryKey }
+import ./inventories { Inventory, InventoryKey }
 import ./state { database, State }
 
 const inventories_kept = 30
@@ -18,16 +18,30 @@ pub fn add_job(edit router: http.Router<Text>) {
 // Hides the application's old inventories at once, and leaves their rows for the job to remove.
 // One that's held or being applied stays until a later call.
 pub fn expire_old(edit state: State, tx: Tx, application: Str, latest: Int) {
+  claim every other: InventoryKey { is_same_or_expired(old state, state, other) }
+
   for key in state.inventories.all()
       .under(application)
       .through((application, latest - inventories_kept))
       .keys() {
+    invariant every other: InventoryKey { is_same_or_expired(old state, state, other) }
+
     _ = state.inventories.update(key, inventory => {
       if inventory.status is :abandoned | :rejected | :superseded | :applied {
         inventory.discard_at = inventory.discard_at else tx.now
       }
     })
   }
+}
+
+// The inventory is as it was, or else it had ended and all that differs is that it's hidden.
+spec fn is_same_or_expired(before: State, after: State, key: InventoryKey) -> Bool {
+  identical(after.inventories.row(key), before.inventories.row(key))
+    or (before.inventories.row(key) is some(was)
+      and was.status is :abandoned | :rejected | :superseded | :applied
+      and after.inventories.row(key) is some(inventory)
+      and inventory.discard_at is not none
+      and inventory == Inventory { ..was, discard_at: inventory.discard_at })
 }
 
 fn discard_batch(edit state: State, edit _tx: Tx, key: InventoryKey) {

@@ -3,7 +3,7 @@
 // routes use, so that one slip can't change both.
 import server/saved_state { Tx }
 import ./access { operator_role }
-import ./inventories { InventoryKey }
+import ./inventories { Finish, InventoryKey }
 import ./links
 import ./policy { Policy }
 import ./state { State }
@@ -119,10 +119,14 @@ fn latest(state: State, application: Str) -> Int { state.latest_inventory.get(ap
 // A link is stamped with its application's latest number, and a new inventory's number is higher
 // than any before it. So an inventory whose number is above a link's stamp began after that stamp.
 pub fn stamps_tell_the_order(before: State, after: State) -> Bool {
-  links_are_stamped = after.links.all_changes(before.links, ((application, _, _), _, new_link) => {
-    link = new_link else return true
-    link.confirmed_during == latest(after, application)
-  })
+  links_are_stamped = after.links.all_changes(
+    before.links,
+    ((application, _, _), old_link, new_link) => {
+      link = new_link else return true
+      link.confirmed_during == latest(after, application)
+        and link.made_during == (old_link?.made_during else link.confirmed_during)
+    },
+  )
 
   numbers_rise = after.latest_inventory.all_changes(
     before.latest_inventory,
@@ -160,6 +164,29 @@ fn has_pages(state: State, key: InventoryKey, pages: Int) -> Bool {
   (application, number) = key
   state.pages.count_under(key) == pages
     and every page in 1..=pages { state.pages.has((application, number, page)) }
+}
+
+// An inventory's counts are taken from the links as it's finished, and never change after that. So
+// what an operator approves is what was counted.
+pub fn counts_come_from_the_links(before: State, after: State, policy: Policy) -> Bool {
+  after.inventories.all_changes(
+    before.inventories,
+    ((application, number), old_inventory, new_inventory) => {
+      inventory = new_inventory else return true
+      if old_inventory?.finish is not none { return inventory.finish == old_inventory?.finish }
+      finish = inventory.finish else return true
+      number == latest(after, application)
+        and finish.hold_percent == policy.hold_percent
+        and has_true_counts(after, application, number, finish)
+    },
+  )
+}
+
+fn has_true_counts(state: State, application: Text, number: Int, finish: Finish) -> Bool {
+  total = state.links.all().under(application).count()
+  made = state.links.count_by(it => it.stamp, (application, number, true))
+  confirmed = state.links.count_by(it => it.stamp, (application, number, false))
+  finish.compared == total - made and finish.missing == total - made - confirmed
 }
 
 // An inventory is accepted without an operator only if its recorded counts are within the

@@ -220,9 +220,20 @@ test "an inventory drops a link only once it's accepted, and only an older one o
 test "stamps tell whether a link or an inventory came first" {
   before = with_inventory(:open)
   for stamp in 0..=3 {
-    link = Link { ..any_link(), confirmed_during: stamp }
+    link = Link { ..any_link(), made_during: stamp, confirmed_during: stamp }
     expect (stamp == 2) == is_allowed(before, by_application("billing"), state => {
       state.links.put(("billing", "other", "f"), link)
+    })
+
+    // A new link can't pass for an old one, which would dilute the share that's missing, nor an old
+    // one for a new one.
+    confirmed = Link { ..link, confirmed_during: 2 }
+    expect (stamp == 2) == is_allowed(before, by_application("billing"), state => {
+      state.links.put(("billing", "other", "f"), confirmed)
+    })
+
+    expect (stamp == 0) == is_allowed(before, by_application("billing"), state => {
+      state.links.put(key_of("billing"), confirmed)
     })
   }
 
@@ -236,27 +247,35 @@ test "stamps tell whether a link or an inventory came first" {
   })
 }
 
-// Returns whether an inventory that has these pages can be accepted as one of two pages, which
-// misses this many of 10 links.
-fn may_accept(
-  status: inventories.Status,
-  take tx: Tx,
-  pages: [Int],
-  missing: Int,
-  hold_percent: Int = 10,
-) -> Bool {
-  var before = with_inventory(status)
-  for page in pages {
-    before.pages.put(("billing", 2, page), Page { sha256: [0; 32] })
+// Billing's inventory 2 has these pages. It has missed this many of the 10 links that it began
+// with, and one more has been made since.
+fn with_pages(status: inventories.Status, pages: [Int], missing: Int) -> State {
+  var state = with_inventory(status)
+  state.links.put(key_of("billing"), Link { ..any_link(), made_during: 2, confirmed_during: 2 })
+  for at in 0..10 {
+    link = Link { ..any_link(), confirmed_during: if at < missing { at % 2 } else { 2 } }
+    state.links.put(("billing", "r{at}", "f"), link)
   }
 
-  finish = Finish { at: start_time, pages: 2, compared: 10, missing, hold_percent }
-  is_allowed(before, tx, state => {
-    state.inventories.put(("billing", 2), Inventory {
-      begun_at: start_time,
-      status: :applying(start_time),
-      finish,
-    })
+  for page in pages {
+    state.pages.put(("billing", 2, page), Page { sha256: [0; 32] })
+  }
+
+  state
+}
+
+fn two_pages(missing: Int) -> Finish {
+  Finish { at: start_time, pages: 2, compared: 10, missing, hold_percent: 10 }
+}
+
+fn set_inventory(edit state: State, status: inventories.Status, finish: Finish?) {
+  state.inventories.put(("billing", 2), Inventory { begun_at: start_time, status, finish })
+}
+
+// Returns whether such an inventory can be accepted as one of two pages.
+fn may_accept(status: inventories.Status, take tx: Tx, pages: [Int], missing: Int) -> Bool {
+  is_allowed(with_pages(status, pages, missing), tx, state => {
+    set_inventory(edit state, :applying(start_time), two_pages(missing))
   })
 }
 
@@ -279,6 +298,29 @@ test "only an operator accepts a suspicious inventory" {
   expect may_accept(:held, by_operator(start_time), [1, 2], missing: 2)
 }
 
-test "an inventory can't choose its own limit" {
-  expect not may_accept(:open, by_application("billing"), [1, 2], missing: 2, hold_percent: 50)
+test "an inventory can't choose its own counts or limit" {
+  finish = each(
+    two_pages(missing: 2),
+    two_pages(missing: 1),
+    Finish { ..two_pages(missing: 2), compared: each(11, 20) },
+    Finish { ..two_pages(missing: 2), hold_percent: 50 },
+  )
+
+  before = with_pages(:open, [1, 2], missing: 2)
+  expect not is_allowed(before, by_application("billing"), state => {
+    set_inventory(edit state, :applying(start_time), finish)
+  })
+
+  expect (finish == two_pages(missing: 2))
+    == is_allowed(before, by_application("billing"), state => {
+      set_inventory(edit state, :held, finish)
+    })
+}
+
+test "a held inventory's counts never change" {
+  var before = with_pages(:held, [1, 2], missing: 2)
+  set_inventory(edit before, :held, two_pages(missing: 5))
+  expect not is_allowed(before, by_operator(start_time), state => {
+    set_inventory(edit state, :held, each(none, some(two_pages(missing: 2))))
+  })
 }

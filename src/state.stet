@@ -71,6 +71,13 @@ pub State is saved_state.Stored {
 
     proved require kept_complete
 
+    kept_counts = tx.keeps_rule(
+      "an inventory's counts are those of the links, and never change",
+      safety.counts_come_from_the_links(before, after, policy.current()),
+    )
+
+    proved require kept_counts
+
     kept_review = tx.keeps_rule(
       "only an operator accepts a suspicious inventory",
       safety.suspicious_inventories_wait(before, after, tx, policy.current()),
