@@ -3,6 +3,7 @@ import error
 import server/saved_state { Tx }
 import server/store
 import ./files { File, LastLink }
+import ./guarantees
 import ./inventories
 import ./policy { Grace }
 import ./state { State }
@@ -154,9 +155,40 @@ pub data Tally { compared: Size, missing: Size }
 
 // A proof knows what the count of one index key means, but not that of a range such as
 // `unconfirmed`. So this takes away the links that have the latest stamp.
-pub fn tally(state: State, application: Str, latest: Int) -> Tally {
+pub fn tally(state: State, application: Text, latest: Int) -> Tally {
+  spec is_sound = latest == guarantees.latest(state, application)
+    and guarantees.stamps_are_in_order(state)
+    and guarantees.can_be_counted(state)
+  spec older = guarantees.compared_by(state, (application, latest))
+  spec missed = guarantees.missed_by(state, (application, latest))
+  claim if is_sound {
+    result.compared == older.size() and result.missing == missed.size()
+  }
+
   total = state.links.all().under(application).count()
-  compared = total - state.links.count_by(it => it.stamp, (application, latest, true))
-  missing = compared - state.links.count_by(it => it.stamp, (application, latest, false))
+  compared = total - count_stamped(state, (application, latest, true))
+  missing = compared - count_stamped(state, (application, latest, false))
+
+  spec own = state.links.contents().filter((key, _) => key.0 == application)
+  prove total == min(own.size(), 1 << 50)
+  prove if is_sound { compared == older.size() and missing == missed.size() } by {
+    guarantees.sizes_add_up(own, older, stamped(state, (application, latest, true)))
+    guarantees.sizes_add_up(older, missed, stamped(state, (application, latest, false)))
+  }
+
   Tally { compared, missing }
+}
+
+spec fn stamped(state: State, stamp: Stamp) -> SpecMap<LinkKey, Link> {
+  state.links.contents().filter((key, link) => {
+    key.0 == stamp.0
+      and link.confirmed_during == stamp.1
+      and (link.made_during == stamp.1) == stamp.2
+  })
+}
+
+fn count_stamped(state: State, stamp: Stamp) -> Int {
+  claim result == min(stamped(state, stamp).size(), 1 << 50)
+
+  state.links.count_by(it => it.stamp, stamp)
 }

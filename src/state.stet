@@ -2,6 +2,7 @@
 import server/saved_state { Tx }
 import server/store
 import ./files { File, FileIndexes }
+import ./guarantees
 import ./inventories {
   Finding, FindingKey, Inventory, InventoryIndexes, InventoryKey, Page, PageKey,
 }
@@ -112,5 +113,13 @@ pub State is saved_state.Stored {
     )
 
     proved require kept_grace
+
+    // The tests that break a rule on purpose skip this.
+    if not tx.skips_proof {
+      proved require if guarantees.is_valid(before) { guarantees.is_valid(after) }
+      proved require if guarantees.is_valid(before) and guarantees.can_be_counted(after) {
+        guarantees.counts_truly(before, after)
+      }
+    }
   }
 }
