@@ -140,15 +140,23 @@ pub fn add_page(
 // This takes effect whether or not the inventory is ever finished, since it can only keep files.
 fn reconcile_all(edit state: State, tx: Tx, number: Int, references: [Reference]) {
   claim links.only_confirms(old state, state, tx.user_id)
+  claim reports_no_drops(old state, state)
   claim if succeeds {
     every reference in references { is_accounted_for(state, tx.user_id, number, reference) }
   }
 
   for at, reference in references {
     invariant links.only_confirms(old state, state, tx.user_id)
+    invariant reports_no_drops(old state, state)
     invariant every i in 0..at { is_accounted_for(state, tx.user_id, number, references[i]) }
 
     reconcile(edit state, tx, number, reference)
+  }
+}
+
+spec fn reports_no_drops(before: State, after: State) -> Bool {
+  every key: FindingKey {
+    key.2 != Report.dropped.name or identical(after.findings.row(key), before.findings.row(key))
   }
 }
 

@@ -3,8 +3,8 @@
 // routes use, so that one slip can't change both.
 import server/saved_state { Tx }
 import ./access { operator_role }
-import ./inventories { Finish, InventoryKey }
-import ./links
+import ./inventories { Finish, InventoryKey, Report }
+import ./links { LinkKey }
 import ./policy { Policy }
 import ./state { State }
 
@@ -50,25 +50,45 @@ pub fn statuses_have_a_cause(before: State, after: State, tx: Tx) -> Bool {
 }
 
 // Only the application that a link belongs to can make it or detach it. Otherwise, it can only be
-// dropped by an accepted inventory of that application's which began after it was last confirmed.
+// dropped by an accepted inventory of that application's which began after it was last confirmed,
+// and which reports it.
 pub fn links_belong_to_their_application(before: State, after: State, tx: Tx) -> Bool {
   // A request that touches an inventory isn't a detach, even though the application sent it.
   may_detach = after.inventories.all_changes(before.inventories, (_, _, _) => false)
-  after.links.all_changes(before.links, ((application, _, _), old_link, new_link) => {
-    is_owner = application == tx.user_id
+  after.links.all_changes(before.links, (key, old_link, new_link) => {
+    is_owner = key.0 == tx.user_id
     if new_link is not none { return is_owner }
     link = old_link else return true
-    (is_owner and may_detach) or is_applying_after(before, application, link.confirmed_during)
+    (is_owner and may_detach) or is_dropped_by_inventory(before, after, key, link.confirmed_during)
   })
 }
 
-// Whether the application has an accepted inventory whose number is above the stamp.
-fn is_applying_after(state: State, application: Str, stamp: Int) -> Bool {
-  state.inventories.all()
+// Whether an accepted inventory whose number is above the link's stamp reports it as dropped.
+fn is_dropped_by_inventory(before: State, after: State, key: LinkKey, stamp: Int) -> Bool {
+  (application, record, file) = key
+  before.inventories.all()
     .under(application)
     .after((application, stamp))
     .to_list()
-    .any((((_, number), inventory)) => { number > stamp and inventory.status is :applying(_) })
+    .any((((_, number), inventory)) => {
+      number > stamp
+        and inventory.status is :applying(_)
+        and after.findings.has((application, number, Report.dropped.name, record, file))
+    })
+}
+
+// An inventory reports a link as dropped only if it's accepted, it missed the link, and that goes.
+pub fn only_missed_links_are_reported(before: State, after: State) -> Bool {
+  after.findings.all_changes(
+    before.findings,
+    ((application, number, report, record, file), _, finding) => {
+      if finding is none or report != Report.dropped.name { return true }
+      link = before.links.get((application, record, file)) else return false
+      before.inventories.get((application, number))?.status is some(:applying(_))
+        and link.confirmed_during < number
+        and not after.links.has((application, record, file))
+    },
+  )
 }
 
 // A file's row is never removed, and its contents change only when an operator purges an orphan

@@ -205,8 +205,17 @@ fn with_inventory(status: inventories.Status, stamp: Int = 1) -> State {
 fn may_sweep(before: State, take tx: Tx, application: Str) -> Bool {
   is_allowed(before, tx, state => {
     state.links.remove(key_of(application))
-    _ = state.inventories.update(("billing", 2), inventory => { inventory.references += 1 })
+    report_drop(edit state, application)
+    touch_inventory(edit state)
   })
+}
+
+fn report_drop(edit state: State, application: Str, number: Int = 2) {
+  inventories.report(edit state, number, :dropped, key_of(application))
+}
+
+fn touch_inventory(edit state: State) {
+  _ = state.inventories.update(("billing", 2), inventory => { inventory.references += 1 })
 }
 
 test "an inventory drops a link only once it's accepted, and only an older one of its own" {
@@ -215,6 +224,25 @@ test "an inventory drops a link only once it's accepted, and only an older one o
   expect not may_sweep(with_inventory(:applying(start_time), stamp: 2), by_job(), "billing")
   expect not may_sweep(with_inventory(each(:open, :abandoned, :held)), by_job(), "billing")
   expect not may_sweep(with_inventory(:open), by_application("billing"), "billing")
+  expect not is_allowed(with_inventory(:open), by_application("billing"), state => {
+    state.links.remove(key_of("billing"))
+    touch_inventory(edit state)
+  })
+}
+
+test "a dropped link is in the report of the inventory that missed it, and no other link is" {
+  before = with_inventory(:applying(start_time))
+  expect not is_allowed(before, by_job(), state => report_drop(edit state, "billing"))
+  expect not is_allowed(before, by_job(), state => {
+    state.links.remove(key_of("billing"))
+    touch_inventory(edit state)
+  })
+
+  expect not is_allowed(before, by_job(), state => {
+    state.links.remove(key_of("billing"))
+    for number in 1..=2 { report_drop(edit state, "billing", number) }
+    touch_inventory(edit state)
+  })
 }
 
 test "stamps tell whether a link or an inventory came first" {

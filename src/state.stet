@@ -58,6 +58,13 @@ pub State is saved_state.Stored {
 
     proved require kept_owners
 
+    kept_reports = tx.keeps_rule(
+      "an inventory reports as dropped only the links that it missed and drops",
+      safety.only_missed_links_are_reported(before, after),
+    )
+
+    proved require kept_reports
+
     kept_stamps = tx.keeps_rule(
       "stamps tell whether a link or an inventory came first",
       safety.stamps_tell_the_order(before, after),

@@ -3,7 +3,7 @@
 import server/http
 import server/jobs
 import server/saved_state { Tx }
-import ./inventories { InventoryKey }
+import ./inventories { FindingKey, InventoryKey, Report }
 import ./links { LinkKey }
 import ./policy { Grace }
 import ./state { database, State }
@@ -30,7 +30,6 @@ pub fn drop_batch(edit state: State, tx: Tx, key: InventoryKey, grace: Grace, ba
   (application, number) = key
   batch = links.unconfirmed(state, application, number).limit(batch_size).keys()
   drop_links(edit state, tx, application, number, batch, grace)
-  for dropped in batch { inventories.report(edit state, number, :dropped, dropped) }
   inventory.status = if batch.size < batch_size { :applied } else { :applying(due + 1ms) }
   state.inventories.put(key, inventory)
 }
@@ -49,6 +48,10 @@ fn drop_links(
 
   claim every id: Text { is_kept_or_set_aside(old state, state, id, tx.now, grace) }
 
+  claim every finding: FindingKey {
+    is_kept_or_reports_a_drop(old state, state, finding, application, number)
+  }
+
   for key in keys {
     link = state.links.get(key) else panic("a link in an index is there")
     if key.0 != application or link.confirmed_during >= number {
@@ -56,11 +59,12 @@ fn drop_links(
     }
 
     links.remove(edit state, tx, key, grace, number)
+    inventories.report(edit state, number, :dropped, key)
   }
 }
 
-// The link is as it was. Or else this inventory missed it and it's gone, and its file has another
-// link or is an orphan.
+// The link is as it was. Or else this inventory missed it, it's gone and reported, and its file has
+// another link or is an orphan.
 spec fn is_kept_or_dropped(
   before: State,
   after: State,
@@ -73,7 +77,24 @@ spec fn is_kept_or_dropped(
       and key.0 == application
       and before.links.row(key) is some(link)
       and link.confirmed_during < number
+      and after.findings.row((application, number, Report.dropped.name, key.1, key.2)) is not none
       and (links.is_linked(after, key.2) or after.files.row(key.2)?.status is some(:orphan(_))))
+}
+
+// The finding is as it was, or else it's this inventory's report of a link that has just gone.
+spec fn is_kept_or_reports_a_drop(
+  before: State,
+  after: State,
+  finding: FindingKey,
+  application: Text,
+  number: Int,
+) -> Bool {
+  (_, _, _, record, file) = finding
+  identical(after.findings.row(finding), before.findings.row(finding))
+    or (finding.0 == application
+      and finding.1 == number
+      and before.links.row((application, record, file)) is not none
+      and after.links.row((application, record, file)) is none)
 }
 
 // The file is as it was, or else it has no links and has just been set aside.
