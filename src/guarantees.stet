@@ -1,7 +1,7 @@
 // What the rules in safety.stet add up to. Those look only at the rows that a change touches, and
 // these are about all of the rows, so they're only proved and never run. `State.rules` requires
 // them of every change.
-import ./inventories { Finish, InventoryKey }
+import ./inventories { FindingKey, Finish, InventoryKey, Report }
 import ./links { Link, LinkKey }
 import ./state { State }
 
@@ -11,7 +11,7 @@ pub spec fn latest(state: State, application: Text) -> Int {
 
 // This is true of a new store, and every change keeps it true.
 pub spec fn is_valid(state: State) -> Bool {
-  files_match_links(state) and stamps_are_in_order(state)
+  files_match_links(state) and stamps_are_in_order(state) and only_finished_inventories_drop(state)
 }
 
 pub proof fn new_state_is_valid() { claim is_valid(State {}) }
@@ -34,6 +34,24 @@ pub spec fn stamps_are_in_order(state: State) -> Bool {
   }
 }
 
+// An inventory that has dropped a link was finished, though it may have been discarded since.
+spec fn only_finished_inventories_drop(state: State) -> Bool {
+  (every key: InventoryKey {
+    if state.inventories.row(key) is some(inventory) {
+      key.1 <= latest(state, key.0)
+        and (inventory.finish is not none or inventory.status is not :held | :applying(_))
+    }
+  })
+    and every key: FindingKey {
+      if key.2 == Report.dropped.name and state.findings.row(key) is not none {
+        key.1 <= latest(state, key.0)
+          and if state.inventories.row((key.0, key.1)) is some(inventory) {
+            inventory.finish is not none
+          }
+      }
+    }
+}
+
 // The links that the application had when the inventory began, and still has.
 pub spec fn compared_by(state: State, inventory: InventoryKey) -> SpecMap<LinkKey, Link> {
   state.links.contents()
@@ -49,17 +67,22 @@ pub spec fn missed_by(state: State, inventory: InventoryKey) -> SpecMap<LinkKey,
 // The store's counts stop at 2^50, which is far more links than fit in memory.
 pub spec fn can_be_counted(state: State) -> Bool { state.links.contents().size() < 1 << 50 }
 
-pub spec fn are_true_counts(state: State, key: InventoryKey, finish: Finish) -> Bool {
-  finish.compared == compared_by(state, key).size()
+// The inventory is the latest, it has counted just those links, and it has dropped none yet.
+pub spec fn is_just_finished(state: State, key: InventoryKey, finish: Finish) -> Bool {
+  key.1 == latest(state, key.0)
+    and finish.compared == compared_by(state, key).size()
     and finish.missing == missed_by(state, key).size()
+    and every link: LinkKey {
+      state.findings.row((key.0, key.1, Report.dropped.name, link.1, link.2)) is none
+    }
 }
 
-// An inventory that this change finishes has counted just those links.
+// That's so of any inventory that this change finishes.
 pub spec fn counts_truly(before: State, after: State) -> Bool {
   every key: InventoryKey {
     if before.inventories.row(key)?.finish is none
         and after.inventories.row(key)?.finish is some(finish) {
-      are_true_counts(after, key, finish)
+      is_just_finished(after, key, finish)
     }
   }
 }

@@ -3,6 +3,7 @@ import server/saved_state { Tx }
 import server/store
 import ./files { File, FileIndexes }
 import ./guarantees
+import ./history
 import ./inventories {
   Finding, FindingKey, Inventory, InventoryIndexes, InventoryKey, Page, PageKey,
 }
@@ -124,6 +125,7 @@ pub State is saved_state.Stored {
     // The tests that break a rule on purpose skip this.
     if not tx.skips_proof {
       proved require if guarantees.is_valid(before) { guarantees.is_valid(after) }
+      proved require history.may_follow(before, after)
       proved require if guarantees.is_valid(before) and guarantees.can_be_counted(after) {
         guarantees.counts_truly(before, after)
       }

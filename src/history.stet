@@ -1,0 +1,96 @@
+// What holds over any number of changes. `State.rules` requires `may_follow` of each change, and
+// it's transitive, so it holds between any state and any later one. The lemmas go on from there.
+import ./guarantees { latest, missed_by }
+import ./inventories { Finding, FindingKey, Finish, InventoryKey, Report }
+import ./links { Link, LinkKey }
+import ./state { State }
+
+spec fn misses(state: State, number: Int, key: LinkKey) -> Bool {
+  state.links.row(key) is some(link) and link.confirmed_during < number
+}
+
+// Whether the inventory with this number, of the link's application, reports the link as dropped.
+spec fn has_dropped(state: State, number: Int, key: LinkKey) -> Bool {
+  state.findings.row((key.0, number, Report.dropped.name, key.1, key.2)) is not none
+}
+
+// Once an inventory has begun, it never comes to miss another link, and it drops only those that it
+// missed.
+pub spec fn may_follow(earlier: State, later: State) -> Bool {
+  (every application: Text { latest(earlier, application) <= latest(later, application) })
+    and every key: LinkKey {
+      every number: Int {
+        number > latest(earlier, key.0)
+          or misses(earlier, number, key)
+          or (not misses(later, number, key)
+            and (has_dropped(earlier, number, key) or not has_dropped(later, number, key)))
+      }
+    }
+}
+
+pub proof fn may_follow_is_transitive(first: State, second: State, third: State) {
+  require may_follow(first, second), may_follow(second, third)
+
+  claim may_follow(first, third)
+}
+
+// Attaching or listing a link confirms it. An inventory that had begun by then never drops it.
+pub proof fn confirmed_links_are_spared(confirmed: State, later: State, number: Int, key: LinkKey) {
+  require links.is_confirmed(confirmed, key), number <= latest(confirmed, key.0)
+  require may_follow(confirmed, later)
+
+  claim not misses(later, number, key)
+  claim has_dropped(confirmed, number, key) or not has_dropped(later, number, key)
+}
+
+spec fn dropped_by(state: State, inventory: InventoryKey) -> SpecMap<FindingKey, Finding> {
+  state.findings.contents().filter((key, _) => {
+    key.0 == inventory.0 and key.1 == inventory.1 and key.2 == Report.dropped.name
+  })
+}
+
+// However long it's held, and whatever happens meanwhile, an inventory drops no more links than it
+// counted as missing.
+pub proof fn drops_no_more_than_counted(
+  finished: State,
+  later: State,
+  key: InventoryKey,
+  finish: Finish,
+) {
+  require guarantees.is_just_finished(finished, key, finish), may_follow(finished, later)
+
+  claim dropped_by(later, key).size() <= finish.missing
+
+  prove every finding: FindingKey {
+    if dropped_by(later, key).has(finding) {
+      has_dropped(later, key.1, (key.0, finding.3, finding.4))
+        and not has_dropped(finished, key.1, (key.0, finding.3, finding.4))
+        and missed_by(finished, key).has((key.0, finding.3, finding.4))
+    }
+  }
+
+  has_no_more_findings(dropped_by(later, key), missed_by(finished, key), key)
+}
+
+// Each finding in one report is about a different link, so there are no more of them than links.
+proof fn has_no_more_findings(
+  report: SpecMap<FindingKey, Finding>,
+  missed: SpecMap<LinkKey, Link>,
+  inventory: InventoryKey,
+) {
+  require every key: FindingKey {
+    if report.has(key) {
+      key.0 == inventory.0
+        and key.1 == inventory.1
+        and key.2 == Report.dropped.name
+        and missed.has((key.0, key.3, key.4))
+    }
+  }
+
+  claim report.size() <= missed.size()
+  decreases report.size()
+
+  if report.keys().first() is some(key) {
+    has_no_more_findings(report.without(key), missed.without((key.0, key.3, key.4)), inventory)
+  }
+}
