@@ -1,7 +1,7 @@
 // What the rules in safety.stet add up to. Those look only at the rows that a change touches, and
 // these are about all of the rows, so they're only proved and never run. `State.rules` requires
 // them of every change.
-import ./inventories { FindingKey, Finish, InventoryKey, Report }
+import ./inventories { FindingKey, Finish, InventoryKey, PageKey, Report }
 import ./links { Link, LinkKey }
 import ./state { State }
 
@@ -83,6 +83,15 @@ pub spec fn counts_truly(before: State, after: State) -> Bool {
     if before.inventories.row(key)?.finish is none
         and after.inventories.row(key)?.finish is some(finish) {
       is_just_finished(after, key, finish)
+    }
+  }
+}
+
+// No route makes a page count as arrived without reconciling it in the same change.
+pub spec fn reconciles_new_pages(before: State, after: State) -> Bool {
+  every key: PageKey {
+    if before.pages.row(key) is none and after.pages.row(key) is not none {
+      inventories.is_reconciled(after, key)
     }
   }
 }

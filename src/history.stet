@@ -1,7 +1,7 @@
 // What holds over any number of changes. `State.rules` requires `may_follow` of each change, and
 // it's transitive, so it holds between any state and any later one. The lemmas go on from there.
 import ./guarantees { latest, missed_by }
-import ./inventories { Finding, FindingKey, Finish, InventoryKey, Report }
+import ./inventories { Finding, FindingKey, Finish, InventoryKey, Reference, Report }
 import ./links { Link, LinkKey }
 import ./state { State }
 
@@ -34,13 +34,31 @@ pub proof fn may_follow_is_transitive(first: State, second: State, third: State)
   claim may_follow(first, third)
 }
 
-// Attaching or listing a link confirms it. An inventory that had begun by then never drops it.
+// Attaching a link confirms it. An inventory that had begun by then never drops it.
 pub proof fn confirmed_links_are_spared(confirmed: State, later: State, number: Int, key: LinkKey) {
   require links.is_confirmed(confirmed, key), number <= latest(confirmed, key.0)
   require may_follow(confirmed, later)
 
   claim not misses(later, number, key)
   claim has_dropped(confirmed, number, key) or not has_dropped(later, number, key)
+}
+
+// Nor does it ever drop a link that's named in one of its own pages, or a later inventory's.
+pub proof fn listed_links_are_spared(
+  listed: State,
+  later: State,
+  application: Text,
+  number: Int,
+  reference: Reference,
+) {
+  require inventories.is_accounted_for(listed, application, latest(listed, application), reference)
+  require guarantees.is_valid(listed),
+    number <= latest(listed, application),
+    may_follow(listed, later)
+
+  spec key = (application, reference.record, reference.file)
+  claim not misses(later, number, key)
+  claim has_dropped(listed, number, key) or not has_dropped(later, number, key)
 }
 
 spec fn dropped_by(state: State, inventory: InventoryKey) -> SpecMap<FindingKey, Finding> {

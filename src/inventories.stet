@@ -123,6 +123,17 @@ pub fn add_page(
   page_number: PageNumber,
   references: References,
 ) {
+  // The page that counts as arrived is this one, and if it's new, all of it has been reconciled.
+  claim if succeeds {
+    state.pages.row((tx.user_id, number, page_number)) is some(page)
+      and is_hash_of(page, references)
+  }
+
+  claim if succeeds and (old state).pages.row((tx.user_id, number, page_number)) is none {
+    (every reference in references { is_accounted_for(state, tx.user_id, number, reference) })
+      and is_reconciled(state, (tx.user_id, number, page_number))
+  }
+
   key: InventoryKey = (tx.user_id, number)
   var inventory = find_open(state, key)
   page = Page { sha256: sha256.sha256(json.encode(references)) }
@@ -135,6 +146,23 @@ pub fn add_page(
   inventory.references += references.size
   state.inventories.put(key, inventory)
   reconcile_all(edit state, tx, number, references)
+}
+
+// The page is in its application's latest inventory, and each reference that it's the hash of is
+// accounted for.
+pub spec fn is_reconciled(state: State, key: PageKey) -> Bool {
+  key.1 == (state.latest_inventory.row(key.0) else 0)
+    and state.pages.row(key) is some(page)
+    and any references: References {
+      is_hash_of(page, references)
+        and every reference in references { is_accounted_for(state, key.0, key.1, reference) }
+    }
+}
+
+spec fn is_hash_of(page: Page, references: References) -> Bool {
+  any text: Text {
+    json.spells(text, references) and page.sha256 == sha256.sha256_of(text)
+  }
 }
 
 // This takes effect whether or not the inventory is ever finished, since it can only keep files.
@@ -161,7 +189,7 @@ spec fn reports_no_drops(before: State, after: State) -> Bool {
 }
 
 // A reference to a file that's stored has a confirmed link, and any other is reported as dangling.
-spec fn is_accounted_for(
+pub spec fn is_accounted_for(
   state: State,
   application: Text,
   number: Int,

@@ -45,6 +45,7 @@ spec fn is_same_or_expired(before: State, after: State, key: InventoryKey) -> Bo
 }
 
 fn discard_batch(edit state: State, edit _tx: Tx, key: InventoryKey) {
+  if state.inventories.get(key)?.discard_at is none { panic("only a hidden inventory is due") }
   _ = state.findings.remove_range(:under(key), rows_per_change)
   _ = state.pages.remove_range(:under(key), rows_per_change)
   if state.findings.count_under(key) == 0 and state.pages.count_under(key) == 0 {

@@ -186,6 +186,16 @@ fn has_pages(state: State, key: InventoryKey, pages: Int) -> Bool {
     and every page in 1..=pages { state.pages.has((application, number, page)) }
 }
 
+// Only its application adds a page to an inventory, while that's open. The page is never replaced,
+// and stays until the inventory is discarded.
+pub fn pages_stand(before: State, after: State, tx: Tx) -> Bool {
+  after.pages.all_changes(before.pages, ((application, number, _), old_page, new_page) => {
+    inventory = before.inventories.get((application, number)) else return false
+    if new_page is none { return inventory.discard_at is not none }
+    old_page is none and application == tx.user_id and inventory.status is :open
+  })
+}
+
 // An inventory's counts are taken from the links as it's finished, and never change after that. So
 // what an operator approves is what was counted.
 pub fn counts_come_from_the_links(before: State, after: State, policy: Policy) -> Bool {

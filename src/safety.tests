@@ -320,6 +320,25 @@ test "an unfinished inventory is never accepted" {
   )
 }
 
+fn put_page(edit state: State, page: Int) {
+  state.pages.put(("billing", 2, page), Page { sha256: [1; 32] })
+}
+
+test "only its application adds a page to an open inventory, and the page then stands" {
+  open = with_pages(:open, [1], missing: 0)
+  expect is_allowed(open, by_application("billing"), state => put_page(edit state, 2))
+  expect not is_allowed(open, by_application("crm"), state => put_page(edit state, 2))
+  expect not is_allowed(open, by_application("billing"), state => put_page(edit state, 1))
+  expect not is_allowed(
+    open,
+    by_application("billing"),
+    state => state.pages.remove(("billing", 2, 1)),
+  )
+
+  closed = with_pages(each(:abandoned, :held, :applied), [1], missing: 0)
+  expect not is_allowed(closed, by_application("billing"), state => put_page(edit state, 2))
+}
+
 test "only an operator accepts a suspicious inventory" {
   expect may_accept(:open, by_application("billing"), [1, 2], missing: 1)
   expect not may_accept(each(:open, :held), by_application("billing"), [1, 2], missing: 2)

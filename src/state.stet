@@ -80,6 +80,13 @@ pub State is saved_state.Stored {
 
     proved require kept_complete
 
+    kept_pages = tx.keeps_rule(
+      "only its application adds a page to an inventory, and the page then stands",
+      safety.pages_stand(before, after, tx),
+    )
+
+    proved require kept_pages
+
     kept_counts = tx.keeps_rule(
       "an inventory's counts are those of the links, and never change",
       safety.counts_come_from_the_links(before, after, policy.current()),
@@ -126,6 +133,7 @@ pub State is saved_state.Stored {
     if not tx.skips_proof {
       proved require if guarantees.is_valid(before) { guarantees.is_valid(after) }
       proved require history.may_follow(before, after)
+      proved require guarantees.reconciles_new_pages(before, after)
       proved require if guarantees.is_valid(before) and guarantees.can_be_counted(after) {
         guarantees.counts_truly(before, after)
       }
