@@ -186,6 +186,27 @@ fn has_pages(state: State, key: InventoryKey, pages: Int) -> Bool {
     and every page in 1..=pages { state.pages.has((application, number, page)) }
 }
 
+// Nobody else can begin or finish an inventory in an application's name, and nothing but a review
+// or a newer inventory takes one out of the operators' queue. An inventory that has ended stays so.
+pub fn inventories_move_in_order(before: State, after: State, tx: Tx) -> Bool {
+  after.inventories.all_changes(
+    before.inventories,
+    ((application, _), old_inventory, new_inventory) => {
+      is_owner = application == tx.user_id
+      was = old_inventory else return is_owner
+      inventory = new_inventory else return was.discard_at is not none
+      is_hidden_now = was.discard_at is none and inventory.discard_at is not none
+      if is_hidden_now and inventory.status is :open | :held | :applying(_) { return false }
+      match (was.status, inventory.status) {
+        (:open, :abandoned | :held | :applying(_)) | (:held, :superseded) => is_owner
+        (:held, :applying(_) | :rejected) => tx.role == operator_role
+        (:applying(_), :applying(_) | :applied) => true
+        (old_status, new_status) => old_status == new_status
+      }
+    },
+  )
+}
+
 // Only its application adds a page to an inventory, while that's open. The page is never replaced,
 // and stays until the inventory is discarded.
 pub fn pages_stand(before: State, after: State, tx: Tx) -> Bool {

@@ -371,3 +371,34 @@ test "a held inventory's counts never change" {
     set_inventory(edit state, :held, each(none, some(two_pages(missing: 2))))
   })
 }
+
+test "only its application begins or finishes an inventory" {
+  name = each("billing", "crm")
+  expect (name == "billing") == may_accept(:open, by_application(name), [1, 2], missing: 0)
+  expect (name == "billing")
+    == is_allowed(with_inventory(:applied), by_application(name), state => {
+      state.latest_inventory.put("billing", 3)
+      state.inventories.put(("billing", 3), Inventory { begun_at: start_time })
+    })
+}
+
+fn may_move(from: inventories.Status, to: inventories.Status, take tx: Tx) -> Bool {
+  is_allowed(with_inventory(from), tx, state => set_inventory(edit state, to, none))
+}
+
+test "a held inventory waits for an operator or a newer inventory" {
+  expect may_move(:held, :rejected, by_operator(start_time))
+  expect may_move(:held, :superseded, by_application("billing"))
+  expect not may_move(:held, :superseded, by_application("crm"))
+  expect not may_move(:held, each(:rejected, :applied, :abandoned), by_application("billing"))
+  expect not may_move(:rejected, :applied, by_operator(start_time))
+}
+
+test "an inventory is discarded only once it has ended" {
+  status = each(inventories.Status.open, :held, :applying(start_time), :applied)
+  before = with_inventory(status)
+  expect not is_allowed(before, by_job(), state => state.inventories.remove(("billing", 2)))
+  expect (status is :applied) == is_allowed(before, by_application("billing"), state => {
+    _ = state.inventories.update(("billing", 2), inventory => { inventory.discard_at = start_time })
+  })
+}

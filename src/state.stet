@@ -80,6 +80,13 @@ pub State is saved_state.Stored {
 
     proved require kept_complete
 
+    kept_steps = tx.keeps_rule(
+      "an inventory moves on only by its application, or by an operator's review",
+      safety.inventories_move_in_order(before, after, tx),
+    )
+
+    proved require kept_steps
+
     kept_pages = tx.keeps_rule(
       "only its application adds a page to an inventory, and the page then stands",
       safety.pages_stand(before, after, tx),
