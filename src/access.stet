@@ -7,6 +7,7 @@ import server/http { SignedIn }
 import server/saved_state { Tx }
 import server/verbs { NoDatabase }
 import ./files { File }
+import ./links { LinkKey }
 import ./state { State }
 
 // Roles aren't ranks: an operator can't upload, or speak for an application.
@@ -54,6 +55,8 @@ pub User is verbs.Caller<Text> {
   checks = ["user"]
 
   fn admit(take by: SignedIn<Text>, _given: (), edit _tx: NoDatabase) -> User {
+    claim succeeds == (old by.role == user_role)
+
     if by.role != user_role { fail error.forbidden() }
     User { caller: by }
   }
@@ -65,6 +68,8 @@ pub Operator is verbs.Caller<Text> {
   checks = ["operator"]
 
   fn admit(take by: SignedIn<Text>, _given: (), edit _tx: NoDatabase) -> Operator {
+    claim succeeds == (old by.role == operator_role)
+
     if by.role != operator_role { fail error.forbidden() }
     Operator { caller: by }
   }
@@ -88,6 +93,8 @@ pub Application is verbs.Caller<Text> {
   checks = ["application"]
 
   fn admit(take by: SignedIn<Text>, given: InApplication, edit _tx: NoDatabase) -> Application {
+    claim succeeds == (old by.role == application_role and old by.id == given.app)
+
     if not is_application(by, given.app) { fail error.forbidden() }
     Application { caller: by }
   }
@@ -105,20 +112,49 @@ pub ApplicationOrOperator is verbs.Caller<Text> {
     given: InApplication,
     edit _tx: NoDatabase,
   ) -> ApplicationOrOperator {
+    claim succeeds
+      == (old by.role == operator_role
+        or (old by.role == application_role and old by.id == given.app))
+    claim if succeeds { result.application == given.app }
+
     if not (is_application(by, given.app) or by.role == operator_role) { fail error.forbidden() }
     ApplicationOrOperator { application: given.app }
   }
 }
 
+pub spec fn may_see(state: State, caller: SignedIn<Text>, id: Text) -> Bool {
+  state.files.row(id) is some(file)
+    and (caller.role == operator_role
+      or (caller.role == user_role and file.uploaded_by == caller.id)
+      or (caller.role == application_role and any key: LinkKey {
+        key.0 == caller.id and key.2 == id and state.links.row(key) is not none
+      }))
+}
+
 // A file that the caller may not see gets 404, as if it didn't exist.
-pub fn visible_file(state: State, caller: SignedIn<Text>, id: Str) -> File {
+pub fn visible_file(state: State, caller: SignedIn<Text>, id: Text) -> File {
+  claim if succeeds {
+    may_see(state, caller, id) and identical(state.files.row(id), some(result))
+  }
+
+  claim if may_see(state, caller, id) and caller.role != application_role { succeeds }
   claim if succeeds and caller.role == user_role { result.uploaded_by == caller.id }
 
   file = error.found(state.files.get(id))
   is_uploader = caller.role == user_role and file.uploaded_by == caller.id
-  has_linked = caller.role == application_role
-    and state.links.all_with_key(it => it.file, id).under(caller.id).count() > 0
-
+  has_linked = caller.role == application_role and has_own_link(state, caller.id, id)
   if not (is_uploader or has_linked or caller.role == operator_role) { fail error.not_found() }
   file
+}
+
+// A proof doesn't know what `under` leaves of a walk by an index key, so this tests the key too.
+fn has_own_link(state: State, application: Text, id: Text) -> Bool {
+  claim if result {
+    any key: LinkKey {
+      key.0 == application and key.2 == id and state.links.row(key) is not none
+    }
+  }
+
+  keys = state.links.all_with_key(it => it.file, id).under(application).limit(1).keys()
+  keys.first() is some(key) and key.0 == application
 }
