@@ -8,7 +8,7 @@ import server/verbs { Verbs }
 import ./access { User }
 import ./files { File, FileName, MediaType, Orphan, Purge }
 import ./paging { Listing, Wanted }
-import ./state { database }
+import ./state { database, State }
 
 const max_file_bytes = 100 << 20
 
@@ -76,14 +76,31 @@ fn upload(user: User, edit out: http.Stream, request: Request, given: Upload) {
 }
 
 fn list_own(user: User, request: Request, wanted: Wanted) -> Listing<FileView> {
-  database.read(request, state => {
-    own = state.files.all_with_key(it => it.uploader, user.caller.id)
-    paging.listing(own.page(wanted.from, wanted.limit, (id, file) => view(id, file)))
-  })
+  database.read(request, state => own_files(state, user.caller.id, wanted))
+}
+
+fn own_files(state: State, user: Text, wanted: Wanted) -> Listing<FileView> {
+  claim every item in result.items {
+    state.files.row(item.id)?.uploaded_by == some(user)
+      and item.orphan is none
+      and item.purged is none
+  }
+
+  own = state.files.all_with_key(it => it.uploader, user)
+  paging.listing(own.page(wanted.from, wanted.limit, (id, file) => view(id, file)))
 }
 
 fn show(caller: SignedIn<Text>, request: Request, id: Str) -> FileView {
-  file = database.read(request, state => access.visible_file(state, caller, id))
+  database.read(request, state => details(state, caller, id))
+}
+
+pub fn details(state: State, caller: SignedIn<Text>, id: Text) -> FileView {
+  // Only an operator learns which application let go of a file, or who purged it.
+  claim if succeeds and caller.role != access.operator_role {
+    result.orphan is none and result.purged is none
+  }
+
+  file = access.visible_file(state, caller, id)
   if caller.role == access.operator_role { operator_view(id, file) } else { view(id, file) }
 }
 

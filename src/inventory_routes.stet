@@ -57,8 +57,12 @@ pub fn view(state: State, key: InventoryKey, inventory: Inventory) -> InventoryV
   }
 }
 
+pub fn details(state: State, key: InventoryKey) -> InventoryView {
+  view(state, key, inventories.find(state, key))
+}
+
 pub fn respond(status: u16, state: State, key: InventoryKey) -> Response {
-  http.json_of(status, view(state, key, inventories.find(state, key)))
+  http.json_of(status, details(state, key))
 }
 
 fn begin(application: Application, request: Request) -> Response {
@@ -93,17 +97,25 @@ fn finish(application: Application, request: Request, number: Int, ending: Endin
 }
 
 fn list(reader: ApplicationOrOperator, request: Request, wanted: Wanted) -> Listing<InventoryView> {
-  database.read(request, state => {
-    rows = state.inventories.all().under(reader.application).reversed()
-    paging.listing(rows.page(wanted.from, wanted.limit, (key, inventory) => {
-      if inventory.discard_at is none { view(state, key, inventory) } else { none }
-    }))
+  database.read(request, state => own_inventories(state, reader.application, wanted))
+}
+
+fn own_inventories(state: State, application: Text, wanted: Wanted) -> Listing<InventoryView> {
+  claim every item in result.items { item.app == application }
+
+  rows = state.inventories.all().under(application).reversed()
+  page = rows.page(wanted.from, wanted.limit, (key, inventory) => {
+    if inventory.discard_at is none { some((key, inventory)) } else { none }
   })
+
+  Listing {
+    items: page.items.map(((key, inventory)) => view(state, key, inventory)),
+    next: page.next,
+  }
 }
 
 fn show(reader: ApplicationOrOperator, request: Request, number: Int) -> InventoryView {
-  key: InventoryKey = (reader.application, number)
-  database.read(request, state => view(state, key, inventories.find(state, key)))
+  database.read(request, state => details(state, (reader.application, number)))
 }
 
 data FindingView is Json { record: Text, file: Text, reason: DanglingReason? }
@@ -115,11 +127,24 @@ fn show_report(
   report: Report,
   wanted: Wanted,
 ) -> Listing<FindingView> {
-  database.read(request, state => {
-    _ = inventories.find(state, (reader.application, number))
-    rows = state.findings.all().under((reader.application, number, report.name))
-    paging.listing(rows.page(wanted.from, wanted.limit, ((_, _, _, record, file), finding) => {
-      FindingView { record, file, reason: finding.reason }
-    }))
-  })
+  database.read(request, state => findings(state, (reader.application, number), report, wanted))
+}
+
+fn findings(
+  state: State,
+  key: InventoryKey,
+  report: Report,
+  wanted: Wanted,
+) -> Listing<FindingView> {
+  claim if succeeds {
+    every item in result.items {
+      state.findings.row((key.0, key.1, report.name, item.record, item.file)) is not none
+    }
+  }
+
+  _ = inventories.find(state, key)
+  rows = state.findings.all().under((key.0, key.1, report.name))
+  paging.listing(rows.page(wanted.from, wanted.limit, ((_, _, _, record, file), finding) => {
+    FindingView { record, file, reason: finding.reason }
+  }))
 }

@@ -7,7 +7,7 @@ import ./access { Application, ApplicationOrOperator, Operator }
 import ./links { Link, LinkKey, RecordId }
 import ./paging { Listing, Wanted }
 import ./policy
-import ./state { database }
+import ./state { database, State }
 
 pub fn add_routes(edit router: http.Router<Text>) {
   router.write("PUT /apps/:app/records/:record*/files/:id", attach)
@@ -51,10 +51,19 @@ fn list_for_record(
   wanted: Wanted,
 ) -> Listing<LinkView> {
   checked_record = record_id(record)
-  database.read(request, state => {
-    rows = state.links.all().under((reader.application, checked_record))
-    paging.listing(rows.page(wanted.from, wanted.limit, (key, link) => view(key, link)))
-  })
+  database.read(request, state => record_links(state, reader.application, checked_record, wanted))
+}
+
+fn record_links(
+  state: State,
+  application: Text,
+  record: Text,
+  wanted: Wanted,
+) -> Listing<LinkView> {
+  claim every item in result.items { item.app == application and item.record == record }
+
+  rows = state.links.all().under((application, record))
+  paging.listing(rows.page(wanted.from, wanted.limit, (key, link) => view(key, link)))
 }
 
 fn list_for_file(_: Operator, request: Request, id: Str, wanted: Wanted) -> Listing<LinkView> {

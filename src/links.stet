@@ -161,16 +161,16 @@ pub fn tally(state: State, application: Text, latest: Int) -> Tally {
     and guarantees.can_be_counted(state)
   spec older = guarantees.compared_by(state, (application, latest))
   spec missed = guarantees.missed_by(state, (application, latest))
+  claim is_tally(state, application, latest, result.compared, result.missing)
   claim if is_sound {
     result.compared == older.size() and result.missing == missed.size()
   }
 
-  total = state.links.all().under(application).count()
+  total = count_owned(state, application)
   compared = total - count_stamped(state, (application, latest, true))
   missing = compared - count_stamped(state, (application, latest, false))
 
-  spec own = state.links.contents().filter((key, _) => key.0 == application)
-  prove total == min(own.size(), 1 << 50)
+  spec own = owned_by(state, application)
   prove if is_sound { compared == older.size() and missing == missed.size() } by {
     guarantees.sizes_add_up(own, older, stamped(state, (application, latest, true)))
     guarantees.sizes_add_up(older, missed, stamped(state, (application, latest, false)))
@@ -179,12 +179,35 @@ pub fn tally(state: State, application: Text, latest: Int) -> Tally {
   Tally { compared, missing }
 }
 
-spec fn stamped(state: State, stamp: Stamp) -> SpecMap<LinkKey, Link> {
+// What the subtraction gives for any rows at all, which is what the store's rules check.
+pub spec fn is_tally(
+  state: State,
+  application: Text,
+  latest: Int,
+  compared: Int,
+  missing: Int,
+) -> Bool {
+  total = min(owned_by(state, application).size(), 1 << 50)
+  compared == total - min(stamped(state, (application, latest, true)).size(), 1 << 50)
+    and missing == compared - min(stamped(state, (application, latest, false)).size(), 1 << 50)
+}
+
+pub spec fn owned_by(state: State, application: Text) -> SpecMap<LinkKey, Link> {
+  state.links.contents().filter((key, _) => key.0 == application)
+}
+
+pub spec fn stamped(state: State, stamp: Stamp) -> SpecMap<LinkKey, Link> {
   state.links.contents().filter((key, link) => {
     key.0 == stamp.0
       and link.confirmed_during == stamp.1
       and (link.made_during == stamp.1) == stamp.2
   })
+}
+
+fn count_owned(state: State, application: Text) -> Int {
+  claim result == min(owned_by(state, application).size(), 1 << 50)
+
+  state.links.all().under(application).count()
 }
 
 fn count_stamped(state: State, stamp: Stamp) -> Int {

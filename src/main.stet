@@ -14,6 +14,7 @@ import ./inventory_routes
 import ./link_routes
 import ./orphan_routes
 import ./policy { Policy }
+import ./privacy
 import ./retention
 import ./reviews
 import ./state { database }

@@ -4,7 +4,7 @@
 import server/saved_state { Tx }
 import ./access { operator_role }
 import ./inventories { Finish, InventoryKey, Report }
-import ./links { LinkKey }
+import ./links { LinkKey, Stamp }
 import ./policy { Policy }
 import ./state { State }
 
@@ -234,10 +234,24 @@ pub fn counts_come_from_the_links(before: State, after: State, policy: Policy) -
 }
 
 fn has_true_counts(state: State, application: Text, number: Int, finish: Finish) -> Bool {
-  total = state.links.all().under(application).count()
-  made = state.links.count_by(it => it.stamp, (application, number, true))
-  confirmed = state.links.count_by(it => it.stamp, (application, number, false))
+  claim result == links.is_tally(state, application, number, finish.compared, finish.missing)
+
+  total = count_owned(state, application)
+  made = count_stamped(state, (application, number, true))
+  confirmed = count_stamped(state, (application, number, false))
   finish.compared == total - made and finish.missing == total - made - confirmed
+}
+
+fn count_owned(state: State, application: Text) -> Int {
+  claim result == min(links.owned_by(state, application).size(), 1 << 50)
+
+  state.links.all().under(application).count()
+}
+
+fn count_stamped(state: State, stamp: Stamp) -> Int {
+  claim result == min(links.stamped(state, stamp).size(), 1 << 50)
+
+  state.links.count_by(it => it.stamp, stamp)
 }
 
 // An inventory is accepted without an operator only if its recorded counts are within the
