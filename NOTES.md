@@ -16,10 +16,13 @@
 1. An unfinished inventory never condemns a file.
 2. An inventory never drops a link that it listed, or one that was attached after it began.
 3. A file is an orphan only when every application that linked it has let go.
-4. An inventory that drops suspiciously many references drops none until an operator approves it.
+4. An inventory that drops suspiciously many references drops none until an operator approves it,
+   and then no more than it counted as missing.
 5. A file's contents are deleted only by an operator, and only once it has been an orphan for the
-   whole grace period.
+   whole grace period. A purge is never undone.
 6. One application can't make or drop another's links, and one user can't see another's files.
+   No reply to an application depends on another's records or inventories, unless they've led to the
+   purge of a file that it names.
 
 ## Other rules
 - An application that knows a file's id can attach it, and can read it for as long as it has a link.
@@ -34,6 +37,7 @@
 - A change of `GRACE` applies to the files that are set aside from then on. Grace periods go by the
   machine's clock.
 - A purge deletes a file's contents and keeps its details. Downloading or attaching it gets 410.
+- An uploader sees their file's status, and so whether any application has linked it.
 - Only operators are shown which link an orphan lost last, and who purged a file.
 - An application has one open inventory, which never expires. Beginning another abandons it.
 - A page that's sent again with different references gets 409, and the first one stands.

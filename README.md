@@ -80,24 +80,66 @@ took about 330 MB, and an inventory of them about 10 seconds.
 
 ## What's proved and what's tested
 
-These are proved of every route and background job, taking the store's library on trust. The rules
-in src/safety.stet state them, and are also checked on every change.
+The proofs take the store's library on trust, and say nothing of a call that panics, which saves
+nothing.
+
+**Proved of every route and background job.** The rules in src/safety.stet state these, and are also
+checked on every change.
 
 - A file is never set aside or purged while it has a link, and is set aside when its last link goes.
-- An inventory is accepted only if it has exactly the pages that it was finished with.
+  Only a link attaches a file, and only an operator sets aside one that has never had a link.
+- Only its own application begins an inventory, adds a page or finishes it. An inventory is accepted
+  only if it has exactly the pages that it was finished with.
 - Only its own application makes or detaches a link. Anything else that drops one needs an accepted
-  inventory of that application's, which began after the link was last attached or listed. That the
-  sweep picks only such links is checked on every call.
-- An inventory whose count of missing links is over its limit is accepted only by an operator.
-  Counting those links, and taking the limit from `HOLD_PERCENT`, are only tested.
+  inventory of that application's, which began after the link was last attached or listed. That
+  inventory reports the link as dropped, and reports no link that it didn't drop.
+- An inventory whose count of missing links is over the policy's limit is accepted only by an
+  operator. Its counts never change once it's finished.
 - A file loses its contents only when an operator purges it, as an orphan whose grace period has
-  ended. That period starts when the file is set aside, and is never shortened. That it's as long as
-  `GRACE` is only tested.
+  ended, and a purged file stays purged. That period starts when the file is set aside, is as long
+  as the policy says, and is never shortened.
+- A file is always in the name of whoever uploaded it.
 
-It's also proved that reconciling a page's references leaves each of them either linked or recorded
-as dangling, and that the lookup behind `GET /files/:id` gives a user only their own uploads.
+**Proved over any series of changes,** starting from an empty store (src/guarantees.stet and
+src/history.stet). These aren't checked as the server runs, so they don't cover rows that were
+edited some other way.
 
-The rest is only tested: signing in and who may call each route, what the replies and lists show,
-that a sweep runs to its end, that purged bytes leave the disk, and discarding old inventories. The
-tests compare generated histories with a plain model, race requests against each other, inject
-crashes and disk faults, and run the built server with the largest file and 100,000 links.
+- A file is attached exactly when it has a link, and has its contents unless it's purged.
+- An inventory's `compared` counts the links that its application had when it began and still has,
+  and `missing` those that haven't been attached or listed since. That's for fewer than 2^50 links.
+- However long an inventory is held, it drops no more links than it counted as missing.
+- A page counts as arrived only once each of its references is linked or recorded as dangling. An
+  inventory never drops a link that it listed, or one that was attached after it began. A page that's
+  sent again is known by its SHA-256 hash, so this assumes that different pages have different ones.
+
+**Proved about who sees what** (src/access.stet, src/privacy.stet and the functions behind the
+routes). That each route takes the right kind of caller, and passes that caller on, is only tested.
+
+- Each kind of caller lets in just those with its role, and an application only under its own name.
+- The lookup behind a file's details and contents gives it only to its uploader, an application that
+  has linked it or an operator. Anyone else gets just what an empty store would give them. It never
+  refuses the uploader or an operator. That it lets in such an application is only tested.
+- Those details tell nobody but an operator which link an orphan lost, or who purged a file.
+- A user's list of files has only their own. The lists of a record's links, of inventories and of a
+  report's findings have only the application's that was asked about. That they leave none out is
+  only tested, as are their order, their cursors and the `missing` list.
+- No link, inventory, page or finding of another application's changes how an inventory is shown.
+
+**Checked on every call,** where a failure would undo the change. The proofs above rely on these:
+that the sweep picks only links that its inventory missed, that a file which an operator sets aside
+or purges has no links, that an open inventory is its application's latest and has no counts yet,
+and that the background jobs are given only inventories that are due.
+
+**Only tested:** that valid requests are accepted, signing in, reading the policy from `GRACE` and
+`HOLD_PERCENT`, that a route passes on the link or the page that it was sent, the `adopted` report,
+the rest of what replies show, that a sweep runs to its end, that purged bytes leave the disk, and
+that old inventories are discarded.
+
+- Generated histories are compared with a plain model, including each inventory's counts and reports
+  and whatever comes between a sweep's batches.
+- Scenes are played with and without another caller's file, link or inventory, and the outsiders have
+  to get the same bytes from every route. The exception is that an application which knows a file's
+  id can attach or list it. Nothing checks what a reply's timing gives away.
+- Other tests call every route as every kind of caller, break each rule on purpose, race requests
+  against each other, inject crashes and disk faults, and run the built server with the largest file
+  and 100,000 links.
