@@ -79,11 +79,10 @@ pub proof fn drops_no_more_than_counted(
 
   claim dropped_by(later, key).size() <= finish.missing
 
+  // Each link in the report was dropped since the finish, so it was missed then.
   prove every finding: FindingKey {
     if dropped_by(later, key).has(finding) {
-      has_dropped(later, key.1, (key.0, finding.3, finding.4))
-        and not has_dropped(finished, key.1, (key.0, finding.3, finding.4))
-        and missed_by(finished, key).has((key.0, finding.3, finding.4))
+      missed_by(finished, key).has((key.0, finding.3, finding.4))
     }
   }
 

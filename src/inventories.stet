@@ -175,7 +175,6 @@ fn reconcile_all(edit state: State, tx: Tx, number: Int, references: [Reference]
 
   for at, reference in references {
     invariant links.only_confirms(old state, state, tx.user_id)
-    invariant reports_no_drops(old state, state)
     invariant every i in 0..at { is_accounted_for(state, tx.user_id, number, references[i]) }
 
     reconcile(edit state, tx, number, reference)

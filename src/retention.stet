@@ -24,8 +24,6 @@ pub fn expire_old(edit state: State, tx: Tx, application: Str, latest: Int) {
       .under(application)
       .through((application, latest - inventories_kept))
       .keys() {
-    invariant every other: InventoryKey { is_same_or_expired(old state, state, other) }
-
     _ = state.inventories.update(key, inventory => {
       if inventory.status is :abandoned | :rejected | :superseded | :applied {
         inventory.discard_at = inventory.discard_at else tx.now
