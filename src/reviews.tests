@@ -106,3 +106,22 @@ test "when an approval and a rejection race, only one of them counts" {
     expect (approved, rejected, status_of(id)) is (200, 409, "orphan") | (409, 200, "attached")
   })
 }
+
+test "a file that's attached again while its inventory is approved and applied is kept" {
+  with_server(() => {
+    id = linked_file()
+    inventory = held_inventory()
+    (_, attached) = simulate(
+      only: [],
+      () => tasks.all(
+        () => review_as("olga", inventory, "approve"),
+        () => client("billing").put(link_path("billing", "r", id), "").status(),
+      ),
+    )
+
+    // If the sweep came first, the link was dropped and then made anew.
+    wait(5s)
+    expect (attached, client("olga").get(inventory.path).int_at("dropped")) is (200, 0) | (201, 1)
+    expect status_of(id) == "attached"
+  })
+}
