@@ -52,6 +52,30 @@ test "a rejected inventory drops nothing, and sending it again doesn't get past 
   })
 }
 
+test "the links that an inventory adopted don't get it past the review when it's sent again" {
+  with_server(() => {
+    (own, foreign) = (linked_file(), new_file())
+
+    // Billing has been pointed at the wrong database.
+    references: List<(Text, Text)> = List.filled_by(9, i => ("customer {i}", foreign))
+    first = begin_inventory("billing")
+    _ = send_page(first, 1, references)
+    if each(true, false) {
+      expect finish(first, 1).text_at("status") == "held"
+      if each(true, false) { expect review_as("olga", first, "reject").status() == 200 }
+    }
+
+    for _ in 0..2 {
+      again = begin_inventory("billing")
+      _ = send_page(again, 1, references)
+      expect finish(again, 1).text_at("status") == "held"
+    }
+
+    wait(1m)
+    expect status_of(own) == "attached"
+  })
+}
+
 test "an unfinished inventory can't be approved" {
   with_server(() => {
     expect review_as("olga", begin_inventory("billing"), "approve").text_at("error") == "not_held"
