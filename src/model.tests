@@ -393,3 +393,36 @@ test "the store agrees with the model on which old inventories are discarded" {
 
   expect_agreement(first_steps + List.filled(inventories_kept + 1, Step.begin(:billing)))
 }
+
+type Ending = unfinished | finished | rejected
+data Attempt { uses: Uses, ending: Ending }
+
+fn Real.latest_status(self, app: App) -> inventories.Status {
+  inventories.find(@state, (app.name, inventories.latest_number(@state, app.name))).status
+}
+
+fn is_held_after(real: Real, uses: Uses) -> Bool {
+  var after = copy real
+  after.apply(:whole_inventory(:billing, uses))
+  after.latest_status(:billing) is :held
+}
+
+// This doesn't use the model, which has the same idea of what's suspicious as the code.
+test "inventories that aren't accepted never help another past the review" (
+  history: [Step; 20],
+  attempts: [Attempt; 3],
+  uses: Uses,
+) {
+  var real = Real.with_files()
+  for step in history { real.apply(step) }
+  if not is_held_after(real, uses) { return }
+
+  for attempt in attempts {
+    real.apply(:begin(:billing))
+    real.apply(:page(:billing, 1, attempt.uses))
+    if attempt.ending != :unfinished { real.apply(:finish(:billing, 1)) }
+    if attempt.ending == :rejected { real.apply(:review(:billing, :reject)) }
+    if real.latest_status(:billing) is :applying(_) { return }
+    expect is_held_after(real, uses)
+  }
+}
