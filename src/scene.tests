@@ -77,16 +77,10 @@ pub fn review_as(name: Str, inventory: Begun, decision: Str) -> Reply {
 }
 
 // Gives the application more links for its inventories to list, so that one can drop a few others
-// without being held. It takes an inventory to make them, which is left unfinished.
+// without being held.
 pub fn link_ballast(app: Str, count: Size) -> List<(Text, Text)> {
   id = new_file()
-  references: List<(Text, Text)> = List.filled_by(count, i => ("ballast {i}", id))
-  inventory = begin_inventory(app)
-  var page = 0
-  for chunk in references.chunks(1_000) {
-    page += 1
-    expect send_page(inventory, page, chunk).status() == 200
-  }
-
+  references: List<(Text, Text)> = List.filled_by(count, i => ("ballast-{i}", id))
+  for (record, _) in references { link(app, record, id) }
   references
 }

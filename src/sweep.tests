@@ -25,7 +25,7 @@ test "a finished inventory drops the links that it leaves out, and sets orphans 
     expect shown.text_at("status") == "applied" and shown.int_at("dropped") == 2
     expect client("billing").get("{inventory.path}/dropped").text_at("items.0.file") == forgotten
     expect status_of(forgotten) == "orphan" and status_of(shared_file) == "attached"
-    expect client("olga").get("/files/{forgotten}").int_at("orphan.last_link.inventory") == 2
+    expect client("olga").get("/files/{forgotten}").int_at("orphan.last_link.inventory") == 1
   })
 }
 
@@ -154,7 +154,11 @@ test "whatever fails, a retried inventory drops just what it left out" {
 
 test "a sweep of several batches goes on after a power failure" {
   with_server(() => {
-    ballast = link_ballast("billing", 2_500)
+    (id, adopting) = (new_file(), begin_inventory("billing"))
+    for page in 1..=5 {
+      _ = send_page(adopting, page, List.filled_by(500, i => ("{page}.{i}", id)))
+    }
+
     inventory = begin_inventory("billing")
     _ = finish(inventory, 0)
     _ = review_as("olga", inventory, "approve")
@@ -163,6 +167,6 @@ test "a sweep of several batches goes on after a power failure" {
     wait(5s)
     shown = client("billing").get(inventory.path)
     expect shown.text_at("status") == "applied" and shown.int_at("dropped") == 2_500
-    expect status_of(ballast[0].1) == "orphan"
+    expect status_of(id) == "orphan"
   })
 }
