@@ -17,7 +17,8 @@
 2. An inventory never drops a link that it listed, or one that was attached after it began.
 3. A file is an orphan only when every application that linked it has let go.
 4. An inventory that drops suspiciously many references drops none until an operator approves it,
-   and then no more than it counted as missing.
+   and then no more than it counted as missing. An inventory that isn't accepted never helps a later
+   one past that review.
 5. A file's contents are deleted only by an operator, and only once it has been an orphan for the
    whole grace period. A purge is never undone.
 6. One application can't make or drop another's links, and one user can't see another's files.
@@ -43,9 +44,13 @@
 - A page that's sent again with different references gets 409, and the first one stands.
 - An inventory with no pages can be finished, and says that the application has no references.
 - The share that an inventory drops is out of the links that its application had when it began and
-  still has when it finishes. Links that are made meanwhile don't dilute it.
+  still has when it finishes (`compared`), or out of its `baseline` if that's smaller. So links that
+  are made meanwhile don't dilute it.
+- An inventory's `baseline` is the number of links that its application had when it began. But if the
+  inventory before it hadn't been accepted by then, it takes over that one's. An inventory that was
+  saved before baselines were kept has 0, so any drop is reviewed until one is accepted.
 - A held inventory waits until an operator decides, or until its application finishes a newer one,
-  which supersedes it and is judged afresh.
+  which supersedes it and is held in turn if it's suspicious too.
 - An application that stops sending inventories keeps its links. To retire one, have it send an
   empty inventory, and approve that.
 - An application's latest 30 inventories are kept with their reports, as is an older one that's

@@ -71,7 +71,8 @@ at once. An error is `{"error":CODE,"message":…}`. A write can have an `idempo
 **Sending an inventory.** Begin it first, and only then read your references. Page through them by
 key and not by offset, so that a deletion can't make you skip one. Pages can be sent in any order,
 several at once, and again if a reply is lost. A finished inventory is either `held`, or `applying`
-and soon `applied`. One can also end as `abandoned`, `rejected` or `superseded`.
+and soon `applied`. One can also end as `abandoned`, `rejected` or `superseded`. It's held if
+`finish.missing` is more than `HOLD_PERCENT` of either `finish.compared` or its `baseline`.
 
 **Limits.** A file has up to 100 MiB, and a user up to 100 GiB in a million files. A file's name and
 a record's id have up to 255 bytes. An inventory has up to 100,000 pages of 1,000 references, and a
@@ -95,6 +96,9 @@ checked on every change.
   inventory reports the link as dropped, and reports no link that it didn't drop.
 - An inventory whose count of missing links is over the policy's limit is accepted only by an
   operator. Its counts never change once it's finished.
+- That limit is a share of no more than the inventory's `baseline`, which is counted afresh only
+  after an accepted inventory. So the links that an unfinished, held or rejected one adopts never
+  raise the baseline of the next.
 - A file loses its contents only when an operator purges it, as an orphan whose grace period has
   ended, and a purged file stays purged. That period starts when the file is set aside, is as long
   as the policy says, and is never shortened.

@@ -30,9 +30,11 @@ pub data Finish is Json { at: Moment, pages: Int, compared: Int, missing: Int, h
 
 pub data Review is Json { at: Moment, by: Text }
 
-// `references` counts those in all of its pages so far, with any repeats.
+// `baseline` is the most links that the share which it drops may be taken out of. `references`
+// counts those in all of its pages so far, with any repeats.
 pub data Inventory {
   begun_at: Moment,
+  baseline: Size = 0,  // One from before these were kept has 0, so any drop of its is reviewed.
   status: Status = :open,
   references: Int = 0,
   finish: Finish? = none,
@@ -87,14 +89,26 @@ pub fn latest_number(state: State, application: Str) -> Int {
 // Begins the caller's next inventory, and abandons one that it left unfinished.
 pub fn begin(edit state: State, tx: Tx) -> InventoryKey {
   previous = latest_number(state, tx.user_id)
+  baseline = next_baseline(state, tx.user_id, previous)
   _ = state.inventories.update((tx.user_id, previous), inventory => {
     if inventory.status is :open { inventory.status = :abandoned }
   })
 
   retention.expire_old(edit state, tx, tx.user_id, previous + 1)
   state.latest_inventory.put(tx.user_id, previous + 1)
-  state.inventories.insert((tx.user_id, previous + 1), Inventory { begun_at: tx.now })
+  state.inventories.insert((tx.user_id, previous + 1), Inventory { begun_at: tx.now, baseline })
   (tx.user_id, previous + 1)
+}
+
+// A page adopts links even if its inventory is never accepted, and those mustn't make the next
+// one's drops look small. So the links are counted afresh only after an accepted inventory.
+fn next_baseline(state: State, application: Text, previous: Int) -> Size {
+  if state.inventories.get((application, previous)) is some(inventory)
+      and inventory.status is not :applying(_) | :applied {
+    return inventory.baseline
+  }
+
+  links.count_owned(state, application)
 }
 
 pub fn find(state: State, key: InventoryKey) -> Inventory {
@@ -244,7 +258,8 @@ pub fn finish(edit state: State, tx: Tx, number: Int, pages: PageCount, policy: 
     hold_percent: policy.hold_percent,
   }
 
-  inventory.status = if policy.is_suspicious(missing, compared) { :held } else { :applying(tx.now) }
+  is_suspicious = policy.is_suspicious(missing, min(compared, inventory.baseline))
+  inventory.status = if is_suspicious { :held } else { :applying(tx.now) }
   state.inventories.put(key, inventory)
 }
 

@@ -31,6 +31,7 @@ pub data InventoryView is Json {
   number: Int,
   status: Text,
   begun_at: Moment,
+  baseline: Int,
   pages: Int,
   references: Int,
   dangling: Int,
@@ -47,6 +48,7 @@ pub fn view(state: State, key: InventoryKey, inventory: Inventory) -> InventoryV
     number,
     status: inventory.status.name,
     begun_at: inventory.begun_at,
+    baseline: inventory.baseline,
     pages: state.pages.count_under(key),
     references: inventory.references,
     dangling: state.findings.count_under((app, number, Report.dangling.name)),

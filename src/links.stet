@@ -204,7 +204,7 @@ pub spec fn stamped(state: State, stamp: Stamp) -> SpecMap<LinkKey, Link> {
   })
 }
 
-fn count_owned(state: State, application: Text) -> Int {
+pub fn count_owned(state: State, application: Text) -> Int {
   claim result == min(owned_by(state, application).size(), 1 << 50)
 
   state.links.all().under(application).count()

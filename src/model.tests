@@ -49,6 +49,7 @@ data ModelInventory {
   app: App,
   stage: Stage = :open,
   pages: Map<Int, List<Use>> = Map(),
+  baseline: Int,
   had: Set<Use>,           // the links that it began with, while they last
   unaccounted: Set<Use>,   // those of them that nobody has mentioned since
   counts: Counts? = none,  // the sizes of those two when it was finished
@@ -96,7 +97,14 @@ fn Model.find(self, app: App, stage: Stage) -> Int? {
 fn Model.begin(edit self, app: App) {
   if @find(app, :open) is some(at) { @inventories[at].stage = :abandoned }
   had = Set.of(@links.filter_map(((owner, use)) => if owner == app { some(use) } else { none }))
-  @inventories.push(ModelInventory { app, had, unaccounted: had })
+  previous = @inventories.last_where(inventory => inventory.app == app)
+  baseline = if previous is some(it) and it.stage is not :applying | :applied {
+    it.baseline
+  } else {
+    had.size
+  }
+
+  @inventories.push(ModelInventory { app, baseline, had, unaccounted: had })
 
   var newer = @inventories.count(inventory => inventory.app == app)
   for edit inventory in @inventories {
@@ -128,7 +136,8 @@ fn Model.finish(edit self, app: App, pages: Int) {
   if @find(app, :held) is some(older) { @inventories[older].stage = :superseded }
   edit inventory = @inventories[at]
   inventory.counts = Counts { compared: inventory.had.size, missing: inventory.unaccounted.size }
-  inventory.stage = if inventory.unaccounted.size * 2 > inventory.had.size {
+  inventory.stage = if inventory.unaccounted.size * 2
+      > min(inventory.had.size, inventory.baseline) {
     :held
   } else {
     :applying
@@ -337,7 +346,7 @@ fn expect_same_inventory(real: Real, key: InventoryKey, expected: ModelInventory
   }
 
   inventory = inventories.find(real.state, key)
-  expect inventory.status.name == expected.stage.name
+  expect inventory.status.name == expected.stage.name and inventory.baseline == expected.baseline
   expect inventory.references == expected.pages.values().sum(uses => uses.size)
   expect inventory.finish.map(it => Counts { compared: it.compared, missing: it.missing })
     == expected.counts

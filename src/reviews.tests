@@ -76,6 +76,23 @@ test "the links that an inventory adopted don't get it past the review when it's
   })
 }
 
+test "once an inventory is accepted, the links that it adopted count in the next one's favor" {
+  with_server(() => {
+    (own, other) = (linked_file(), new_file())
+    _ = held_inventory()
+    references: List<(Text, Text)> = List.filled_by(9, i => ("customer {i}", other))
+    corrected = begin_inventory("billing")
+    _ = send_page(corrected, 1, references + [("r", own)])
+    expect finish(corrected, 1).int_at("baseline") == 1
+
+    next = begin_inventory("billing")
+    _ = send_page(next, 1, references)
+    expect finish(next, 1).int_at("baseline") == 10
+    wait(5s)
+    expect status_of(own) == "orphan"
+  })
+}
+
 test "an unfinished inventory can't be approved" {
   with_server(() => {
     expect review_as("olga", begin_inventory("billing"), "approve").text_at("error") == "not_held"

@@ -254,8 +254,27 @@ fn count_stamped(state: State, stamp: Stamp) -> Int {
   state.links.count_by(it => it.stamp, stamp)
 }
 
-// An inventory is accepted without an operator only if its recorded counts are within the
-// policy's limit.
+// An inventory's baseline is the number of links that its application has as it begins, unless the
+// inventory before it wasn't accepted, and then it's that one's. It never changes.
+pub fn baselines_wait_for_acceptance(before: State, after: State) -> Bool {
+  after.inventories.all_changes(
+    before.inventories,
+    ((application, _), old_inventory, new_inventory) => {
+      inventory = new_inventory else return true
+      if old_inventory is some(was) { return inventory.baseline == was.baseline }
+      previous = before.inventories.get((application, latest(before, application)))
+      match previous?.status {
+        none | some(:applying(_) | :applied) =>
+          inventory.baseline == count_owned(before, application)
+        some(:open | :abandoned | :held | :rejected | :superseded) =>
+          previous?.baseline == some(inventory.baseline)
+      }
+    },
+  )
+}
+
+// An inventory is accepted without an operator only if its missing links are within the policy's
+// limit, as a share both of those that it was compared with and of its baseline.
 pub fn suspicious_inventories_wait(before: State, after: State, tx: Tx, policy: Policy) -> Bool {
   after.inventories.all_changes(before.inventories, (_, old_inventory, new_inventory) => {
     inventory = new_inventory else return true
@@ -266,5 +285,6 @@ pub fn suspicious_inventories_wait(before: State, after: State, tx: Tx, policy: 
     if old_inventory?.status is some(:held) { return tx.role == operator_role }
     inventory.finish is some(finish)
       and i128(finish.missing) * 100 <= i128(finish.compared) * i128(policy.hold_percent)
+      and i128(finish.missing) * 100 <= i128(inventory.baseline) * i128(policy.hold_percent)
   })
 }

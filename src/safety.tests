@@ -198,7 +198,7 @@ fn with_inventory(status: inventories.Status, stamp: Int = 1) -> State {
   var state = linked_by(["billing", "crm"])
   state.links.put(key_of("billing"), Link { ..any_link(), confirmed_during: stamp })
   state.latest_inventory.put("billing", 2)
-  state.inventories.put(("billing", 2), Inventory { begun_at: start_time, status })
+  state.inventories.put(("billing", 2), Inventory { begun_at: start_time, baseline: 10, status })
   state
 }
 
@@ -271,7 +271,7 @@ test "stamps tell whether a link or an inventory came first" {
     state => state.latest_inventory.put("billing", 1),
   )
   expect not is_allowed(before, by_application("billing"), state => {
-    state.inventories.put(("billing", 3), Inventory { begun_at: start_time })
+    state.inventories.put(("billing", 3), Inventory { begun_at: start_time, baseline: 10 })
   })
 }
 
@@ -297,7 +297,10 @@ fn two_pages(missing: Int) -> Finish {
 }
 
 fn set_inventory(edit state: State, status: inventories.Status, finish: Finish?) {
-  state.inventories.put(("billing", 2), Inventory { begun_at: start_time, status, finish })
+  _ = state.inventories.update(("billing", 2), inventory => {
+    inventory.status = status
+    inventory.finish = finish
+  })
 }
 
 // Returns whether such an inventory can be accepted as one of two pages.
@@ -372,14 +375,46 @@ test "a held inventory's counts never change" {
   })
 }
 
+fn may_begin(before: State, name: Str, baseline: Size) -> Bool {
+  is_allowed(before, by_application(name), state => {
+    state.latest_inventory.put("billing", 3)
+    state.inventories.put(("billing", 3), Inventory { begun_at: start_time, baseline })
+  })
+}
+
+fn set_baseline(edit state: State, baseline: Size) {
+  _ = state.inventories.update(("billing", 2), inventory => { inventory.baseline = baseline })
+}
+
+test "links are counted afresh only after an accepted inventory, and a baseline never changes" {
+  for baseline in [0, 1, 10, 11] {
+    accepted = with_inventory(:applied)
+    expect may_begin(accepted, "billing", baseline) == (baseline == 1)
+    expect is_allowed(
+      accepted,
+      by_application("billing"),
+      state => set_baseline(edit state, baseline),
+    ) == (baseline == 10)
+
+    for status in [inventories.Status.open, :held, :rejected] {
+      expect may_begin(with_inventory(status), "billing", baseline) == (baseline == 10)
+    }
+  }
+}
+
+test "only an operator accepts an inventory that's over the limit for its baseline" {
+  baseline = each(9, 10)
+  var before = with_pages(:open, [1, 2], missing: 1)
+  set_baseline(edit before, baseline)
+  expect (baseline == 10) == is_allowed(before, by_application("billing"), state => {
+    set_inventory(edit state, :applying(start_time), two_pages(missing: 1))
+  })
+}
+
 test "only its application begins or finishes an inventory" {
   name = each("billing", "crm")
   expect (name == "billing") == may_accept(:open, by_application(name), [1, 2], missing: 0)
-  expect (name == "billing")
-    == is_allowed(with_inventory(:applied), by_application(name), state => {
-      state.latest_inventory.put("billing", 3)
-      state.inventories.put(("billing", 3), Inventory { begun_at: start_time })
-    })
+  expect (name == "billing") == may_begin(with_inventory(:applied), name, baseline: 1)
 }
 
 fn may_move(from: inventories.Status, to: inventories.Status, take tx: Tx) -> Bool {

@@ -101,6 +101,13 @@ pub State is saved_state.Stored {
 
     proved require kept_counts
 
+    kept_baselines = tx.keeps_rule(
+      "an inventory that isn't accepted never raises the next one's baseline",
+      safety.baselines_wait_for_acceptance(before, after),
+    )
+
+    proved require kept_baselines
+
     kept_review = tx.keeps_rule(
       "only an operator accepts a suspicious inventory",
       safety.suspicious_inventories_wait(before, after, tx, policy.current()),
