@@ -1,5 +1,6 @@
 #!/usr/bin/env python3
 """Takes the built server from upload to purge, with the largest file and the largest pages.
+Then it sends a month of inventories to a server that has little memory.
 
 LINKS in the environment sets how many links the application has.
 """
@@ -59,8 +60,8 @@ def is_up():
         return False
 
 
-def start_server():
-    settings = {"DATA": "data", "GRACE": "1s"}
+def start_server(**more_settings):
+    settings = {"DATA": "data", "GRACE": "1s"} | more_settings
     for setting, name in [("USER", "ann"), ("APP", "billing"), ("OPERATOR", "olga")]:
         settings[f"{setting}_TOKENS"] = f"{name}:{token(name)}"
     with open("server.log", "a") as log:
@@ -131,6 +132,19 @@ try:
     assert send("ann", "GET", f"/files/{large['id']}/contents")[0] == 410
     assert send("ann", "GET", f"/files/{kept}/contents") == (200, b"kept")
     done("purged the orphan")
+finally:
+    server.kill()
+    server.wait()
+
+server = start_server(DATA="month", STET_MEMORY="64M")
+try:
+    wait_until(is_up)
+    for night in range(30):
+        lost = [{"record": f"invoice-{i}", "file": os.urandom(127).hex()} for i in range(8_000)]
+        assert call("billing", "GET", send_inventory(lost))["dangling"] == len(lost)
+
+    call("billing", "PUT", f"/apps/billing/records/new/files/{upload(b'new')['id']}")
+    done("took an upload after a month of dangling references")
 finally:
     server.kill()
     server.wait()
