@@ -83,6 +83,15 @@ def send_inventory(references):
     return path
 
 
+def send_new_records(file, count):
+    """Lists only new records that use the file, and waits until that inventory is applied."""
+    path = send_inventory([{"record": os.urandom(127).hex(), "file": file} for _ in range(count)])
+    if call("olga", "GET", path)["status"] == "held":
+        call("olga", "POST", f"{path}/review", {"decision": "approve"})
+    wait_until(lambda: call("olga", "GET", path)["status"] == "applied")
+    return path
+
+
 def done(step):
     print(f"{time.monotonic() - started:6.1f} s  {step}", flush=True)
 
@@ -136,15 +145,18 @@ finally:
     server.kill()
     server.wait()
 
-server = start_server(DATA="month", STET_MEMORY="64M")
-try:
-    wait_until(is_up)
-    for night in range(30):
-        lost = [{"record": f"invoice-{i}", "file": os.urandom(127).hex()} for i in range(8_000)]
-        assert call("billing", "GET", send_inventory(lost))["dangling"] == len(lost)
+# However much a month of inventories reports, the memory that they take is only that of the links.
+for reports, nightly in [(["dangling"], 16_000), (["adopted", "dropped"], 6_000)]:
+    server = start_server(DATA=reports[0], STET_MEMORY="128M")
+    try:
+        wait_until(is_up)
+        file = "lost" if "dangling" in reports else upload(b"stored")["id"]
+        paths = [send_new_records(file, nightly) for night in range(30)]
+        for path in paths[1:]:
+            assert all(call("billing", "GET", path)[report] == nightly for report in reports)
 
-    call("billing", "PUT", f"/apps/billing/records/new/files/{upload(b'new')['id']}")
-    done("took an upload after a month of dangling references")
-finally:
-    server.kill()
-    server.wait()
+        call("billing", "PUT", f"/apps/billing/records/new/files/{upload(b'new')['id']}")
+        done(f"took an upload after a month of {' and '.join(reports)} references")
+    finally:
+        server.kill()
+        server.wait()
