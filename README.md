@@ -76,8 +76,10 @@ and soon `applied`. One can also end as `abandoned`, `rejected` or `superseded`.
 
 **Limits.** A file has up to 100 MiB, and a user up to 100 GiB in a million files. A file's name and
 a record's id have up to 255 bytes. An inventory has up to 100,000 pages of 1,000 references, and a
-purge up to 1,000 files. Everything but the files' contents is also kept in memory. A million links
-took about 330 MB, and an inventory of them about 10 seconds.
+purge up to 1,000 files. Links and files' details are also kept in memory, and inventories' reports
+only on disk. A million links took about 240 MB, and an inventory of them about 20 seconds. Nothing
+limits an application's links or the size of its reports, and once memory or the disk is full, a
+write that adds data gets 507 or 503. The store sets aside up to 350 MB of the disk for itself.
 
 ## What's proved and what's tested
 
@@ -145,5 +147,5 @@ that old inventories are discarded.
   to get the same bytes from every route. The exception is that an application which knows a file's
   id can attach or list it. Nothing checks what a reply's timing gives away.
 - Other tests call every route as every kind of caller, break each rule on purpose, race requests
-  against each other, inject crashes and disk faults, and run the built server with the largest file
-  and 100,000 links.
+  against each other, inject crashes and disk faults, and run the built server with the largest file,
+  100,000 links, and a month of reports that wouldn't fit in its memory.

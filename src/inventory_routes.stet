@@ -42,6 +42,8 @@ pub data InventoryView is Json {
 }
 
 pub fn view(state: State, key: InventoryKey, inventory: Inventory) -> InventoryView {
+  claim result.app == key.0
+
   (app, number) = key
   InventoryView {
     app,

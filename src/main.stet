@@ -8,6 +8,7 @@ import server/attachments
 import server/config
 import server/http
 import server/saved_state
+import server/saved_state_disk
 import ./access { Credentials }
 import ./file_routes
 import ./inventory_routes
@@ -47,7 +48,8 @@ fn main() {
   // Check the settings first, since opening the data may upgrade it, and that can't be undone.
   http_config.validate(host)
   with settings.Given = settings.give(chosen_policy),
-      saved_state.Store = database.open(saved_state.Options { files: user_quota }) {
+      saved_state.Store =
+        saved_state_disk.open(database, saved_state.Options { files: user_quota }) {
     cores.each(config.core_count(port), _ => {
       http.serve(
         host,

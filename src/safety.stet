@@ -65,16 +65,28 @@ pub fn links_belong_to_their_application(before: State, after: State, tx: Tx) ->
 
 // Whether an accepted inventory whose number is above the link's stamp reports it as dropped.
 fn is_dropped_by_inventory(before: State, after: State, key: LinkKey, stamp: Int) -> Bool {
+  claim result == any number: Int { number > stamp and reports_drop(before, after, key, number) }
+
   (application, record, file) = key
-  before.inventories.all()
-    .under(application)
-    .after((application, stamp))
-    .to_list()
-    .any((((_, number), inventory)) => {
-      number > stamp
+  later = before.inventories.all().under(application).after((application, stamp)).to_list()
+  for at, ((_, number), inventory) in later {
+    invariant every i in 0..at {
+      later[i].0.1 <= stamp or not reports_drop(before, after, key, later[i].0.1)
+    }
+
+    if number > stamp
         and inventory.status is :applying(_)
-        and after.findings.has((application, number, Report.dropped.name, record, file))
-    })
+        and after.findings.has((application, number, Report.dropped.name, record, file)) {
+      return true
+    }
+  }
+
+  false
+}
+
+spec fn reports_drop(before: State, after: State, key: LinkKey, number: Int) -> Bool {
+  before.inventories.row((key.0, number))?.status is some(:applying(_))
+    and after.findings.row((key.0, number, Report.dropped.name, key.1, key.2)) is not none
 }
 
 // An inventory reports a link as dropped only if it's accepted, it missed the link, and that goes.

@@ -1,4 +1,5 @@
-// The stored data. Rows are kept in memory, and each change is on disk before it's acknowledged.
+// The stored data. Each change is on disk before it's acknowledged. Findings can grow by a row for
+// each reference of each inventory, so they're kept only there. Other rows are also kept in memory.
 import server/saved_state { Tx }
 import server/store
 import ./files { File, FileIndexes }
@@ -18,7 +19,7 @@ pub type State {
   pub inventories: store.Table<InventoryKey, Inventory, store.InMemory, InventoryIndexes> =
     store.Table(),
   pub pages: store.Table<PageKey, Page> = store.Table(),
-  pub findings: store.Table<FindingKey, Finding> = store.Table(),
+  pub findings: store.Table<FindingKey, Finding, store.OnDisk> = store.Table(),
 }
 
 pub State is store.Tables
