@@ -11,6 +11,10 @@
   unknown or purged is called dangling.
 - **Who are the callers?** The spec names users, applications and operators, but no way to sign in.
   Each has a bearer token from the server's settings.
+- **Should an application have a quota?** It has none, so one can fill memory with links, or the disk
+  with reports, and stop everyone's writes. Old reports go only when it begins another inventory.
+- **Should reports last as long as the grace period?** The latest 30 inventories are kept. With more
+  than one a day, the report that dropped a link is gone before its file can be purged.
 
 ## Rules that always hold
 1. An unfinished inventory never condemns a file.
@@ -23,7 +27,7 @@
    whole grace period. A purge is never undone.
 6. One application can't make or drop another's links, and one user can't see another's files.
    No reply to an application depends on another's records or inventories, unless they've led to the
-   purge of a file that it names.
+   purge of a file that it names, or have filled the server's memory or disk.
 
 ## Other rules
 - An application that knows a file's id can attach it, and can read it for as long as it has a link.
@@ -55,5 +59,5 @@
   empty inventory, and approve that.
 - An application's latest 30 inventories are kept with their reports, as is an older one that's
   still held or being applied.
-- A path can't hold a control character, so a record whose id has one can only be linked and let go
-  by inventories.
+- A path can't hold a control character or a part that's `.` or `..`, so a record whose id has one,
+  such as `a/../b`, can only be linked and let go by inventories.

@@ -46,7 +46,7 @@ In another shell, this takes a file from upload to purge:
 
 | Route | Who | What |
 |-|-|-|
-| `POST /files?name=…&media_type=…` | user | Stores the body as a file. `media_type` is optional |
+| `POST /files?name=…&media_type=…` | user | Stores the body as a file. `media_type` is optional. Send a `+` in either as `%2B` |
 | `GET /files` | user | Their own uploads |
 | `GET /files/:id`, `GET /files/:id/contents` | uploader, application with a link, operator | Its details or its bytes. Its `status` is `unattached`, `attached`, `orphan` or `purged` |
 | `PUT`, `DELETE /apps/:app/records/:record/files/:id` | that application | Attaches or detaches a file. Send a slash in `:record` as `%2F` |
@@ -137,9 +137,9 @@ or purges has no links, that an open inventory is its application's latest and h
 and that the background jobs are given only inventories that are due.
 
 **Only tested:** that valid requests are accepted, signing in, reading the policy from `GRACE` and
-`HOLD_PERCENT`, that a route passes on the link or the page that it was sent, the `adopted` report,
-the rest of what replies show, that a sweep runs to its end, that purged bytes leave the disk, and
-that old inventories are discarded.
+`HOLD_PERCENT`, that a route acts on what it was sent (the link, the page, the number of pages, a
+review's decision or the files to purge), the `adopted` report, the rest of what replies show, that a
+sweep runs to its end, that purged bytes leave the disk, and that old inventories are discarded.
 
 - Generated histories are compared with a plain model, including each inventory's counts and reports
   and whatever comes between a sweep's batches.
