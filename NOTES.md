@@ -51,7 +51,7 @@
   still has when it finishes (`compared`), or out of its `baseline` if that's smaller. So links that
   are made meanwhile don't dilute it.
 - An inventory's `baseline` is the number of links that its application had when it began. But if the
-  inventory before it hadn't been accepted by then, it takes over that one's. An inventory that was
+  inventory before it hadn't been accepted by then, it's no more than that one's. An inventory that was
   saved before baselines were kept has 0, so any drop is reviewed until one is accepted.
 - A held inventory waits until an operator decides, or until its application finishes a newer one,
   which supersedes it and is held in turn if it's suspicious too.

@@ -98,7 +98,7 @@ checked on every change.
   inventory reports the link as dropped, and reports no link that it didn't drop.
 - An inventory whose count of missing links is over the policy's limit is accepted only by an
   operator. Its counts never change once it's finished.
-- That limit is a share of no more than the inventory's `baseline`, which is counted afresh only
+- That limit is a share of no more than the inventory's `baseline`, which rises only
   after an accepted inventory. So the links that an unfinished, held or rejected one adopts never
   raise the baseline of the next.
 - A file loses its contents only when an operator purges it, as an orphan whose grace period has

@@ -101,14 +101,15 @@ pub fn begin(edit state: State, tx: Tx) -> InventoryKey {
 }
 
 // A page adopts links even if its inventory is never accepted, and those mustn't make the next
-// one's drops look small. So the links are counted afresh only after an accepted inventory.
+// one's drops look small. So the baseline rises only after an accepted inventory.
 fn next_baseline(state: State, application: Text, previous: Int) -> Size {
+  owned = links.count_owned(state, application)
   if state.inventories.get((application, previous)) is some(inventory)
       and inventory.status is not :applying(_) | :applied {
-    return inventory.baseline
+    return min(owned, inventory.baseline)
   }
 
-  links.count_owned(state, application)
+  owned
 }
 
 pub fn find(state: State, key: InventoryKey) -> Inventory {

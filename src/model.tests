@@ -99,7 +99,7 @@ fn Model.begin(edit self, app: App) {
   had = Set.of(@links.filter_map(((owner, use)) => if owner == app { some(use) } else { none }))
   previous = @inventories.last_where(inventory => inventory.app == app)
   baseline = if previous is some(it) and it.stage is not :applying | :applied {
-    it.baseline
+    min(it.baseline, had.size)
   } else {
     had.size
   }
@@ -434,4 +434,14 @@ test "inventories that aren't accepted never help another past the review" (
     if real.latest_status(:billing) is :applying(_) { return }
     expect is_held_after(real, uses)
   }
+}
+
+test "a baseline falls with the links, so adoptions can't make up for those that have gone" {
+  var real = Real.with_files()
+  for file in 0..=1 { real.apply(:attach(:billing, Use { record: :first, file })) }
+  real.apply(:begin(:billing))
+  real.apply(:detach(:billing, Use { record: :first, file: 1 }))
+  uses: Uses = [Use { record: :second, file: 2 }]
+  real.apply(:whole_inventory(:billing, uses))
+  expect real.latest_status(:billing) is :held and is_held_after(real, uses)
 }

@@ -267,7 +267,7 @@ fn count_stamped(state: State, stamp: Stamp) -> Int {
 }
 
 // An inventory's baseline is the number of links that its application has as it begins, unless the
-// inventory before it wasn't accepted, and then it's that one's. It never changes.
+// inventory before it wasn't accepted, and that one's is smaller. It never changes.
 pub fn baselines_wait_for_acceptance(before: State, after: State) -> Bool {
   after.inventories.all_changes(
     before.inventories,
@@ -278,8 +278,8 @@ pub fn baselines_wait_for_acceptance(before: State, after: State) -> Bool {
       match previous?.status {
         none | some(:applying(_) | :applied) =>
           inventory.baseline == count_owned(before, application)
-        some(:open | :abandoned | :held | :rejected | :superseded) =>
-          previous?.baseline == some(inventory.baseline)
+        some(:open | :abandoned | :held | :rejected | :superseded) => previous is some(last)
+          and inventory.baseline == min(last.baseline, count_owned(before, application))
       }
     },
   )

@@ -271,7 +271,7 @@ test "stamps tell whether a link or an inventory came first" {
     state => state.latest_inventory.put("billing", 1),
   )
   expect not is_allowed(before, by_application("billing"), state => {
-    state.inventories.put(("billing", 3), Inventory { begun_at: start_time, baseline: 10 })
+    state.inventories.put(("billing", 3), Inventory { begun_at: start_time, baseline: 1 })
   })
 }
 
@@ -397,7 +397,10 @@ test "links are counted afresh only after an accepted inventory, and a baseline 
     ) == (baseline == 10)
 
     for status in [inventories.Status.open, :held, :rejected] {
-      expect may_begin(with_inventory(status), "billing", baseline) == (baseline == 10)
+      var unaccepted = with_inventory(status)
+      expect may_begin(unaccepted, "billing", baseline) == (baseline == 1)
+      set_baseline(edit unaccepted, 0)
+      expect may_begin(unaccepted, "billing", baseline) == (baseline == 0)
     }
   }
 }
