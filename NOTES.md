@@ -1,20 +1,7 @@
 # Notes
 
 ## Open questions
-- **Is an upload that was never attached an orphan?** No application has linked it, so none has let
-  go of it. It's kept, and listed as `unattached`, until an operator sets it aside by hand.
-- **How many dropped references are suspicious?** We chose more than 10% of the application's links.
-  So an application with fewer than ten links has every drop reviewed.
-- **How long is the grace period?** We chose 30 days.
-- **What if an inventory lists a stored file that the application never attached?** The application
-  evidently uses the file, so the link is adopted and reported. Only a reference to a file that's
-  unknown or purged is called dangling.
-- **Who are the callers?** The spec names users, applications and operators, but no way to sign in.
-  Each has a bearer token from the server's settings.
-- **Should an application have a quota?** It has none, so one can fill memory with links, or the disk
-  with reports, and stop everyone's writes. Old reports go only when it begins another inventory.
-- **Should reports last as long as the grace period?** The latest 30 inventories are kept. With more
-  than one a day, the report that dropped a link is gone before its file can be purged.
+None.
 
 ## Rules that always hold
 1. An unfinished inventory never condemns a file.
@@ -28,15 +15,27 @@
 6. One application can't make or drop another's links, and one user can't see another's files.
    No reply to an application depends on another's records or inventories, unless they've led to the
    purge of a file that it names, or have filled the server's memory or disk.
+7. A link's drop can be looked up in its inventory's report for at least twice the grace period,
+   however many inventories follow.
+8. How long an application's inventory is kept depends on no other application.
 
 ## Other rules
+- Each user, application and operator has a bearer token from the server's settings.
+- An upload that was never attached isn't an orphan. It's kept, and listed as `unattached`, until an
+  operator sets it aside.
+- Dropping more than 10% of an application's links is suspicious, and the grace period is 30 days,
+  unless the settings say otherwise. So with fewer than ten links, every drop is reviewed.
+- A listed file that's stored is adopted, and reported as that. Only a reference to a file that's
+  unknown or purged is dangling.
+- Applications have no quota, since they're the company's own. If a broken export fills memory with
+  links, an operator can still approve the held inventory, and that gets the service back.
 - An application that knows a file's id can attach it, and can read it for as long as it has a link.
   Ids can't be guessed.
 - Attaching a file again, or listing it in any page, protects that link from every inventory that
   has already begun, including one that's held or being applied.
 - A page adopts links and reports dangling references as it arrives, even if its inventory is never
   finished. So a page that was read before a detach brings that link back until the next inventory.
-- Detaching a file's last link sets it aside at once, with no review.
+- A detach needs no review, and detaching a file's last link sets it aside at once.
 - An orphan can still be downloaded by its uploader and by operators. Attaching or listing it rescues
   it, and it gets a whole new grace period if it's let go again.
 - A change of `GRACE` applies to the files that are set aside from then on. Grace periods go by the
@@ -57,7 +56,17 @@
   which supersedes it and is held in turn if it's suspicious too.
 - An application that stops sending inventories keeps its links. To retire one, have it send an
   empty inventory, and approve that.
-- An application's latest 30 inventories are kept with their reports, as is an older one that's
-  still held or being applied.
+- An application's latest 30 inventories are kept whole, as is an older one that's still held or
+  being applied. When it begins an inventory, each of its others is kept in brief if it's still
+  protected, and is otherwise discarded. Nothing is discarded at any other time.
+- Each link that an inventory drops protects that inventory for twice the grace period, counted from
+  the drop, whatever becomes of the file. That goes by the `GRACE` in force at the drop, and a later
+  change neither shortens nor lengthens it.
+- A link that was dropped before inventories were protected counts as dropped when its inventory was
+  approved, or finished if it had no review. That goes by the `GRACE` of the first start after the
+  upgrade. What was already discarded stays gone.
+- An inventory that's kept in brief keeps its place in the list, its details with every count, and
+  its whole `dropped` report. Its `dangling` and `adopted` reports get 410 `report_expired`, and the
+  room that they and its pages took is freed. Any other request about it is answered as before.
 - A path can't hold a control character or a part that's `.` or `..`, so a record whose id has one,
   such as `a/../b`, can only be linked and let go by inventories.
