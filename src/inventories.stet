@@ -39,7 +39,8 @@ pub data Inventory {
   references: Int = 0,
   finish: Finish? = none,
   review: Review? = none,
-  discard_at: Moment? = none,  // Once this is set, the inventory is treated as gone.
+  protected_until: Moment? = none,  // The links that it has dropped keep it at least this long.
+  discard_at: Moment? = none,       // Once this is set, the inventory is treated as gone.
 }
 
 pub data Discard {}

@@ -56,6 +56,7 @@ data ModelInventory {
   dangling: Set<Use> = Set(),
   adopted: Set<Use> = Set(),
   dropped: Set<Use> = Set(),
+  drop_hours: List<Int> = [],
   is_discarded: Bool = false,
 }
 
@@ -106,11 +107,13 @@ fn Model.begin(edit self, app: App) {
 
   @inventories.push(ModelInventory { app, baseline, had, unaccounted: had })
 
+  now = @hour
   var newer = @inventories.count(inventory => inventory.app == app)
   for edit inventory in @inventories {
     if inventory.app != app { continue }
     newer -= 1
-    if newer >= inventories_kept and inventory.stage is not :held | :applying {
+    if newer < inventories_kept or inventory.stage is :held | :applying { continue }
+    if inventory.drop_hours.all(hour => now - hour >= 2 * grace_hours) {
       inventory.is_discarded = true
     }
   }
@@ -146,6 +149,7 @@ fn Model.finish(edit self, app: App, pages: Int) {
 
 fn Model.drop(edit self, at: Int, use: Use) {
   @inventories[at].dropped.add(use)
+  @inventories[at].drop_hours.push(@hour)
   @let_go(@inventories[at].app, use)
 }
 
@@ -401,6 +405,28 @@ test "the store agrees with the model on which old inventories are discarded" {
   ]
 
   expect_agreement(first_steps + List.filled(inventories_kept + 1, Step.begin(:billing)))
+}
+
+// Few generated histories have 30 inventories, so this one goes on from where billing's first is
+// about to be old, and lets its protection run out an hour at a time.
+test "the store agrees with the model as old inventories age" (
+  first: [Step; 12],
+  gaps: [[Step; 3]; 6],
+) {
+  var steps = List<Step>()
+  for file in 0..=2 { steps.push(:attach(:billing, Use { record: :first, file })) }
+  steps.push(:whole_inventory(:billing, [Use { record: :second, file: 0 }]))
+  steps.push(:review(:billing, :approve))
+  steps.push(:batch(:billing, 1))
+  steps.extend(first)
+  steps.append(List.filled(inventories_kept - 1, Step.begin(:billing)))
+  for gap in gaps {
+    steps.push(:begin(:billing))
+    steps.extend(gap)
+    steps.push(:hour_passes)
+  }
+
+  expect_agreement(steps)
 }
 
 type Ending = unfinished | finished | rejected

@@ -4,6 +4,7 @@ import server/http
 import server/jobs
 import server/saved_state { Tx }
 import ./inventories { Inventory, InventoryKey }
+import ./policy { Grace }
 import ./state { database, State }
 
 const inventories_kept = 30
@@ -15,8 +16,15 @@ pub fn add_job(edit router: http.Router<Text>) {
   })
 }
 
+// The second grace period is the operator's time to decide on the purge. An earlier drop's
+// protection may be the longer one, if GRACE has been lowered or the clock set back since.
+pub fn protect(edit inventory: Inventory, dropped_at: Moment, grace: Grace) {
+  until = dropped_at + grace * 2
+  inventory.protected_until = max(until, inventory.protected_until else until)
+}
+
 // Hides the application's old inventories at once, and leaves their rows for the job to remove.
-// One that's held or being applied stays until a later call.
+// One that's held, being applied or protected stays until a later call.
 pub fn expire_old(edit state: State, tx: Tx, application: Str, latest: Int) {
   claim every other: InventoryKey { is_same_or_expired(old state, state, other) }
 
@@ -25,7 +33,8 @@ pub fn expire_old(edit state: State, tx: Tx, application: Str, latest: Int) {
       .through((application, latest - inventories_kept))
       .keys() {
     _ = state.inventories.update(key, inventory => {
-      if inventory.status is :abandoned | :rejected | :superseded | :applied {
+      is_protected = inventory.protected_until is some(until) and tx.now < until
+      if inventory.status is :abandoned | :rejected | :superseded | :applied and not is_protected {
         inventory.discard_at = inventory.discard_at else tx.now
       }
     })

@@ -6,6 +6,7 @@ import server/saved_state { Tx }
 import ./inventories { FindingKey, InventoryKey, Report }
 import ./links { LinkKey }
 import ./policy { Grace }
+import ./retention
 import ./state { database, State }
 
 const links_per_change = 1_000
@@ -30,6 +31,7 @@ pub fn drop_batch(edit state: State, tx: Tx, key: InventoryKey, grace: Grace, ba
   (application, number) = key
   batch = links.unconfirmed(state, application, number).limit(batch_size).keys()
   drop_links(edit state, tx, application, number, batch, grace)
+  if not batch.is_empty() { retention.protect(edit inventory, tx.now, grace) }
   inventory.status = if batch.size < batch_size { :applied } else { :applying(due + 1ms) }
   state.inventories.put(key, inventory)
 }
