@@ -30,6 +30,10 @@ pub data Finish is Json { at: Moment, pages: Int, compared: Int, missing: Int, h
 
 pub data Review is Json { at: Moment, by: Text }
 
+// The numbers of an inventory's pages, and of the items in the reports that it doesn't keep once
+// it's in brief.
+pub data Counts { pages: Int, dangling: Int, adopted: Int }
+
 // `baseline` is the most links that the share which it drops may be taken out of. `references`
 // counts those in all of its pages so far, with any repeats.
 pub data Inventory {
@@ -40,14 +44,18 @@ pub data Inventory {
   finish: Finish? = none,
   review: Review? = none,
   protected_until: Moment? = none,  // The links that it has dropped keep it at least this long.
-  discard_at: Moment? = none,       // Once this is set, the inventory is treated as gone.
+  brief: Counts? = none,  // Once this is set, only its details and `dropped` report are kept.
+  trim_at: Moment? = none,  // when the next batch of its other rows is removed
+  discard_at: Moment? = none,  // Once this is set, the inventory is treated as gone.
 }
 
+pub data Trim {}
 pub data Discard {}
 
 pub data InventoryIndexes {
   held: store.Index<Text>,  // by application, which has at most one
   next_batch: store.Due,
+  trim_at: store.Due<Trim>,
   discard_at: store.Due<Discard>,
 }
 
@@ -56,6 +64,7 @@ pub InventoryIndexes is store.Indexes<InventoryKey, Inventory> {
     (application, _) = key
     if inventory.status is :held { @held.add_unique(application) }
     if inventory.status is :applying(due) { @next_batch.add(due) }
+    @trim_at.add(inventory.trim_at)
     @discard_at.add(inventory.discard_at)
   }
 }
@@ -117,6 +126,22 @@ pub fn find(state: State, key: InventoryKey) -> Inventory {
   inventory = error.found(state.inventories.get(key))
   if inventory.discard_at is not none { fail error.not_found() }
   inventory
+}
+
+// Fails unless the report can still be read.
+pub fn check_report(state: State, key: InventoryKey, kind: Report) {
+  if find(state, key).brief is not none and kind is not :dropped {
+    fail error.new(410, "Only this inventory's dropped report is kept.", code: "report_expired")
+  }
+}
+
+pub fn counts(state: State, key: InventoryKey, inventory: Inventory) -> Counts {
+  (application, number) = key
+  inventory.brief else Counts {
+    pages: state.pages.count_under(key),
+    dangling: state.findings.count_under((application, number, Report.dangling.name)),
+    adopted: state.findings.count_under((application, number, Report.adopted.name)),
+  }
 }
 
 fn find_open(state: State, key: InventoryKey) -> Inventory {

@@ -45,16 +45,17 @@ pub fn view(state: State, key: InventoryKey, inventory: Inventory) -> InventoryV
   claim result.app == key.0
 
   (app, number) = key
+  counts = inventories.counts(state, key, inventory)
   InventoryView {
     app,
     number,
     status: inventory.status.name,
     begun_at: inventory.begun_at,
     baseline: inventory.baseline,
-    pages: state.pages.count_under(key),
+    pages: counts.pages,
     references: inventory.references,
-    dangling: state.findings.count_under((app, number, Report.dangling.name)),
-    adopted: state.findings.count_under((app, number, Report.adopted.name)),
+    dangling: counts.dangling,
+    adopted: counts.adopted,
     dropped: state.findings.count_under((app, number, Report.dropped.name)),
     finish: inventory.finish,
     review: inventory.review,
@@ -146,7 +147,7 @@ fn findings(
     }
   }
 
-  _ = inventories.find(state, key)
+  inventories.check_report(state, key, report)
   rows = state.findings.all().under((key.0, key.1, report.name))
   paging.listing(rows.page(wanted.from, wanted.limit, ((_, _, _, record, file), finding) => {
     FindingView { record, file, reason: finding.reason }

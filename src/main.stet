@@ -33,7 +33,7 @@ fn add_routes(edit router: http.Router<Text>) {
   reviews.add_routes(edit router)
   orphan_routes.add_routes(edit router)
   sweep.add_job(edit router)
-  retention.add_job(edit router)
+  retention.add_jobs(edit router)
   router.health("/healthz", () => true)
 }
 

@@ -8,8 +8,10 @@ import server/saved_state { Tx }
 import ./access
 import ./files
 import ./inventories { InventoryKey, Reference, References, Report }
+import ./inventory_routes
 import ./links { LinkKey }
 import ./policy { Policy }
+import ./retention
 import ./reviews { Decision }
 import ./state { State }
 import ./sweep
@@ -33,6 +35,7 @@ type Step =
   | review(App, Decision)
   | batch(App, BatchSize)  // Each of its accepted inventories drops one batch.
   | sweep                  // Every accepted inventory is applied to its end.
+  | tidy                   // The rows of old inventories are removed.
   | hour_passes
   | set_aside(FileNumber)
   | purge(FileNumber)
@@ -57,6 +60,7 @@ data ModelInventory {
   adopted: Set<Use> = Set(),
   dropped: Set<Use> = Set(),
   drop_hours: List<Int> = [],
+  is_brief: Bool = false,
   is_discarded: Bool = false,
 }
 
@@ -115,6 +119,8 @@ fn Model.begin(edit self, app: App) {
     if newer < inventories_kept or inventory.stage is :held | :applying { continue }
     if inventory.drop_hours.all(hour => now - hour >= 2 * grace_hours) {
       inventory.is_discarded = true
+    } else {
+      inventory.is_brief = true
     }
   }
 }
@@ -198,6 +204,7 @@ fn Model.apply(edit self, step: Step, batches: [List<Use>]) {
     }
     :batch(app, size) => @batch(app, size, batches)
     :sweep => @sweep()
+    :tidy => {}
     :hour_passes => @hour += 1
     :set_aside(file) => if @fates[file] is :unattached { @fates[file] = :orphan(@hour) }
     :purge(file) => if @fates[file] is :orphan(since) and @hour - since >= grace_hours {
@@ -246,6 +253,11 @@ fn Real.as_app(edit self, app: App, change: fn(edit State, Tx, Int) fails error.
 
 fn Real.as_operator(edit self, change: fn(edit State, Tx) fails error.Error) {
   @change("olga", access.operator_role, change)
+}
+
+fn Real.run_job(edit self, key: InventoryKey, step: fn(edit State, edit Tx, InventoryKey)) {
+  var job_tx = saved_state.fake_tx("", @now)
+  @change("", 0, (state, _) => step(edit state, edit job_tx, key))
 }
 
 fn Real.use_of(self, record: Str, id: Str) -> Use {
@@ -313,6 +325,10 @@ fn Real.apply(edit self, step: Step) {
     :sweep => for key in @state.inventories.all().keys() {
       while @is_applying(key) { _ = @drop_batch(key, 2) }
     }
+    :tidy => for (key, inventory) in @state.inventories.all().to_list() {
+      if inventory.trim_at is not none { @run_job(key, retention.trim_batch) }
+      if inventory.discard_at is not none { @run_job(key, retention.discard_batch) }
+    }
     :hour_passes => @now += 1h
     :set_aside(file) => @as_operator((state, tx) => {
       files.set_aside_unattached(edit state, tx, ids[file], real_policy.grace)
@@ -355,9 +371,23 @@ fn expect_same_inventory(real: Real, key: InventoryKey, expected: ModelInventory
   expect inventory.finish.map(it => Counts { compared: it.compared, missing: it.missing })
     == expected.counts
 
-  expect real.reported(key, :dangling) == expected.dangling
-  expect real.reported(key, :adopted) == expected.adopted
-  expect real.reported(key, :dropped) == expected.dropped
+  shown = inventory_routes.details(real.state, key)
+  expect (shown.pages, shown.dangling, shown.adopted, shown.dropped)
+    == (expected.pages.size, expected.dangling.size, expected.adopted.size, expected.dropped.size)
+
+  for (report, uses) in [
+    (Report.dangling, expected.dangling),
+    (Report.adopted, expected.adopted),
+    (Report.dropped, expected.dropped),
+  ] {
+    if expected.is_brief and report != :dropped {
+      expect inventories.check_report(real.state, key, report) fails error.Error { status: 410, .. }
+    } else {
+      inventories.check_report(real.state, key, report)
+      expect real.reported(key, report) == uses
+    }
+  }
+
   expect Set.of(real.uses(links.unconfirmed(real.state, key.0, key.1).keys()))
     == expected.unaccounted
 

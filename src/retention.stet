@@ -1,16 +1,21 @@
 // Discards old inventories. Each one reports the same dangling references again, so keeping them
-// all would fill the store.
+// all would fill the store. One that has dropped a link lately is first kept in brief, as the
+// record of that drop.
 import server/http
 import server/jobs
 import server/saved_state { Tx }
-import ./inventories { Inventory, InventoryKey }
+import ./inventories { Inventory, InventoryKey, Report }
 import ./policy { Grace }
 import ./state { database, State }
 
 const inventories_kept = 30
 const rows_per_change = 1_000
 
-pub fn add_job(edit router: http.Router<Text>) {
+pub fn add_jobs(edit router: http.Router<Text>) {
+  router.background(() => {
+    jobs.when_due(database, state => state.inventories.times(it => it.trim_at), trim_batch)
+  })
+
   router.background(() => {
     jobs.when_due(database, state => state.inventories.times(it => it.discard_at), discard_batch)
   })
@@ -23,8 +28,9 @@ pub fn protect(edit inventory: Inventory, dropped_at: Moment, grace: Grace) {
   inventory.protected_until = max(until, inventory.protected_until else until)
 }
 
-// Hides the application's old inventories at once, and leaves their rows for the job to remove.
-// One that's held, being applied or protected stays until a later call.
+// Hides each of the application's old inventories at once, or puts it in brief if it's protected,
+// and leaves its rows for the jobs to remove. One that's held or being applied stays whole until a
+// later call.
 pub fn expire_old(edit state: State, tx: Tx, application: Str, latest: Int) {
   claim every other: InventoryKey { is_same_or_expired(old state, state, other) }
 
@@ -32,26 +38,52 @@ pub fn expire_old(edit state: State, tx: Tx, application: Str, latest: Int) {
       .under(application)
       .through((application, latest - inventories_kept))
       .keys() {
-    _ = state.inventories.update(key, inventory => {
-      is_protected = inventory.protected_until is some(until) and tx.now < until
-      if inventory.status is :abandoned | :rejected | :superseded | :applied and not is_protected {
-        inventory.discard_at = inventory.discard_at else tx.now
-      }
-    })
+    inventory = state.inventories.get(key) else panic("a row in a walk is there")
+    has_ended = inventory.status is :abandoned | :rejected | :superseded | :applied
+    if not has_ended or inventory.discard_at is not none { continue }
+    is_protected = inventory.protected_until is some(until) and tx.now < until
+    if not is_protected {
+      state.inventories.put(key, Inventory { ..inventory, discard_at: tx.now })
+    } else if inventory.brief is none {
+      brief = inventories.counts(state, key, inventory)
+      state.inventories.put(key, Inventory { ..inventory, brief, trim_at: tx.now })
+    }
   }
 }
 
-// The inventory is as it was, or else it had ended and all that differs is that it's hidden.
+// The inventory is as it was, or else it had ended and all that differs is that it's hidden or in
+// brief.
 spec fn is_same_or_expired(before: State, after: State, key: InventoryKey) -> Bool {
   identical(after.inventories.row(key), before.inventories.row(key))
     or (before.inventories.row(key) is some(was)
       and was.status is :abandoned | :rejected | :superseded | :applied
       and after.inventories.row(key) is some(inventory)
-      and inventory.discard_at is not none
-      and inventory == Inventory { ..was, discard_at: inventory.discard_at })
+      and (inventory.discard_at is not none or inventory.brief is not none)
+      and inventory == Inventory {
+        ..was,
+        brief: inventory.brief,
+        trim_at: inventory.trim_at,
+        discard_at: inventory.discard_at,
+      })
 }
 
-fn discard_batch(edit state: State, edit _tx: Tx, key: InventoryKey) {
+pub fn trim_batch(edit state: State, edit _tx: Tx, key: InventoryKey) {
+  if state.inventories.get(key)?.brief is none { panic("only an inventory in brief is due") }
+  (application, number) = key
+  dangling = state.findings.remove_range(
+    :under((application, number, Report.dangling.name)),
+    rows_per_change,
+  )
+  adopted =
+    state.findings.remove_range(:under((application, number, Report.adopted.name)), rows_per_change)
+  pages = state.pages.remove_range(:under(key), rows_per_change)
+  is_done = [dangling.size, adopted.size, pages.size].all(size => size < rows_per_change)
+  _ = state.inventories.update(key, inventory => {
+    inventory.trim_at = if is_done { none } else { inventory.trim_at.map(due => due + 1ms) }
+  })
+}
+
+pub fn discard_batch(edit state: State, edit _tx: Tx, key: InventoryKey) {
   if state.inventories.get(key)?.discard_at is none { panic("only a hidden inventory is due") }
   _ = state.findings.remove_range(:under(key), rows_per_change)
   _ = state.pages.remove_range(:under(key), rows_per_change)

@@ -1,5 +1,7 @@
+import json
+import tasks
 import server/scenarios { Reply, count_files_containing, day, move_clock, start, wait, wait_for }
-import ./inventories { Reference, References }
+import ./inventories { Counts, Page, Reference, References }
 import ./main
 import ./scene {
   Begun, begin_inventory, client, finish, link, new_file, purge_as, review_as, send_page,
@@ -36,6 +38,71 @@ fn begin_more(count: Int) {
 }
 
 fn report(inventory: Begun, name: Str) -> Reply { client("billing").get("{inventory.path}/{name}") }
+
+fn expect_in_brief(inventory: Begun, dropped: Int) {
+  for name in ["dangling", "adopted"] {
+    for reader in ["billing", "olga"] {
+      reply = client(reader).get("{inventory.path}/{name}")
+      expect reply.status() == 410 and reply.text_at("error") == "report_expired"
+    }
+  }
+
+  for reader in ["billing", "olga"] {
+    expect client(reader).get(inventory.path).int_at("dropped") == dropped
+    expect client(reader).get("{inventory.path}/dropped").int_at("items.size") == dropped
+  }
+
+  for part in ["", "/dangling", "/adopted", "/dropped", "/missing"] {
+    expect client("crm").get("{inventory.path}{part}").status() == 403
+  }
+}
+
+// Billing's first inventory has one item in each report, and is the oldest of 30. It has dropped
+// r0's link to this file.
+fn send_thirty(after_drop: fn(Text)) -> (Begun, Text) {
+  linked = link_twenty()
+  ((_, dropped), (_, moved)) = (linked[0], linked[1])
+  references: List<(Text, Text)> = copy linked[1..] + [("r20", moved)]
+  first = send_inventory(references + [("r21", "lost")])
+  after_drop(dropped)
+  for _ in 2..=30 { _ = send_inventory(references) }
+  (first, dropped)
+}
+
+fn listed_numbers() -> List<Int> {
+  list = client("billing").get("/apps/billing/inventories")
+  List.filled_by(list.int_at("items.size"), i => list.int_at("items.{i}.number"))
+}
+
+// Goes on from `send_thirty`.
+fn expect_first_outlasts_second(first: Begun, dropped: Text) {
+  details = client("billing").get(first.path)
+  expect details.text_at("status") == "applied" and details.int_at("references") == 21
+  for count in ["pages", "dangling", "adopted", "dropped"] { expect details.int_at(count) == 1 }
+  for name in ["dangling", "adopted", "dropped"] {
+    expect report(first, name).int_at("items.size") == 1
+  }
+
+  begin_more(1)
+  expect_in_brief(first, dropped: 1)
+  expect client("billing").get(first.path).body == details.body
+
+  begin_more(1)
+  wait(5s)
+  for is_restarted in [false, true] {
+    if is_restarted { start([]) }
+    expect_in_brief(first, dropped: 1)
+    for reader in ["billing", "olga"] {
+      expect client(reader).get(first.path).body == details.body
+      expect client(reader).get("{first.path}/dropped").json_at("items.0")
+        == json.object().put("record", "r0").put("file", dropped).finish()
+    }
+
+    expect client("billing").get("/apps/billing/inventories/2").status() == 404
+    expect listed_numbers() == List.filled_by(30, i => 32 - i) + [1]
+    expect client("billing").get("/apps/billing/inventories").json_at("items.30") == details.body
+  }
+}
 
 test "an application's latest 30 inventories are kept, along with one that's still held" {
   with_server(() => {
@@ -110,7 +177,7 @@ test "a later change of GRACE doesn't shorten a protection" {
     start(["GRACE=1s"])
     wait(3s)
     begin_more(30)
-    expect report(first, "dropped").int_at("items.size") == 1
+    expect_in_brief(first, dropped: 1)
   })
 }
 
@@ -134,7 +201,7 @@ test "the protection of an inventory that was held is counted from its drops" {
     wait_until_applied(first)
     begin_more(30)
     expect client("billing").get(first.path).text_at("review.by") == "olga"
-    expect report(first, "dropped").int_at("items.size") == 20
+    expect_in_brief(first, dropped: 20)
   })
 }
 
@@ -151,4 +218,119 @@ test "a second drop leaves the longer of the two protections" {
     protect(edit inventory, dropped_at, grace)
     expect inventory.protected_until == until
   }
+}
+
+test "an old inventory that dropped a link is kept in brief, whoever has linked the file since" {
+  with_grace("1h", () => {
+    is_rescued = each(false, true)
+    (first, dropped) = send_thirty(id => if is_rescued { link("crm", "c", id) })
+    expect_first_outlasts_second(first, dropped)
+  })
+}
+
+// The replies to the requests about an inventory, other than for its details and reports.
+fn other_replies(inventory: Begun) -> List<(Int, Text)> {
+  replies = [
+    finish(inventory, 1),
+    finish(inventory, 2),
+    send_page(inventory, 1, []),
+    review_as("olga", inventory, "approve"),
+    report(inventory, "missing"),
+  ]
+
+  replies.map(reply => (reply.status(), reply.body))
+}
+
+test "other requests about an inventory in brief are answered as before" {
+  with_grace("1h", () => {
+    first = send_inventory(link_twenty()[1..])
+    before = other_replies(first)
+    expect before.map(((status, _)) => status) == [200, 409, 409, 409, 200]
+    begin_more(30)
+    wait(5s)
+    expect other_replies(first) == before
+  })
+}
+
+test "whatever fails or overlaps, an inventory in brief keeps its drop and frees the rest" {
+  with_server(() => {
+    link("billing", "r", new_file())
+    first = begin_inventory("billing")
+    _ = send_page(first, 1, [("s", "lost-long-ago")])
+    _ = finish(first, 1)
+    _ = review_as("olga", first, "approve")
+    wait_until_applied(first)
+    details = client("billing").get(first.path).body
+    begin_more(29)
+    expect count_files_containing("lost-long-ago") > 0
+
+    simulate(() => {
+      (_, _, shown) = tasks.all(
+        () => client("billing").post("/apps/billing/inventories", ""),
+        () => client("billing").post("/apps/billing/inventories", ""),
+        () => client("olga").get(first.path),
+      )
+
+      if shown.end is :status(200) { expect shown.body == details }
+      wait(1s)
+    })
+
+    begin_more(1)
+    wait(2m)
+    move_clock(day)
+    wait(10m)
+    expect count_files_containing("lost-long-ago") == 0
+    expect_in_brief(first, dropped: 1)
+    expect client("billing").get(first.path).body == details
+  })
+}
+
+// Billing's inventories 1 and 2 each have this many pages and items in each report, and the first
+// has just been put in brief.
+fn with_one_in_brief(pages: Int, dangling: Int, adopted: Int) -> State {
+  var state = State {}, tx = saved_state.fake_tx("billing", Moment.epoch())
+  for _ in 1..=30 { _ = inventories.begin(edit state, tx) }
+  for number in 1..=2 {
+    for page in 1..=pages {
+      state.pages.put(("billing", number, page), Page { sha256: [0; 32] })
+    }
+
+    for (kind, size) in [(Report.dangling, dangling), (Report.adopted, adopted), (:dropped, 3)] {
+      for i in 0..size {
+        inventories.report(edit state, number, kind, ("billing", "r{i}", "f"))
+      }
+    }
+  }
+
+  _ = state.inventories.update(("billing", 1), inventory => protect(edit inventory, tx.now, 1h))
+  _ = inventories.begin(edit state, tx)
+  state
+}
+
+test "trimming an inventory removes all of its rows but its drops, and none of the next one's" {
+  (pages, dangling, adopted) = each((1_200, 1, 1), (1, 1_200, 1), (1, 1, 1_200), (1, 1_000, 0))
+  var state = with_one_in_brief(pages, dangling, adopted)
+  var tx = saved_state.fake_tx("", Moment.epoch())
+  for _ in 0..2 {
+    expect inventories.find(state, ("billing", 1)).trim_at is not none
+    trim_batch(edit state, edit tx, ("billing", 1))
+    _ = inventories.begin(edit state, saved_state.fake_tx("billing", tx.now))
+  }
+
+  first = inventories.find(state, ("billing", 1))
+  expect first.trim_at is none and first.brief == Counts { pages, dangling, adopted }
+  expect state.findings.count_under(("billing", 1, Report.dropped.name)) == 3
+  expect state.findings.size() == 3 + (dangling + adopted + 3) and state.pages.size() == pages
+}
+
+test "an inventory can be discarded while it's still being trimmed" {
+  var state = with_one_in_brief(pages: 1, dangling: 2_500, adopted: 1)
+  var tx = saved_state.fake_tx("billing", Moment.epoch() + 2h)
+  trim_batch(edit state, edit tx, ("billing", 1))
+  _ = inventories.begin(edit state, tx)
+  discard_batch(edit state, edit tx, ("billing", 1))
+  trim_batch(edit state, edit tx, ("billing", 1))
+  discard_batch(edit state, edit tx, ("billing", 1))
+  expect not state.inventories.has(("billing", 1))
+  expect state.findings.count_under(("billing", 1)) + state.pages.count_under(("billing", 1)) == 0
 }

@@ -220,11 +220,14 @@ pub fn inventories_move_in_order(before: State, after: State, tx: Tx) -> Bool {
 }
 
 // Only its application adds a page to an inventory, while that's open. The page is never replaced,
-// and stays until the inventory is discarded.
+// and stays until the inventory is discarded or kept in brief.
 pub fn pages_stand(before: State, after: State, tx: Tx) -> Bool {
   after.pages.all_changes(before.pages, ((application, number, _), old_page, new_page) => {
     inventory = before.inventories.get((application, number)) else return false
-    if new_page is none { return inventory.discard_at is not none }
+    if new_page is none {
+      return inventory.discard_at is not none or inventory.brief is not none
+    }
+
     old_page is none and application == tx.user_id and inventory.status is :open
   })
 }
