@@ -50,6 +50,7 @@ fn main() {
   with settings.Given = settings.give(chosen_policy),
       saved_state.Store =
         saved_state_disk.open(database, saved_state.Options { files: user_quota }) {
+    retention.protect_earlier_drops(chosen_policy.grace)
     cores.each(config.core_count(port), _ => {
       http.serve(
         host,

@@ -1,7 +1,10 @@
 import json
 import tasks
-import server/scenarios { Reply, count_files_containing, day, move_clock, start, wait, wait_for }
-import ./inventories { Counts, Page, Reference, References }
+import time
+import server/scenarios {
+  Reply, count_files_containing, day, move_clock, set_disk_fault, start, wait, wait_for, write_file,
+}
+import ./inventories { Counts, Finish, Page, Reference, References, Review }
 import ./main
 import ./scene {
   Begun, begin_inventory, client, finish, link, new_file, purge_as, review_as, send_page,
@@ -333,4 +336,73 @@ test "an inventory can be discarded while it's still being trimmed" {
   discard_batch(edit state, edit tx, ("billing", 1))
   expect not state.inventories.has(("billing", 1))
   expect state.findings.count_under(("billing", 1)) + state.pages.count_under(("billing", 1)) == 0
+}
+
+// The last release that had no protections saved this, as it played `send_thirty`. The files'
+// contents and the store's reserves are left out.
+const earlier_data = embed "../test/data_without_protections/"
+const earlier_dropped_file = "066467a34adb298a039038883b5ad5aa"
+const earlier_finish = "2027-01-06T14:35:44.341Z"
+
+// Starts the server on that data, with a GRACE of 1h, a minute after its first inventory.
+fn with_earlier_data(scene: fn(Begun)) {
+  scenarios.run(main.main, autostart: false, settings: token_settings(), () => {
+    for (name, bytes) in earlier_data { write_file("data/{name}", bytes) }
+    finished = time.parse(earlier_finish) else panic("that's a time")
+    move_clock(finished + 1m - Clock.now())
+    start(["GRACE=1h"])
+    scene(Begun { app: "billing", path: "/apps/billing/inventories/1" })
+  })
+}
+
+test "an inventory that an earlier release applied is kept in brief" {
+  with_earlier_data(first => {
+    expect client("billing").get(first.path).text_at("finish.at") == earlier_finish
+    expect_first_outlasts_second(first, earlier_dropped_file)
+  })
+}
+
+test "an earlier release's drop is protected by the GRACE of the first start after it" {
+  with_earlier_data(first => {
+    start(["GRACE={each("1s", "30d")}"])
+    move_clock(1h + 58m)
+    begin_more(1)
+    expect_in_brief(first, dropped: 1)
+    move_clock(2m)
+    begin_more(1)
+    expect client("billing").get(first.path).status() == 404
+  })
+}
+
+test "an earlier release's drops count from the approval, or else from the finish" {
+  begun_at = Moment.epoch()
+  finished = Inventory {
+    begun_at,
+    status: each(inventories.Status.applied, :applying(begun_at + 9h)),
+    finish: Finish { at: begun_at + 1h, pages: 0, compared: 1, missing: 1, hold_percent: 10 },
+  }
+
+  approved = Inventory { ..finished, review: Review { at: begun_at + 5h, by: "olga" } }
+  discarded = Inventory { ..finished, discard_at: begun_at + 9h }
+  var state = State {}
+  for at, inventory in [finished, approved, discarded, approved] {
+    state.inventories.put(("billing", at + 1), inventory)
+  }
+
+  // The last of them has dropped nothing, since its missing link was attached again.
+  for number in 1..=3 {
+    inventories.report(edit state, number, :dropped, ("billing", "r", "f"))
+  }
+
+  expect unprotected_drops(state)
+    == [(("billing", 1), begun_at + 1h), (("billing", 2), begun_at + 5h)]
+}
+
+test "the server still starts on a full disk" {
+  with_grace("1h", () => {
+    first = send_inventory(link_twenty()[1..])
+    set_disk_fault(:full, optional: true)
+    start([])
+    expect report(first, "dropped").int_at("items.size") == 1
+  })
 }
