@@ -81,6 +81,19 @@ only on disk. A million links took about 240 MB, and an inventory of them about 
 limits an application's links or the size of its reports, and once memory or the disk is full, a
 write that adds data gets 507 or 503. The store sets aside up to 350 MB of the disk for itself.
 
+**If a broken export fills memory.** An export that keeps naming new records has their links adopted,
+while its inventories are held and drop none. To get the service back, stop the export, find the held
+inventory in `GET /reviews`, and approve it. That works while memory is full, and once it's `applied`,
+the links that it missed are gone and writes work again. It also drops any good links that the export
+left out, so look at its `missing` list first, and have the application attach those again from its
+`dropped` report before you purge anything.
+
+**If the disk is full.** Don't count on a purge to make room. A purge has to be saved before any
+bytes are deleted. It may use the store's reserve for that, but if the disk takes no write at all, it
+gets 507 and deletes nothing. Downloads still work. Make room some other way, and send the purge
+again. That's tested on a simulated disk that refuses every write. Whether the reserve gets a purge
+through on a real full disk hasn't been tested.
+
 ## What's proved and what's tested
 
 The proofs take the store's library on trust, and say nothing of a call that panics, which saves

@@ -1,5 +1,7 @@
 import tasks
-import server/scenarios { becomes_true, count_files_containing, day, kill, move_clock, start, wait }
+import server/scenarios {
+  becomes_true, count_files_containing, day, kill, move_clock, set_disk_fault, start, wait,
+}
 import ./scene {
   client, link, link_path, new_file, new_orphan, purge_as, status_of, unlink, with_server,
 }
@@ -135,5 +137,18 @@ test "whatever fails, a purge deletes the approved file and no other" {
     expect client("ann").get("/files/{approved}/contents").status()
       == if is_purged { 410 } else { 200 }
     expect client("ann").get("/files/{other}/contents").body == "abc"
+  })
+}
+
+test "a purge that a full disk can't record gets 507, and works once there's room" {
+  with_server(() => {
+    id = new_orphan()
+    move_clock(day * 30)
+    set_disk_fault(:full)
+    expect purge_as("olga", [id]).status() == 507
+    expect client("olga").get("/files/{id}/contents").body == "abc"
+
+    set_disk_fault(:ok)
+    expect purge_as("olga", [id]).text_at("purged.0") == id
   })
 }

@@ -1,4 +1,5 @@
 // An operator's review of the inventories that are held.
+import backoff
 import error
 import json { Json }
 import server/http { Request, Response }
@@ -61,9 +62,15 @@ fn list_missing(
 
 data NewReview is Json { decision: Decision }
 
+// An approval is the way out when a broken export has filled memory. So it may use the store's
+// reserve, and waits a little if the export's last pages have taken even that for a moment.
 fn review(operator: Operator, request: Request, app: Str, number: Int, new: NewReview) -> Response {
-  database.write(request, operator.caller, (state, tx) => {
-    decide(edit state, tx, (app, number), new.decision)
-    inventory_routes.respond(200, state, (app, number))
-  })
+  backoff.retry(
+    () => database.write(request, operator.caller, (state, tx) => {
+      tx.allow_when_full()
+      decide(edit state, tx, (app, number), new.decision)
+      inventory_routes.respond(200, state, (app, number))
+    }),
+    should_retry: e => e.status == 507 and e.had_no_effect(),
+  )
 }

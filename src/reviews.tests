@@ -1,5 +1,5 @@
 import tasks
-import server/scenarios { wait }
+import server/scenarios { set_disk_fault, wait }
 import ./scene {
   Begun, begin_inventory, client, finish, link, link_path, new_file, review_as, send_page,
   status_of, with_server,
@@ -164,5 +164,25 @@ test "a file that's attached again while its inventory is approved and applied i
     wait(5s)
     expect (attached, client("olga").get(inventory.path).int_at("dropped")) is (200, 0) | (201, 1)
     expect status_of(id) == "attached"
+  })
+}
+
+test "an approval waits out a moment with no room, but not a lasting lack of it" {
+  with_server(() => {
+    link("billing", "r", new_file())
+    inventory = begin_inventory("billing")
+    _ = finish(inventory, 0)
+    set_disk_fault(:full)
+    expect review_as("olga", inventory, "approve").status() == 507
+
+    (reply, _) = tasks.all(
+      () => review_as("olga", inventory, "approve"),
+      () => {
+        wait(20ms)
+        set_disk_fault(:ok)
+      },
+    )
+
+    expect reply.status() == 200
   })
 }

@@ -1,0 +1,46 @@
+#!/usr/bin/env python3
+"""Fills the built server's memory with a broken export's links, and has an operator get it back."""
+from harness import call, done, send, send_inventory, start_server, upload, wait_until
+
+LINKS = 20_000
+FULL = (503, 507)
+
+
+def new_records(export, file):
+    return [{"record": f"{export}-{i}", "file": file} for i in range(LINKS)]
+
+
+def fill_memory(file):
+    """Sends inventories of records that were never named before, until a request is refused."""
+    for export in range(1, 60):
+        try:
+            path = send_inventory(new_records(export, file))
+        except AssertionError as refusal:
+            _, _, status, _ = refusal.args[0]
+            assert status in FULL, refusal
+            return export
+        assert call("olga", "GET", path)["status"] == "held"
+    raise AssertionError("memory never filled")
+
+
+server = start_server(STET_MEMORY="128M", GRACE="1h")
+try:
+    file = upload(b"stored")["id"]
+    first = send_inventory(new_records(0, file))
+    wait_until(lambda: call("olga", "GET", first)["status"] == "applied")
+    done(f"filled memory with broken export {fill_memory(file)}")
+
+    [held] = call("olga", "GET", "/reviews")["items"]
+    path = f"/apps/billing/inventories/{held['number']}"
+    approval = send("olga", "POST", f"{path}/review", '{"decision":"approve"}', "application/json")
+    assert approval[0] == 200, approval
+    wait_until(lambda: call("olga", "GET", path)["status"] == "applied")
+    assert call("olga", "GET", path)["dropped"] == held["finish"]["missing"]
+    done("applied the held inventory")
+
+    newcomer = upload(b"new")["id"]
+    assert send("billing", "PUT", f"/apps/billing/records/new/files/{newcomer}")[0] == 201
+    done("took an upload and an attachment")
+finally:
+    server.kill()
+    server.wait()
