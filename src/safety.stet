@@ -103,6 +103,53 @@ pub fn only_missed_links_are_reported(before: State, after: State) -> Bool {
   )
 }
 
+// Each link that's reported as dropped protects its inventory for twice the grace period.
+pub fn drops_protect_their_inventory(before: State, after: State, tx: Tx, policy: Policy) -> Bool {
+  after.findings.all_changes(before.findings, ((application, number, report, _, _), _, finding) => {
+    if finding is none or report != Report.dropped.name { return true }
+    after.inventories.get((application, number))?.protected_until is some(until)
+      and tx.now + policy.grace * 2 <= until
+  })
+}
+
+// A protection is never shortened, and its inventory isn't discarded until it has ended.
+pub fn protections_run_in_full(before: State, after: State, tx: Tx) -> Bool {
+  after.inventories.all_changes(before.inventories, (_, old_inventory, new_inventory) => {
+    inventory = new_inventory else return true
+    until = inventory.protected_until else return old_inventory?.protected_until is none
+    is_hidden_now = old_inventory?.discard_at is none and inventory.discard_at is not none
+    (old_inventory?.protected_until else until) <= until and (not is_hidden_now or until <= tx.now)
+  })
+}
+
+// An item stays in its report until the inventory is discarded. Only the reports other than
+// `dropped` may go sooner, once it's in brief.
+pub fn reports_stand(before: State, after: State) -> Bool {
+  after.findings.all_changes(before.findings, ((application, number, report, _, _), _, finding) => {
+    if finding is not none { return true }
+    inventory = before.inventories.get((application, number)) else return false
+    inventory.discard_at is not none
+      or (inventory.brief is not none and report != Report.dropped.name)
+  })
+}
+
+// An inventory is discarded or put in brief only as its own application begins another, and only if
+// it has ended and isn't among the latest 30.
+pub fn only_old_inventories_expire(before: State, after: State, tx: Tx) -> Bool {
+  after.inventories.all_changes(
+    before.inventories,
+    ((application, number), old_inventory, new_inventory) => {
+      inventory = new_inventory else return true
+      is_hidden_now = old_inventory?.discard_at is none and inventory.discard_at is not none
+      if not is_hidden_now and inventory.brief == old_inventory?.brief { return true }
+      application == tx.user_id
+        and latest(before, application) < latest(after, application)
+        and i128(number) + 30 <= i128(latest(after, application))
+        and inventory.status is not :open | :held | :applying(_)
+    },
+  )
+}
+
 // A file's row is never removed, and its contents change only when an operator purges an orphan
 // whose grace period has ended.
 pub fn only_approved_purges_delete(before: State, after: State, tx: Tx) -> Bool {

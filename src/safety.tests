@@ -5,7 +5,7 @@ import server/attachments
 import server/saved_state
 import ./access { application_role }
 import ./files { File, Orphan, Purge, Status }
-import ./inventories { Finish, Inventory, Page }
+import ./inventories { Counts, Finish, Inventory, Page }
 import ./links { Link, LinkKey }
 
 const start_time = Moment.epoch()
@@ -212,6 +212,11 @@ fn may_sweep(before: State, take tx: Tx, application: Str) -> Bool {
 
 fn report_drop(edit state: State, application: Str, number: Int = 2) {
   inventories.report(edit state, number, :dropped, key_of(application))
+  set_protection(edit state, start_time + 2h)
+}
+
+fn set_protection(edit state: State, until: Moment?) {
+  _ = state.inventories.update(("billing", 2), inventory => { inventory.protected_until = until })
 }
 
 fn touch_inventory(edit state: State) {
@@ -432,11 +437,76 @@ test "a held inventory waits for an operator or a newer inventory" {
   expect not may_move(:rejected, :applied, by_operator(start_time))
 }
 
+fn hide(edit inventory: Inventory) { inventory.discard_at = start_time }
+
+fn put_in_brief(edit inventory: Inventory) {
+  inventory.brief = Counts { pages: 0, dangling: 0, adopted: 0 }
+}
+
+// Whether billing's inventory 2 may be changed in this way, as its latest number rises to `newest`.
+fn may_expire(before: State, take tx: Tx, expire: fn(edit Inventory), newest: Int = 32) -> Bool {
+  is_allowed(before, tx, state => {
+    state.latest_inventory.put("billing", newest)
+    _ = state.inventories.update(("billing", 2), inventory => expire(edit inventory))
+  })
+}
+
 test "an inventory is discarded only once it has ended" {
   status = each(inventories.Status.open, :held, :applying(start_time), :applied)
   before = with_inventory(status)
   expect not is_allowed(before, by_job(), state => state.inventories.remove(("billing", 2)))
-  expect (status is :applied) == is_allowed(before, by_application("billing"), state => {
-    _ = state.inventories.update(("billing", 2), inventory => { inventory.discard_at = start_time })
+  expect (status is :applied) == may_expire(before, by_application("billing"), hide)
+  expect (status is :applied) == may_expire(before, by_application("billing"), put_in_brief)
+}
+
+test "only an old inventory expires, and only as its own application begins another" {
+  (name, previous, newest) = (each("billing", "crm"), each(30, 32), each(31, 32))
+  var before = with_inventory(:applied)
+  before.latest_inventory.put("billing", previous)
+  is_due = (name, previous, newest) == ("billing", 30, 32)
+  expect is_due == may_expire(before, by_application(name), hide, newest)
+  expect is_due == may_expire(before, by_application(name), put_in_brief, newest)
+  expect not is_allowed(before, by_application(name), state => {
+    _ = state.inventories.update(("billing", 2), hide)
   })
+}
+
+test "a drop protects its inventory for twice the grace period" {
+  until = each(none, some(start_time + 2h - 1ms), some(start_time + 2h))
+  before = with_inventory(:applying(start_time))
+  expect (until == start_time + 2h) == is_allowed(before, by_job(), state => {
+    state.links.remove(key_of("billing"))
+    report_drop(edit state, "billing")
+    set_protection(edit state, until)
+  })
+}
+
+test "a protection is never cut short" {
+  end = start_time + 2h
+  var before = with_inventory(:applied)
+  set_protection(edit before, end)
+  expect is_allowed(before, by_job(), state => set_protection(edit state, end + 1ms))
+  expect not is_allowed(before, by_job(), state => set_protection(edit state, end - 1ms))
+  expect not is_allowed(before, by_job(), state => set_protection(edit state, none))
+  for now in [end - 1ms, end] {
+    tx = saved_state.fake_tx("billing", now, application_role)
+    expect (now == end) == may_expire(before, tx, hide)
+  }
+}
+
+fn may_remove_item(before: State, report: Report) -> Bool {
+  is_allowed(before, by_job(), state => {
+    state.findings.remove(("billing", 2, report.name, "r", "f"))
+  })
+}
+
+test "a report stays whole for as long as it can be read" {
+  report = each(Report.all)
+  var state = with_inventory(:applied)
+  inventories.report(edit state, 2, report, key_of("billing"))
+  expect not may_remove_item(state, report)
+  _ = state.inventories.update(("billing", 2), put_in_brief)
+  expect may_remove_item(state, report) == (report != :dropped)
+  _ = state.inventories.update(("billing", 2), hide)
+  expect may_remove_item(state, report)
 }

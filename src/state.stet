@@ -67,6 +67,34 @@ pub State is saved_state.Stored {
 
     proved require kept_reports
 
+    kept_protected = tx.keeps_rule(
+      "a drop protects its inventory for twice the grace period",
+      safety.drops_protect_their_inventory(before, after, tx, policy.current()),
+    )
+
+    proved require kept_protected
+
+    kept_protections = tx.keeps_rule(
+      "a protection is never cut short",
+      safety.protections_run_in_full(before, after, tx),
+    )
+
+    proved require kept_protections
+
+    kept_findings = tx.keeps_rule(
+      "a report stays whole for as long as it can be read",
+      safety.reports_stand(before, after),
+    )
+
+    proved require kept_findings
+
+    kept_recent = tx.keeps_rule(
+      "only an old inventory expires, and only as its own application begins another",
+      safety.only_old_inventories_expire(before, after, tx),
+    )
+
+    proved require kept_recent
+
     kept_stamps = tx.keeps_rule(
       "stamps tell whether a link or an inventory came first",
       safety.stamps_tell_the_order(before, after),
