@@ -37,10 +37,26 @@ pub fn protect_earlier_drops(grace: Grace) {
   if drops.is_empty() { return }
   database.change(rules.no_caller(), (state, tx) => {
     tx.allow_when_full()
-    for (key, dropped_at) in drops {
-      _ = state.inventories.update(key, inventory => protect(edit inventory, dropped_at, grace))
-    }
+    protect_all(edit state, drops, grace)
   })
+}
+
+fn protect_all(edit state: State, drops: [(InventoryKey, Moment)], grace: Grace) {
+  claim every other: InventoryKey { is_same_or_protected(old state, state, other) }
+
+  for (key, dropped_at) in drops {
+    _ = state.inventories.update(key, inventory => protect(edit inventory, dropped_at, grace))
+  }
+}
+
+// The inventory is as it was, or else all that differs is its protection, which is no shorter.
+spec fn is_same_or_protected(before: State, after: State, key: InventoryKey) -> Bool {
+  identical(after.inventories.row(key), before.inventories.row(key))
+    or (before.inventories.row(key) is some(was)
+      and after.inventories.row(key) is some(inventory)
+      and inventory.protected_until is some(until)
+      and (was.protected_until else until) <= until
+      and inventory == Inventory { ..was, protected_until: until })
 }
 
 // The inventories that have dropped links and have no protection, and when those count as dropped.
@@ -62,6 +78,11 @@ fn unprotected_drops(state: State) -> List<(InventoryKey, Moment)> {
 // later call.
 pub fn expire_old(edit state: State, tx: Tx, application: Str, latest: Int) {
   claim every other: InventoryKey { is_same_or_expired(old state, state, other) }
+
+  claim every other: InventoryKey {
+    (other.0 == application and other.1 <= latest - inventories_kept)
+      or identical(state.inventories.row(other), (old state).inventories.row(other))
+  }
 
   for key in state.inventories.all()
       .under(application)
