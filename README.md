@@ -4,7 +4,7 @@ An HTTP attachment store that finds abandoned files. Users upload files, and app
 them to their records. Every so often an application sends an inventory of all its references, a
 page at a time. The service reports the references that dangle, drops the links that the inventory
 left out, and sets a file aside as an orphan when its last link goes. After a grace period, an
-operator can approve its purge. [NOTES.md](NOTES.md) has the open questions and the finer rules.
+operator can approve its purge. [NOTES.md](NOTES.md) has the finer rules.
 
 ## Running it
 
@@ -17,7 +17,7 @@ operator can approve its purge. [NOTES.md](NOTES.md) has the open questions and 
 | Setting | Default | Meaning |
 |-|-|-|
 | `USER_TOKENS`, `APP_TOKENS`, `OPERATOR_TOKENS` | required | `name:token` pairs, separated by commas. No name or token may be in two lists |
-| `GRACE` | `30d` | How long a file is an orphan before it can be purged |
+| `GRACE` | `30d` | How long a file is an orphan before it can be purged. The record of a drop is kept for at least twice as long |
 | `HOLD_PERCENT` | `10` | An inventory that would drop more than this share of its application's links is held. From 0 to 99 |
 | `DATA` | `data` | The folder for the files and the rest of the data |
 | `HOST`, `PORT` | `127.0.0.1`, `8080` | Where it listens, in plain HTTP |
@@ -74,6 +74,12 @@ several at once, and again if a reply is lost. A finished inventory is either `h
 and soon `applied`. One can also end as `abandoned`, `rejected` or `superseded`. It's held if
 `finish.missing` is more than `HOLD_PERCENT` of either `finish.compared` or its `baseline`.
 
+**Old inventories.** An application's latest 30 are kept whole, as is an older one that's held or
+being applied. The others are discarded when it begins another, unless they're protected. Each link
+that an inventory drops protects it for twice the `GRACE` in force at the drop, and such an old
+inventory is kept in brief. It stays in the list with its details and its whole `dropped` report,
+but its `dangling` and `adopted` reports get 410 `report_expired`.
+
 **Limits.** A file has up to 100 MiB, and a user up to 100 GiB in a million files. A file's name and
 a record's id have up to 255 bytes. An inventory has up to 100,000 pages of 1,000 references, and a
 purge up to 1,000 files. Links and files' details are also kept in memory, and inventories' reports
@@ -92,7 +98,8 @@ left out, so look at its `missing` list first, and have the application attach t
 bytes are deleted. It may use the store's reserve for that, but if the disk takes no write at all, it
 gets 507 and deletes nothing. Downloads still work. Make room some other way, and send the purge
 again. That's tested on a simulated disk that refuses every write. Whether the reserve gets a purge
-through on a real full disk hasn't been tested.
+through on a real full disk hasn't been tested. The first start of a release that changes what's
+saved needs some room too.
 
 ## What's proved and what's tested
 
@@ -114,6 +121,11 @@ checked on every change.
 - That limit is a share of no more than the inventory's `baseline`, which rises only
   after an accepted inventory. So the links that an unfinished, held or rejected one adopts never
   raise the baseline of the next.
+- An inventory isn't discarded until twice the grace period has passed since each of its drops, and
+  nothing leaves its `dropped` report before then. That goes by the policy at the drop. Drops that
+  were made before inventories were protected are only tested.
+- An inventory is discarded or put in brief only as its own application begins another, and only if
+  it has ended and isn't among the latest 30. Until then it loses no page and no item of a report.
 - A file loses its contents only when an operator purges it, as an orphan whose grace period has
   ended, and a purged file stays purged. That period starts when the file is set aside, is as long
   as the policy says, and is never shortened.
@@ -152,7 +164,10 @@ and that the background jobs are given only inventories that are due.
 **Only tested:** that valid requests are accepted, signing in, reading the policy from `GRACE` and
 `HOLD_PERCENT`, that a route acts on what it was sent (the link, the page, the number of pages, a
 review's decision or the files to purge), the `adopted` report, the rest of what replies show, that a
-sweep runs to its end, that purged bytes leave the disk, and that old inventories are discarded.
+sweep runs to its end, that purged bytes leave the disk, and that an approval works while memory is
+full. So is the rest of what becomes of an old inventory: that the routes show what's kept of it,
+with the same counts, that its other rows are freed, and that it's kept no longer than its own drops
+call for, whatever other applications do.
 
 - Generated histories are compared with a plain model, including each inventory's counts and reports
   and whatever comes between a sweep's batches.
@@ -160,5 +175,6 @@ sweep runs to its end, that purged bytes leave the disk, and that old inventorie
   to get the same bytes from every route. The exception is that an application which knows a file's
   id can attach or list it. Nothing checks what a reply's timing gives away.
 - Other tests call every route as every kind of caller, break each rule on purpose, race requests
-  against each other, inject crashes and disk faults, and run the built server with the largest file,
-  100,000 links, and a month of reports that wouldn't fit in its memory.
+  against each other, inject crashes and disk faults, and open data that an earlier release saved.
+  They also run the built server with the largest file, 100,000 links, a month of reports that
+  wouldn't fit in its memory, and a broken export that fills it.
