@@ -18,6 +18,10 @@ None.
 7. A link's drop can be looked up in its inventory's report for at least twice the grace period,
    however many inventories follow.
 8. How long an application's inventory is kept depends on no other application.
+9. A file is never purged until every application that let go of it has had a later-begun inventory
+   accepted, unless the operator named that application in that purge.
+10. A purge that goes without an application's word says so for good.
+11. Only operators learn who a file waits on.
 
 ## Other rules
 - Each user, application and operator has a bearer token from the server's settings.
@@ -40,6 +44,18 @@ None.
   it, and it gets a whole new grace period if it's let go again.
 - A change of `GRACE` applies to the files that are set aside from then on. Grace periods go by the
   machine's clock.
+- When an application loses the last of its own links to a file, by a detach or a drop, the file waits
+  on it, even if others still link it. A never-attached upload that's set aside waits on nobody.
+- A wait ends when an inventory of that application's that began after the loss is accepted, or when
+  the application links the file again. Nothing else ends it, and it stays ended whatever becomes of
+  the inventory. Waiting doesn't move a grace period.
+- A purge refuses an orphan that waits on anyone as `unconfirmed`, if it has no other reason to. Its
+  `without` sets aside the waits on those applications for that request alone, and ends none of them.
+  A name that nothing waits on does nothing.
+- An orphan that was saved before waits were kept waits on the application of its `last_link`, as if
+  that link were lost at the first start after the upgrade. Other earlier losses make no wait, and
+  `last_accepted` starts from the inventories that were still kept.
+- `GET /orphans?waiting_on=` with an empty name lists nothing, since no application has that name.
 - A purge deletes a file's contents and keeps its details. Downloading or attaching it gets 410.
 - An uploader sees their file's status, and so whether any application has linked it.
 - Only operators are shown which link an orphan lost last, and who purged a file.
@@ -54,8 +70,8 @@ None.
   saved before baselines were kept has 0, so any drop is reviewed until one is accepted.
 - A held inventory waits until an operator decides, or until its application finishes a newer one,
   which supersedes it and is held in turn if it's suspicious too.
-- An application that stops sending inventories keeps its links. To retire one, have it send an
-  empty inventory, and approve that.
+- An application that stops sending inventories keeps its links, and the files that it let go of
+  keep waiting on it, whether or not it still has a token.
 - An application's latest 30 inventories are kept whole, as is an older one that's still held or
   being applied. When it begins an inventory, each of its others is kept in brief if it's still
   protected, and is otherwise discarded. Nothing is discarded at any other time.
