@@ -142,19 +142,7 @@ pub fn visible_file(state: State, caller: SignedIn<Text>, id: Text) -> File {
 
   file = error.found(state.files.get(id))
   is_uploader = caller.role == user_role and file.uploaded_by == caller.id
-  has_linked = caller.role == application_role and has_own_link(state, caller.id, id)
+  has_linked = caller.role == application_role and links.has_own_link(state, caller.id, id)
   if not (is_uploader or has_linked or caller.role == operator_role) { fail error.not_found() }
   file
-}
-
-// A proof doesn't know what `under` leaves of a walk by an index key, so this tests the key too.
-fn has_own_link(state: State, application: Text, id: Text) -> Bool {
-  claim if result {
-    any key: LinkKey {
-      key.0 == application and key.2 == id and state.links.row(key) is not none
-    }
-  }
-
-  keys = state.links.all_with_key(it => it.file, id).under(application).limit(1).keys()
-  keys.first() is some(key) and key.0 == application
 }

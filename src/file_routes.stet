@@ -6,9 +6,10 @@ import server/http { Created, Reply, Request, SignedIn }
 import server/rules
 import server/verbs { Verbs }
 import ./access { User }
-import ./files { File, FileName, MediaType, Orphan, Purge }
+import ./files { File, FileName, LastLink, MediaType, Purge }
 import ./paging { Listing, Wanted }
 import ./state { database, State }
+import ./waits
 
 const max_file_bytes = 100 << 20
 
@@ -22,6 +23,13 @@ pub fn add_routes(edit router: http.Router<Text>) {
   router.stream("GET /files/:id/contents", download)
 }
 
+pub data OrphanView {
+  since: Moment,
+  grace_ends: Moment,
+  last_link: LastLink?,
+  waiting_on: List<Text>,
+}
+
 pub data FileView is Json {
   id: Text,
   name: Text,
@@ -31,7 +39,7 @@ pub data FileView is Json {
   uploaded_by: Text,
   uploaded_at: Moment,
   status: Text,
-  orphan: Orphan? = none,
+  orphan: OrphanView? = none,
   purged: Purge? = none,
 }
 
@@ -48,11 +56,19 @@ fn view(id: Str, file: File) -> FileView {
   }
 }
 
-// Only operators are shown this, since it names an application's record.
-pub fn operator_view(id: Str, file: File) -> FileView {
+// Only operators are shown this, since it names applications and their records.
+pub fn operator_view(state: State, id: Str, file: File) -> FileView {
   match file.status {
     :unattached | :attached => view(id, file)
-    :orphan(orphan) => FileView { ..view(id, file), orphan }
+    :orphan(orphan) => FileView {
+      ..view(id, file),
+      orphan: OrphanView {
+        since: orphan.since,
+        grace_ends: orphan.grace_ends,
+        last_link: orphan.last_link,
+        waiting_on: waits.waiting_on(state, file),
+      },
+    }
     :purged(purged) => FileView { ..view(id, file), purged }
   }
 }
@@ -95,13 +111,13 @@ fn show(caller: SignedIn<Text>, request: Request, id: Str) -> FileView {
 }
 
 pub fn details(state: State, caller: SignedIn<Text>, id: Text) -> FileView {
-  // Only an operator learns which application let go of a file, or who purged it.
+  // Only an operator learns which application let go of a file, who it waits on, or who purged it.
   claim if succeeds and caller.role != access.operator_role {
     result.orphan is none and result.purged is none
   }
 
   file = access.visible_file(state, caller, id)
-  if caller.role == access.operator_role { operator_view(id, file) } else { view(id, file) }
+  if caller.role == access.operator_role { operator_view(state, id, file) } else { view(id, file) }
 }
 
 fn download(caller: SignedIn<Text>, edit out: http.Stream, request: Request, id: Str) {

@@ -8,6 +8,7 @@ import ./access
 import ./links
 import ./policy { Grace }
 import ./state { State }
+import ./waits { Loss }
 
 pub type FileName = Text where 1 <= it.size <= 255
 pub type MediaType = Text where 1 <= it.size <= 255
@@ -15,7 +16,7 @@ pub type MediaType = Text where 1 <= it.size <= 255
 pub type Status = unattached | attached | orphan(Orphan) | purged(Purge)
 
 // A file that has been set aside. It can be purged from `grace_ends` on.
-pub data Orphan is Json { since: Moment, grace_ends: Moment, last_link: LastLink? }
+pub data Orphan { since: Moment, grace_ends: Moment, last_link: LastLink? }
 
 // The link whose loss made a file an orphan, and the inventory that dropped it, if one did.
 pub data LastLink { app: Text, record: Text, inventory: Int? }
@@ -32,6 +33,7 @@ pub data File {
   uploaded_at: Moment,
   contents: attachments.File?,  // none once it's purged, which deletes them from the disk
   status: Status,
+  losses: List<Loss> = [],  // at most one for each application
 }
 
 pub data FileIndexes {

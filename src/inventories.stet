@@ -12,6 +12,7 @@ import ./links { LinkKey, RecordId, Tally }
 import ./policy { Policy }
 import ./retention
 import ./state { State }
+import ./waits
 
 pub type InventoryKey = (Text, Int)  // the application, and the inventory's number
 
@@ -287,6 +288,7 @@ pub fn finish(edit state: State, tx: Tx, number: Int, pages: PageCount, policy: 
 
   is_suspicious = policy.is_suspicious(missing, min(compared, inventory.baseline))
   inventory.status = if is_suspicious { :held } else { :applying(tx.now) }
+  if not is_suspicious { waits.note_accepted(edit state, key, inventory.begun_at) }
   state.inventories.put(key, inventory)
 }
 

@@ -7,6 +7,7 @@ import ./guarantees
 import ./inventories
 import ./policy { Grace }
 import ./state { State }
+import ./waits
 
 // An application's own name for one of its records.
 pub type RecordId = Text where 1 <= it.size <= 255
@@ -99,6 +100,18 @@ pub fn has_links(state: State, file_id: Text) -> Bool {
   state.links.count_by(it => it.file, file_id) > 0
 }
 
+// A proof doesn't know what `under` leaves of a walk by an index key, so this tests the key too.
+pub fn has_own_link(state: State, application: Text, id: Text) -> Bool {
+  claim if result {
+    any key: LinkKey {
+      key.0 == application and key.2 == id and state.links.row(key) is not none
+    }
+  }
+
+  keys = state.links.all_with_key(it => it.file, id).under(application).limit(1).keys()
+  keys.first() is some(key) and key.0 == application
+}
+
 // The file has just begun its grace period, and still has its contents.
 pub spec fn is_set_aside(before: File?, after: File?, now: Moment, grace: Grace) -> Bool {
   before is some(was)
@@ -127,7 +140,8 @@ pub spec fn follows_removal(
   }
 }
 
-// Removes the link, and sets its file aside if that was the last one.
+// Removes the link. Its file waits on the application if that was the last of its own, and is set
+// aside if it was the last of all.
 pub fn remove(edit state: State, tx: Tx, key: LinkKey, grace: Grace, inventory: Int?) {
   proved require state.links.row(key) is not none
 
@@ -137,6 +151,8 @@ pub fn remove(edit state: State, tx: Tx, key: LinkKey, grace: Grace, inventory: 
 
   (app, record, file_id) = key
   state.links.remove(key)
+  if has_own_link(state, app, file_id) { return }
+  waits.note_loss(edit state, app, file_id)
   if not has_links(state, file_id) {
     files.set_aside(edit state, tx, file_id, grace, LastLink { app, record, inventory })
   }

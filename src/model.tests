@@ -6,6 +6,7 @@ import settings
 import server/attachments
 import server/saved_state { Tx }
 import ./access
+import ./file_routes
 import ./files
 import ./inventories { InventoryKey, Reference, References, Report }
 import ./inventory_routes
@@ -56,6 +57,7 @@ data ModelInventory {
   had: Set<Use>,           // the links that it began with, while they last
   unaccounted: Set<Use>,   // those of them that nobody has mentioned since
   counts: Counts? = none,  // the sizes of those two when it was finished
+  answers: Set<Int>,       // the files that waited on it when it began, while those waits last
   dangling: Set<Use> = Set(),
   adopted: Set<Use> = Set(),
   dropped: Set<Use> = Set(),
@@ -70,6 +72,7 @@ type Model {
   hour: Int = 0,
   fates: List<Fate> = [:unattached, :unattached, :unattached],
   links: Set<(App, Use)> = Set(),
+  waits: Set<(App, Int)> = Set(),
   inventories: List<ModelInventory> = [],
 }
 
@@ -77,6 +80,7 @@ fn Model.mention(edit self, app: App, use: Use) -> Bool {
   if @fates[use.file] is :purged { return false }
   @links.add((app, use))
   @fates[use.file] = :attached
+  @end_wait(app, use.file)
   for edit inventory in @inventories {
     if inventory.app == app { inventory.unaccounted.retain(other => other != use) }
   }
@@ -84,10 +88,30 @@ fn Model.mention(edit self, app: App, use: Use) -> Bool {
   true
 }
 
+fn Model.end_wait(edit self, app: App, file: Int) {
+  @waits.retain(wait => wait != (app, file))
+  for edit inventory in @inventories {
+    if inventory.app == app { inventory.answers.retain(other => other != file) }
+  }
+}
+
+fn Model.waiting_on(self, file: Int) -> List<Text> {
+  App.all.filter(app => @waits.has((app, file))).map(app => "{app.name}")
+}
+
+fn Model.accept(edit self, at: Int) {
+  @inventories[at].stage = :applying
+  for file in @inventories[at].answers.keys() { @end_wait(@inventories[at].app, file) }
+}
+
 fn Model.let_go(edit self, app: App, use: Use) {
   if not @links.has((app, use)) { return }
   @links.retain(link => link != (app, use))
   if not @links.any(((_, other)) => other.file == use.file) { @fates[use.file] = :orphan(@hour) }
+  if not @links.any(((owner, other)) => owner == app and other.file == use.file) {
+    @waits.add((app, use.file))
+  }
+
   for edit inventory in @inventories {
     if inventory.app != app { continue }
     inventory.had.retain(other => other != use)
@@ -109,7 +133,8 @@ fn Model.begin(edit self, app: App) {
     had.size
   }
 
-  @inventories.push(ModelInventory { app, baseline, had, unaccounted: had })
+  answers = Set.of(@waits.filter_map(((on, file)) => if on == app { some(file) } else { none }))
+  @inventories.push(ModelInventory { app, baseline, had, unaccounted: had, answers })
 
   now = @hour
   var newer = @inventories.count(inventory => inventory.app == app)
@@ -145,11 +170,10 @@ fn Model.finish(edit self, app: App, pages: Int) {
   if @find(app, :held) is some(older) { @inventories[older].stage = :superseded }
   edit inventory = @inventories[at]
   inventory.counts = Counts { compared: inventory.had.size, missing: inventory.unaccounted.size }
-  inventory.stage = if inventory.unaccounted.size * 2
-      > min(inventory.had.size, inventory.baseline) {
-    :held
+  if inventory.unaccounted.size * 2 > min(inventory.had.size, inventory.baseline) {
+    inventory.stage = :held
   } else {
-    :applying
+    @accept(at)
   }
 }
 
@@ -200,7 +224,7 @@ fn Model.apply(edit self, step: Step, batches: [List<Use>]) {
       @finish(app, 1)
     }
     :review(app, decision) => if @find(app, :held) is some(at) {
-      @inventories[at].stage = if decision == :approve { :applying } else { :rejected }
+      if decision == :approve { @accept(at) } else { @inventories[at].stage = :rejected }
     }
     :batch(app, size) => @batch(app, size, batches)
     :sweep => @sweep()
@@ -344,6 +368,8 @@ fn expect_same(real: Real, model: Model) {
     if fate is :orphan(since_hour) {
       expect file.status is :orphan(orphan)
         and orphan.grace_ends == Moment.epoch() + 1h * (since_hour + grace_hours)
+      expect file_routes.operator_view(real.state, real.ids[at], file).orphan?.waiting_on
+        == model.waiting_on(at)
     }
   }
 

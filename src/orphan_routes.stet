@@ -20,14 +20,16 @@ pub fn add_routes(edit router: http.Router<Text>) {
 fn list_unattached(_: Operator, request: Request, wanted: Wanted) -> Listing<FileView> {
   database.read(request, state => {
     rows = state.files.all_by(it => it.unattached_since)
-    paging.listing(rows.page(wanted.from, wanted.limit, (id, file) => operator_view(id, file)))
+    paging.listing(
+      rows.page(wanted.from, wanted.limit, (id, file) => operator_view(state, id, file))
+    )
   })
 }
 
 fn set_aside(operator: Operator, request: Request, id: Str) -> Response {
   database.write(request, operator.caller, (state, tx) => {
     files.set_aside_unattached(edit state, tx, id, policy.current().grace)
-    http.json_of(200, operator_view(id, error.found(state.files.get(id))))
+    http.json_of(200, operator_view(state, id, error.found(state.files.get(id))))
   })
 }
 
@@ -43,7 +45,9 @@ fn list_orphans(
   database.read(request, state => {
     all = state.files.all_by(it => it.grace_ends)
     rows = if latest is some(now) { all.through(now) } else { all }
-    paging.listing(rows.page(wanted.from, wanted.limit, (id, file) => operator_view(id, file)))
+    paging.listing(
+      rows.page(wanted.from, wanted.limit, (id, file) => operator_view(state, id, file))
+    )
   })
 }
 

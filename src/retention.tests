@@ -2,39 +2,16 @@ import json
 import tasks
 import time
 import server/scenarios {
-  Reply, count_files_containing, day, move_clock, set_disk_fault, start, wait, wait_for, write_file,
+  Reply, count_files_containing, day, move_clock, set_disk_fault, start, wait, write_file,
 }
 import ./inventories { Counts, Finish, Page, Reference, References, Review }
 import ./main
 import ./scene {
-  Begun, begin_inventory, client, finish, link, new_file, purge_as, review_as, send_page,
-  token_settings, with_server,
+  Begun, begin_inventory, client, finish, link, link_twenty, new_file, purge_as, review_as,
+  send_inventory, send_page, token_settings, wait_until_applied, with_grace, with_server,
 }
 
 with scenarios
-
-fn with_grace(grace: Str, scene: fn()) {
-  scenarios.run(main.main, settings: token_settings() + ["GRACE={grace}"], scene)
-}
-
-// Billing attaches 20 new files to the records r0 to r19, one each.
-fn link_twenty() -> List<(Text, Text)> {
-  references: List<(Text, Text)> = List.filled_by(20, i => ("r{i}", new_file()))
-  for (record, id) in references { link("billing", record, id) }
-  references
-}
-
-fn wait_until_applied(inventory: Begun) {
-  wait_for(5s, () => client("billing").get(inventory.path).text_at("status") == "applied")
-}
-
-fn send_inventory(references: [(Text, Text)]) -> Begun {
-  inventory = begin_inventory("billing")
-  expect send_page(inventory, 1, references).status() == 200
-  expect finish(inventory, 1).status() == 200
-  wait_until_applied(inventory)
-  inventory
-}
 
 fn begin_more(count: Int) {
   for _ in 0..count { _ = begin_inventory("billing") }

@@ -12,6 +12,7 @@ import ./link_routes { LinkView }
 import ./links
 import ./paging { Listing, Wanted }
 import ./state { database, State }
+import ./waits
 
 pub fn add_routes(edit router: http.Router<Text>) {
   router.read("GET /reviews", list_held)
@@ -34,6 +35,7 @@ pub fn decide(edit state: State, tx: Tx, key: InventoryKey, decision: Decision) 
     :reject => :rejected
   }
 
+  if decision is :approve { waits.note_accepted(edit state, key, inventory.begun_at) }
   state.inventories.put(key, inventory)
 }
 

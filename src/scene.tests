@@ -1,6 +1,6 @@
 // What the scenario tests share. They run the real server on a simulated network, disk and clock.
 import json
-import server/scenarios { Reply, TestClient, as_user }
+import server/scenarios { Reply, TestClient, as_user, wait_for }
 import ./main
 
 pub fn token(name: Str) -> Text { "{name}-0123456789abcdef" }
@@ -16,6 +16,10 @@ pub fn token_settings() -> List<Text> {
 }
 
 pub fn with_server(scene: fn()) { scenarios.run(main.main, settings: token_settings(), scene) }
+
+pub fn with_grace(grace: Str, scene: fn()) {
+  scenarios.run(main.main, settings: token_settings() + ["GRACE={grace}"], scene)
+}
 
 pub fn client(name: Str) -> TestClient {
   as_user(name).with_header("authorization", "Bearer {token(name)}")
@@ -83,4 +87,24 @@ pub fn link_ballast(app: Str, count: Size) -> List<(Text, Text)> {
   references: List<(Text, Text)> = List.filled_by(count, i => ("ballast-{i}", id))
   for (record, _) in references { link(app, record, id) }
   references
+}
+
+// Billing attaches 20 new files to the records r0 to r19, one each.
+pub fn link_twenty() -> List<(Text, Text)> {
+  references: List<(Text, Text)> = List.filled_by(20, i => ("r{i}", new_file()))
+  for (record, id) in references { link("billing", record, id) }
+  references
+}
+
+pub fn wait_until_applied(inventory: Begun) {
+  wait_for(5s, () => client(inventory.app).get(inventory.path).text_at("status") == "applied")
+}
+
+// Sends an inventory of one page, which has to be accepted without a review.
+pub fn send_inventory(references: [(Text, Text)], app: Str = "billing") -> Begun {
+  inventory = begin_inventory(app)
+  expect send_page(inventory, 1, references).status() == 200
+  expect finish(inventory, 1).status() == 200
+  wait_until_applied(inventory)
+  inventory
 }

@@ -11,11 +11,13 @@ import ./inventories {
 import ./links { Link, LinkIndexes, LinkKey }
 import ./policy
 import ./safety
+import ./waits { Accepted }
 
 pub type State {
   pub files: store.Table<Text, File, store.InMemory, FileIndexes> = store.Table(),  // by id
   pub links: store.Table<LinkKey, Link, store.InMemory, LinkIndexes> = store.Table(),
-  pub latest_inventory: store.Table<Text, Int> = store.Table(),  // its number, by application
+  pub latest_inventory: store.Table<Text, Int> = store.Table(),    // its number, by application
+  pub last_accepted: store.Table<Text, Accepted> = store.Table(),  // by application
   pub inventories: store.Table<InventoryKey, Inventory, store.InMemory, InventoryIndexes> =
     store.Table(),
   pub pages: store.Table<PageKey, Page> = store.Table(),
