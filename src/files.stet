@@ -21,7 +21,8 @@ pub data Orphan { since: Moment, grace_ends: Moment, last_link: LastLink? }
 // The link whose loss made a file an orphan, and the inventory that dropped it, if one did.
 pub data LastLink { app: Text, record: Text, inventory: Int? }
 
-pub data Purge is Json { at: Moment, by: Text }
+// `unconfirmed_by` has the applications that the file was still waiting on, in order of name.
+pub data Purge is Json { at: Moment, by: Text, unconfirmed_by: List<Text> = [] }
 
 // A purged file keeps its row, so that a reference to it can be told from one that was never valid.
 pub data File {
@@ -95,7 +96,12 @@ pub fn set_aside_unattached(edit state: State, tx: Tx, id: Str, grace: Grace) {
   set_aside(edit state, tx, id, grace, last_link: none)
 }
 
-pub type PurgeRefusal = unknown_file | not_an_orphan | in_grace_period | already_purged
+pub type PurgeRefusal =
+  | unknown_file
+  | not_an_orphan
+  | in_grace_period
+  | already_purged
+  | unconfirmed
 
 fn purge_refusal(status: Status, now: Moment) -> PurgeRefusal? {
   claim (result is none) == (status is :orphan(orphan) and orphan.grace_ends <= now)
@@ -122,8 +128,9 @@ spec fn is_same_or_purged(before: State, after: State, id: Text, now: Moment) ->
 pub data Refused { file: Text, reason: PurgeRefusal }
 pub data PurgeOutcome is Json { purged: List<Text> = [], refused: List<Refused> = [] }
 
-// Deletes the contents of each file that may be purged, and says why the others may not.
-pub fn purge(edit state: State, tx: Tx, ids: [Text]) -> PurgeOutcome {
+// Deletes the contents of each file that may be purged, and says why the others may not. A wait on
+// an application that's named in `without` doesn't stop it.
+pub fn purge(edit state: State, tx: Tx, ids: [Text], without: [Text]) -> PurgeOutcome {
   access.check_operator(tx)
   var outcome = PurgeOutcome {}
   for id in ids {
@@ -139,9 +146,16 @@ pub fn purge(edit state: State, tx: Tx, ids: [Text]) -> PurgeOutcome {
       continue
     }
 
+    unconfirmed_by = waits.waiting_on(state, file)
+    if not unconfirmed_by.all(application => without.has(application)) {
+      outcome.refused.push(Refused { file: id, reason: :unconfirmed })
+      continue
+    }
+
     if links.has_links(state, id) { panic("an orphan has no links") }
-    file.status = :purged(Purge { at: tx.now, by: tx.user_id })
+    file.status = :purged(Purge { at: tx.now, by: tx.user_id, unconfirmed_by })
     file.contents = none
+    file.losses = []
     state.files.put(id, file)
     outcome.purged.push(id)
   }

@@ -1,13 +1,14 @@
 import server/scenarios { day, move_clock }
 import ./scene {
-  begin_inventory, client, link, new_file, new_orphan, purge_as, send_page, status_of, with_server,
+  begin_inventory, client, link, new_confirmed_orphan, new_file, new_orphan, purge_as, send_page,
+  status_of, with_server,
 }
 
 with scenarios
 
 test "a reference to an unknown or purged file is reported as dangling" {
   with_server(() => {
-    (kept, purged) = (new_file(), new_orphan())
+    (kept, purged) = (new_file(), new_confirmed_orphan())
     link("billing", "a", kept)
     move_clock(day * 30)
     _ = purge_as("olga", [purged])

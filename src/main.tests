@@ -2,7 +2,8 @@ import server/access_test { Customer }
 import server/request_search
 import server/scenarios { run_command }
 import ./scene {
-  begin_inventory, client, finish, link, purge_as, review_as, send_page, token, with_server,
+  begin_inventory, client, finish, link, purge_as, purge_without, review_as, send_page, token,
+  with_server,
 }
 
 with scenarios
@@ -31,6 +32,7 @@ fn set_up(name: Str) -> Customer {
   _ = finish(empty, 0)
   _ = review_as("olga", empty, "approve")
   _ = purge_as("olga", [id])
+  _ = purge_without([id], [app])
   Customer { people: [client(user), client(app)], staff: [client("olga")] }
 }
 

@@ -11,6 +11,8 @@ import ./files
 import ./inventories { InventoryKey, Reference, References, Report }
 import ./inventory_routes
 import ./links { LinkKey }
+import ./orphan_routes { OrphanFilter }
+import ./paging { Wanted }
 import ./policy { Policy }
 import ./retention
 import ./reviews { Decision }
@@ -22,6 +24,7 @@ type Record = first | second
 type FileNumber = Int where 0 <= it <= 2
 data Use { record: Record, file: FileNumber }
 type Uses = List<Use> where it.size <= 4
+type Without = List<App> where it.size <= 2
 type Page = Int where 1 <= it <= 2
 type Pages = Int where 0 <= it <= 2
 type BatchSize = Int where 1 <= it <= 2
@@ -39,7 +42,7 @@ type Step =
   | tidy                   // The rows of old inventories are removed.
   | hour_passes
   | set_aside(FileNumber)
-  | purge(FileNumber)
+  | purge(FileNumber, Without)
 
 const grace_hours = 2
 const hold_percent = 50
@@ -66,7 +69,7 @@ data ModelInventory {
   is_discarded: Bool = false,
 }
 
-type Fate = unattached | attached | orphan(since_hour: Int) | purged
+type Fate = unattached | attached | orphan(since_hour: Int) | purged(unconfirmed_by: List<Text>)
 
 type Model {
   hour: Int = 0,
@@ -77,7 +80,7 @@ type Model {
 }
 
 fn Model.mention(edit self, app: App, use: Use) -> Bool {
-  if @fates[use.file] is :purged { return false }
+  if @fates[use.file] is :purged(_) { return false }
   @links.add((app, use))
   @fates[use.file] = :attached
   @end_wait(app, use.file)
@@ -211,6 +214,12 @@ fn Model.batch(edit self, app: App, size: BatchSize, batches: [List<Use>]) {
   expect done == batches.size
 }
 
+fn Model.may_purge(self, file: Int, without: [App]) -> Bool {
+  @fates[file] is :orphan(since)
+    and @hour - since >= grace_hours
+    and App.all.all(app => without.has(app) or not @waits.has((app, file)))
+}
+
 fn Model.apply(edit self, step: Step, batches: [List<Use>]) {
   match step {
     :attach(app, use) => _ = @mention(app, use)
@@ -231,8 +240,9 @@ fn Model.apply(edit self, step: Step, batches: [List<Use>]) {
     :tidy => {}
     :hour_passes => @hour += 1
     :set_aside(file) => if @fates[file] is :unattached { @fates[file] = :orphan(@hour) }
-    :purge(file) => if @fates[file] is :orphan(since) and @hour - since >= grace_hours {
-      @fates[file] = :purged
+    :purge(file, without) => if @may_purge(file, without) {
+      @fates[file] = :purged(@waiting_on(file))
+      for app in App.all { @end_wait(app, file) }
     }
   }
 }
@@ -357,14 +367,27 @@ fn Real.apply(edit self, step: Step) {
     :set_aside(file) => @as_operator((state, tx) => {
       files.set_aside_unattached(edit state, tx, ids[file], real_policy.grace)
     })
-    :purge(file) => @as_operator((state, tx) => { _ = files.purge(edit state, tx, [ids[file]]) })
+    :purge(file, without) => @as_operator((state, tx) => {
+      _ = files.purge(edit state, tx, [ids[file]], without.map(app => "{app.name}"))
+    })
   }
 }
+
+fn Real.listed(self, filter: OrphanFilter) -> List<Int> {
+  page = orphan_routes.orphans(@state, filter, @now, Wanted {})
+  page.items.map(item => @ids.find(item.id) else panic("an unknown file")).sorted()
+}
+
+const file_numbers: List<Int> = [0, 1, 2]
 
 fn expect_same(real: Real, model: Model) {
   for at, fate in model.fates {
     file = real.state.files.get(real.ids[at]) else panic("a file's row is gone")
-    expect file.status.name == fate.name and (file.contents is none) == (fate is :purged)
+    expect file.status.name == fate.name and (file.contents is none) == (fate is :purged(_))
+    if fate is :purged(unconfirmed_by) {
+      expect file.status is :purged(purge) and purge.unconfirmed_by == unconfirmed_by
+    }
+
     if fate is :orphan(since_hour) {
       expect file.status is :orphan(orphan)
         and orphan.grace_ends == Moment.epoch() + 1h * (since_hour + grace_hours)
@@ -372,6 +395,9 @@ fn expect_same(real: Real, model: Model) {
         == model.waiting_on(at)
     }
   }
+
+  expect real.listed(OrphanFilter { only_purgeable: true })
+    == file_numbers.filter(file => model.may_purge(file, []))
 
   expect real.state.links.size() == model.links.size
   for (app, use) in model.links {

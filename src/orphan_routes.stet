@@ -1,6 +1,7 @@
 // The routes with which an operator deals with abandoned files.
 import error
 import json { Json }
+import system
 import server/http { Request, Response }
 import server/verbs { Verbs }
 import ./access { Operator }
@@ -8,7 +9,8 @@ import ./file_routes { FileView, operator_view }
 import ./files
 import ./paging { Listing, Wanted }
 import ./policy
-import ./state { database }
+import ./state { database, State }
+import ./waits
 
 pub fn add_routes(edit router: http.Router<Text>) {
   router.read("GET /unattached", list_unattached)
@@ -33,7 +35,7 @@ fn set_aside(operator: Operator, request: Request, id: Str) -> Response {
   })
 }
 
-data OrphanFilter is http.Query { only_purgeable: Bool = false }
+pub data OrphanFilter is http.Query { only_purgeable: Bool = false }
 
 fn list_orphans(
   _: Operator,
@@ -41,23 +43,37 @@ fn list_orphans(
   filter: OrphanFilter,
   wanted: Wanted,
 ) -> Listing<FileView> {
-  latest = if filter.only_purgeable { some(Clock.now()) } else { none }
-  database.read(request, state => {
-    all = state.files.all_by(it => it.grace_ends)
-    rows = if latest is some(now) { all.through(now) } else { all }
-    paging.listing(
-      rows.page(wanted.from, wanted.limit, (id, file) => operator_view(state, id, file))
-    )
-  })
+  now = Clock.now()
+  database.read(request, state => orphans(state, filter, now, wanted))
+}
+
+// No index can hold who an orphan waits on, since that changes while its row stays as it is. So
+// this reads past the orphans that it leaves out. Only the last page is short, however large its
+// items.
+pub fn orphans(
+  state: State,
+  filter: OrphanFilter,
+  now: Moment,
+  wanted: Wanted,
+) -> Listing<FileView> {
+  all = state.files.all_by(it => it.grace_ends)
+  rows = if filter.only_purgeable { all.through(now) } else { all }
+  paging.listing(
+    rows.page(wanted.from, wanted.limit, (id, file) => {
+      if filter.only_purgeable and not waits.waiting_on(state, file).is_empty() { return none }
+      some(operator_view(state, id, file))
+    }, max_bytes: system.no_limit)
+  )
 }
 
 // The operator names each file, so an approval never covers one that they haven't seen.
 type FileIds = List<Text> where 1 <= it.size <= 1_000
-data Approval is Json { files: FileIds }
+type Names = List<Text> where it.size <= 100
+data Approval is Json { files: FileIds, without: Names = [] }
 
 fn purge(operator: Operator, request: Request, approval: Approval) -> Response {
   database.write(request, operator.caller, (state, tx) => {
     tx.allow_when_full()
-    http.json_of(200, files.purge(edit state, tx, approval.files))
+    http.json_of(200, files.purge(edit state, tx, approval.files, approval.without))
   })
 }

@@ -3,17 +3,18 @@ import server/scenarios {
   becomes_true, count_files_containing, day, kill, move_clock, set_disk_fault, start, wait,
 }
 import ./scene {
-  client, link, link_path, new_file, new_orphan, purge_as, status_of, unlink, with_server,
+  client, confirm, link, link_path, new_confirmed_orphan, new_file, new_orphan, purge_as, status_of,
+  unlink, with_server,
 }
 
 with scenarios
 
 test "orphans are listed, and become purgeable when their grace period ends" {
   with_server(() => {
-    link("billing", "kept", new_file())
-    older = new_orphan()
+    link("crm", "kept", new_file())
+    older = new_confirmed_orphan()
     move_clock(day * 10)
-    newer = new_orphan()
+    newer = new_confirmed_orphan()
     listed = client("olga").get("/orphans")
     expect listed.int_at("items.size") == 2
     expect listed.text_at("items.0.id") == older and listed.text_at("items.1.id") == newer
@@ -44,6 +45,7 @@ test "an orphan stays until an operator purges it, and then it leaves the disk" 
     id = client("ann").post("/files?name=a", "the only copy", :text).text_at("id")
     link("billing", "r", id)
     unlink("billing", "r", id)
+    confirm("billing")
     move_clock(day * 400)
     wait(1m)
     for name in ["ann", "billing"] { expect purge_as(name, [id]).status() == 403 }
@@ -59,7 +61,7 @@ test "an orphan stays until an operator purges it, and then it leaves the disk" 
 
 test "a purge says why it left each file that it did" {
   with_server(() => {
-    (due, rescued, unattached) = (new_orphan(), new_orphan(), new_file())
+    (due, rescued, unattached) = (new_confirmed_orphan(), new_orphan(), new_file())
     move_clock(day * 30)
     link("crm", "r", rescued)
     reply = purge_as("olga", [rescued, unattached, new_orphan(), "unknown", due, due])
@@ -76,6 +78,7 @@ test "a file that's rescued and let go again gets a whole new grace period" {
     move_clock(day * 29)
     link("crm", "r", id)
     unlink("crm", "r", id)
+    for app in ["billing", "crm"] { confirm(app) }
     move_clock(day * 30 - 1m)
     expect purge_as("olga", [id]).text_at("refused.0.reason") == "in_grace_period"
     move_clock(1m)
@@ -85,7 +88,7 @@ test "a file that's rescued and let go again gets a whole new grace period" {
 
 test "when a purge and an attach race, exactly one of them wins" {
   with_server(() => {
-    id = new_orphan()
+    id = new_confirmed_orphan()
     move_clock(day * 30)
     (purged, attached) = simulate(
       only: [],
@@ -122,6 +125,7 @@ test "an upload that was never attached stays until an operator sets it aside" {
 test "whatever fails, a purge deletes the approved file and no other" {
   with_server(() => {
     (approved, other) = (new_orphan(), new_orphan())  // They have the same contents.
+    confirm("billing")
     move_clock(day * 30)
     reply = simulate(() => purge_as("olga", [approved]))
     is_purged = status_of(approved) == "purged"
@@ -142,7 +146,7 @@ test "whatever fails, a purge deletes the approved file and no other" {
 
 test "a purge that a full disk can't record gets 507, and works once there's room" {
   with_server(() => {
-    id = new_orphan()
+    id = new_confirmed_orphan()
     move_clock(day * 30)
     set_disk_fault(:full)
     expect purge_as("olga", [id]).status() == 507

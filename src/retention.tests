@@ -135,7 +135,8 @@ test "a drop's record outlasts the purge, and goes at the first inventory after 
     references = link_twenty()
     (_, id) = references[0]
     first = send_inventory(references[1..])
-    begin_more(30)
+    _ = send_inventory(references[1..])
+    begin_more(29)
 
     wait(6s)
     expect purge_as("olga", [id]).text_at("purged.0") == id

@@ -52,8 +52,25 @@ pub fn new_orphan() -> Text {
   id
 }
 
+// Returns the id of such a file, once billing has confirmed that it no longer uses it. Billing must
+// have no links.
+pub fn new_confirmed_orphan() -> Text {
+  id = new_orphan()
+  confirm("billing")
+  id
+}
+
+// Has an application that has no links say so, which ends every wait on it.
+pub fn confirm(app: Str) {
+  expect finish(begin_inventory(app), 0).text_at("status") == "applying"
+}
+
 pub fn purge_as(name: Str, ids: [Text]) -> Reply {
   client(name).post("/purges", json.object().put("files", ids).finish())
+}
+
+pub fn purge_without(ids: [Text], without: [Text]) -> Reply {
+  client("olga").post("/purges", json.object().put("files", ids).put("without", without).finish())
 }
 
 pub data Begun { app: Text, path: Text }

@@ -1,7 +1,9 @@
-import server/scenarios { kill, move_clock, day, start }
+import tasks
+import server/scenarios { Reply, day, kill, move_clock, start, wait }
 import ./scene {
-  begin_inventory, client, finish, link, link_twenty, new_file, new_orphan, review_as,
-  send_inventory, send_page, status_of, unlink, wait_until_applied, with_grace,
+  begin_inventory, client, confirm, finish, link, link_path, link_twenty, new_file, new_orphan,
+  purge_as, purge_without, review_as, send_inventory, send_page, status_of, unlink,
+  wait_until_applied, with_grace,
 }
 
 with scenarios
@@ -120,5 +122,124 @@ test "an upload that was never attached waits on nobody" {
   with_grace("1s", () => {
     reply = client("olga").post("/unattached/{new_file()}/set-aside", "")
     expect reply.json_at("orphan.waiting_on") == "[]"
+  })
+}
+
+fn ids_in(page: Reply) -> List<Text> {
+  List.filled_by(page.int_at("items.size"), i => page.text_at("items.{i}.id"))
+}
+
+fn listed(query: Str) -> List<Text> { ids_in(client("olga").get("/orphans?{query}")) }
+
+fn unconfirmed_by(id: Str) -> Text {
+  client("olga").get("/files/{id}").json_at("purged.unconfirmed_by")
+}
+
+fn reasons(outcome: Reply) -> List<Text> {
+  List.filled_by(outcome.int_at("refused.size"), i => outcome.text_at("refused.{i}.reason"))
+}
+
+test "a dropped file isn't purged until the next inventory, which may rescue it" {
+  with_grace("1s", () => {
+    references = link_twenty()
+    (_, id) = references[0]
+    _ = send_inventory(references[1..])
+    grace_ends = client("olga").get("/files/{id}").text_at("orphan.grace_ends")
+    wait(2s)
+    expect waits_of(id) == `["billing"]` and listed("only_purgeable=true").is_empty()
+    expect reasons(purge_as("olga", [id])) == ["unconfirmed"]
+
+    if each(true, false) {
+      _ = send_inventory(references)
+      expect status_of(id) == "attached"
+      return
+    }
+
+    _ = send_inventory(references[1..])
+    expect waits_of(id) == "[]" and listed("only_purgeable=true") == [id]
+    expect client("olga").get("/files/{id}").text_at("orphan.grace_ends") == grace_ends
+    expect purge_as("olga", [id]).text_at("purged.0") == id and unconfirmed_by(id) == "[]"
+  })
+}
+
+// Returns a file of 5 bytes that waits on billing and crm, and one of 7 that waits on crm.
+fn let_go_of_two() -> (Text, Text) {
+  f = client("ann").post("/files?name=f", "12345", :text).text_at("id")
+  g = client("ann").post("/files?name=g", "1234567", :text).text_at("id")
+  for app in ["billing", "crm"] { link(app, "r", f) }
+  for app in ["billing", "crm"] { unlink(app, "r", f) }
+  link("crm", "r", g)
+  unlink("crm", "r", g)
+  (f, g)
+}
+
+test "a purge goes without the word of just the applications that it names, and says so for good" {
+  with_grace("5s", () => {
+    (f, g) = let_go_of_two()
+    for outcome in [purge_without([f, g], ["billing", "crm"]), purge_as("olga", [f, g])] {
+      expect reasons(outcome) == ["in_grace_period", "in_grace_period"]
+    }
+
+    wait(6s)
+    outcome = purge_without([f, g], ["crm"])
+    expect outcome.json_at("purged") == "[\"{g}\"]" and reasons(outcome) == ["unconfirmed"]
+    expect unconfirmed_by(g) == `["crm"]` and waits_of(f) == `["billing","crm"]`
+    expect reasons(purge_without([f], ["billing"])) == ["unconfirmed"]
+
+    names: List<Text> = List.filled_by(101, i => "app-{i}")
+    expect purge_without([f], names).status() == 400
+    expect reasons(purge_without([f], names[..100])) == ["unconfirmed"]
+
+    expect purge_without([f], ["hr", "crm", "billing"]).text_at("purged.0") == f
+    expect unconfirmed_by(f) == `["billing","crm"]`
+    expect not client("ann").get("/files/{f}").contains("billing")
+
+    for app in ["billing", "crm"] { confirm(app) }
+    kill()
+    start([])
+    expect reasons(purge_as("olga", [f])) == ["already_purged"]
+    expect unconfirmed_by(f) == `["billing","crm"]`
+  })
+}
+
+test "when a purge races with a finish, it says whether it had the application's word" {
+  with_grace("1s", () => {
+    id = new_orphan()
+    inventory = begin_inventory("billing")
+    wait(2s)
+    (plain, named, _) = simulate(
+      only: [],
+      () => tasks.all(
+        () => purge_as("olga", [id]),
+        () => purge_without([id], ["billing"]),
+        () => finish(inventory, 0),
+      ),
+    )
+
+    expect plain.int_at("purged.size") + named.int_at("purged.size") == 1
+    if plain.int_at("purged.size") == 1 { expect unconfirmed_by(id) == "[]" }
+  })
+}
+
+test "whatever fails or overlaps, an inventory that began before a loss lets no purge through" {
+  with_grace("1s", () => {
+    id = new_orphan()
+    inventory = begin_inventory("billing")
+    link("billing", "r", id)
+    simulate(() => {
+      _ = tasks.all(
+        () => client("billing").delete(link_path("billing", "r", id)),
+        () => finish(inventory, 0),
+        () => {
+          wait(2s)
+          purge_as("olga", [id])
+        },
+      )
+    })
+
+    _ = client("billing").delete(link_path("billing", "r", id))
+    expect finish(inventory, 0).status() == 200
+    move_clock(day * 400)
+    expect reasons(purge_as("olga", [id])) == ["unconfirmed"]
   })
 }

@@ -47,6 +47,10 @@ try:
     assert call("olga", "GET", halved)["dropped"] == LINKS // 2
     done("dropped the other half")
 
+    assert call("olga", "GET", f"/files/{large['id']}")["orphan"]["waiting_on"] == ["billing"]
+    send_inventory(references[::2] + [{"record": "new", "file": newcomer}])
+    done("confirmed that")
+
     wait_until(lambda: call("olga", "GET", "/orphans?only_purgeable=true")["items"])
     outcome = call("olga", "POST", "/purges", {"files": [large["id"], kept, newcomer]})
     assert outcome["purged"] == [large["id"]], outcome
