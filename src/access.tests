@@ -32,6 +32,8 @@ fn calls(id: Str, stray: Str) -> List<Call> {
     Call { route: "GET /unattached", allowed: "olga" },
     Call { route: "POST /unattached/{stray}/set-aside", allowed: "olga" },
     Call { route: "GET /orphans", allowed: "olga" },
+    Call { route: "GET /orphans?waiting_on=billing", allowed: "olga" },
+    Call { route: "GET /apps", allowed: "olga" },
     Call { route: "POST /purges", allowed: "olga", body: `{"files":["unknown"]}` },
   ]
 }

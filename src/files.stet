@@ -41,13 +41,17 @@ pub data FileIndexes {
   uploader: store.Index<Text>,
   unattached_since: store.Index<Moment>,  // only files that have never been attached
   grace_ends: store.Index<Moment>,        // only orphans
+  loss: store.Index<(Text, Int)>,         // only orphans, with their sizes
 }
 
 pub FileIndexes is store.Indexes<Text, File> {
   fn add_keys(edit self, _id: Text, file: File) {
     @uploader.add(file.uploaded_by)
     if file.status is :unattached { @unattached_since.add(file.uploaded_at) }
-    if file.status is :orphan(orphan) { @grace_ends.add(orphan.grace_ends) }
+    if file.status is :orphan(orphan) {
+      @grace_ends.add(orphan.grace_ends)
+      for loss in file.losses { @loss.add_amount((loss.app, loss.during), file.size) }
+    }
   }
 }
 

@@ -158,6 +158,21 @@ pub fn remove(edit state: State, tx: Tx, key: LinkKey, grace: Grace, inventory: 
   }
 }
 
+// The applications that have links. This reads only the first link of each.
+pub fn owners(state: State) -> List<Text> {
+  var names = List<Text>()
+  loop {
+    rest = if names.last() is some(name) {
+      state.links.all().after(name)
+    } else {
+      state.links.all()
+    }
+
+    (application, _, _) = rest.limit(1).keys().first() else return names
+    names.push(application)
+  }
+}
+
 pub type Walk = store.Iter<LinkKey, Link, store.InMemory, store.ByIndex<Stamp>>
 
 // The application's links that haven't been attached or listed since inventory `number` began.

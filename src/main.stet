@@ -10,6 +10,7 @@ import server/http
 import server/saved_state
 import server/saved_state_disk
 import ./access { Credentials }
+import ./app_routes
 import ./file_routes
 import ./inventory_routes
 import ./link_routes
@@ -32,6 +33,7 @@ fn add_routes(edit router: http.Router<Text>) {
   inventory_routes.add_routes(edit router)
   reviews.add_routes(edit router)
   orphan_routes.add_routes(edit router)
+  app_routes.add_routes(edit router)
   sweep.add_job(edit router)
   retention.add_jobs(edit router)
   router.health("/healthz", () => true)

@@ -6,6 +6,7 @@ import settings
 import server/attachments
 import server/saved_state { Tx }
 import ./access
+import ./app_routes
 import ./file_routes
 import ./files
 import ./inventories { InventoryKey, Reference, References, Report }
@@ -54,6 +55,7 @@ data Counts { compared: Int, missing: Int }
 
 data ModelInventory {
   app: App,
+  begun_hour: Int,
   stage: Stage = :open,
   pages: Map<Int, List<Use>> = Map(),
   baseline: Int,
@@ -137,7 +139,14 @@ fn Model.begin(edit self, app: App) {
   }
 
   answers = Set.of(@waits.filter_map(((on, file)) => if on == app { some(file) } else { none }))
-  @inventories.push(ModelInventory { app, baseline, had, unaccounted: had, answers })
+  @inventories.push(ModelInventory {
+    app,
+    begun_hour: @hour,
+    baseline,
+    had,
+    unaccounted: had,
+    answers,
+  })
 
   now = @hour
   var newer = @inventories.count(inventory => inventory.app == app)
@@ -271,10 +280,14 @@ fn Real.change(edit self, who: Str, role: Int, change: fn(edit State, Tx) fails 
   @state = after
 }
 
+fn size_of(file: Int) -> Int { 1 << file }
+
 fn Real.with_files() -> Real {
   var real = Real {}, tx = saved_state.fake_tx("ann", Moment.epoch())
-  for _ in 0..3 {
-    real.ids.push(files.add(edit real.state, edit tx, "a", "text/plain", attachments.fake_file()))
+  for number in 0..=2 {
+    id = files.add(edit real.state, edit tx, "a", "text/plain", attachments.fake_file())
+    _ = real.state.files.update(id, file => { file.size = size_of(number) })
+    real.ids.push(id)
   }
 
   real
@@ -405,9 +418,29 @@ fn expect_same(real: Real, model: Model) {
   }
 
   for app in App.all {
+    expect_same_application(real, model, app)
     for at, expected in model.inventories.filter(inventory => inventory.app == app) {
       expect_same_inventory(real, (app.name, at + 1), expected)
     }
+  }
+}
+
+fn expect_same_application(real: Real, model: Model, app: App) {
+  waiting =
+    file_numbers.filter(file => model.fates[file] is :orphan(_) and model.waits.has((app, file)))
+  expect real.listed(OrphanFilter { waiting_on: app.name }) == waiting
+
+  owned = model.links.count(((owner, _)) => owner == app)
+  own = model.inventories.filter(inventory => inventory.app == app)
+  shown = app_routes.applications(real.state, Wanted {}).items.filter(item => item.app == app.name)
+  expect shown.size == Int(owned > 0 or not own.is_empty() or not waiting.is_empty())
+  for item in shown {
+    expect (item.links, item.waiting.files) == (owned, waiting.size)
+    expect item.waiting.bytes == waiting.sum(file => size_of(file))
+    expect item.last_accepted.map(it => (it.number, it.begun_at))
+      == own
+        .find_last_where(it => it.stage is :applying | :applied)
+        .map(at => (at + 1, Moment.epoch() + 1h * own[at].begun_hour))
   }
 }
 

@@ -35,7 +35,10 @@ fn set_aside(operator: Operator, request: Request, id: Str) -> Response {
   })
 }
 
-pub data OrphanFilter is http.Query { only_purgeable: Bool = false }
+pub data OrphanFilter { only_purgeable: Bool = false, waiting_on: Text? = none }
+
+// An empty name mustn't list every orphan, since the list may be what's purged without that name.
+pub OrphanFilter is http.Query { null_is_none = false }
 
 fn list_orphans(
   _: Operator,
@@ -60,7 +63,9 @@ pub fn orphans(
   rows = if filter.only_purgeable { all.through(now) } else { all }
   paging.listing(
     rows.page(wanted.from, wanted.limit, (id, file) => {
-      if filter.only_purgeable and not waits.waiting_on(state, file).is_empty() { return none }
+      waiting_on = waits.waiting_on(state, file)
+      if filter.only_purgeable and not waiting_on.is_empty() { return none }
+      if filter.waiting_on is some(name) and not waiting_on.has(name) { return none }
       some(operator_view(state, id, file))
     }, max_bytes: system.no_limit)
   )

@@ -41,3 +41,24 @@ pub fn waiting_on(state: State, orphan: File) -> List<Text> {
     .map(loss => loss.app)
     .sorted()
 }
+
+pub data Waiting is Json { files: Int = 0, bytes: Int = 0 }
+
+// The orphans that wait on each application, if any do. The index has a count and a total for each
+// application and stamp, so this reads only one entry for each of those.
+pub fn totals(state: State) -> Map<Text, Waiting> {
+  var found = Map<Text, Waiting>(), previous: (Text, Int)? = none
+  loop {
+    all = state.files.all_by(it => it.loss)
+    rest = if previous is some(done) { all.after(done) } else { all }
+    key = rest.limit(1).map(row => row.walk_key()).first() else return found
+    (application, during) = key
+    if not has_accepted_after(state, application, during) {
+      edit total = found.get_or_insert(application, Waiting {})
+      total.files += state.files.count_by(it => it.loss, key)
+      total.bytes += state.files.sum_by(it => it.loss, key)
+    }
+
+    previous = key
+  }
+}

@@ -1,8 +1,9 @@
+import json
 import tasks
 import server/scenarios { Reply, day, kill, move_clock, start, wait }
 import ./scene {
   begin_inventory, client, confirm, finish, link, link_path, link_twenty, new_file, new_orphan,
-  purge_as, purge_without, review_as, send_inventory, send_page, status_of, unlink,
+  purge_as, purge_without, review_as, send_inventory, send_page, status_of, token, unlink,
   wait_until_applied, with_grace,
 }
 
@@ -101,6 +102,8 @@ test "a wait stays ended once its inventory is discarded, and a later loss start
   with_grace("1s", () => {
     id = new_orphan()
     first = send_inventory([])
+    begun_at = client("billing").get(first.path).text_at("begun_at")
+    wait(1m)
     for _ in 0..31 { _ = begin_inventory("billing") }
     for is_restarted in [false, true] {
       if is_restarted {
@@ -110,6 +113,8 @@ test "a wait stays ended once its inventory is discarded, and a later loss start
 
       expect client("billing").get(first.path).status() == 404
       expect waits_of(id) == "[]"
+      expect client("olga").get("/apps").json_at("items.0.last_accepted")
+        == json.object().put("number", 1).put("begun_at", begun_at).finish()
     }
 
     link("billing", "r", id)
@@ -241,5 +246,94 @@ test "whatever fails or overlaps, an inventory that began before a loss lets no 
     expect finish(inventory, 0).status() == 200
     move_clock(day * 400)
     expect reasons(purge_as("olga", [id])) == ["unconfirmed"]
+  })
+}
+
+fn apps() -> Text { client("olga").get("/apps").json_at("items") }
+
+test "an operator sees what waits on each application, even one that has lost its token" {
+  with_grace("5s", () => {
+    (f, g) = let_go_of_two()
+    start(["APP_TOKENS=billing:{token("billing")}"])
+    expect client("crm").get("/apps/crm/inventories").status() == 401
+    expect listed("waiting_on=crm") == [f, g]
+    wait(6s)
+
+    billing = `{"app":"billing","links":0,"waiting":{"files":1,"bytes":5}}`
+    expect apps() == "[{billing}," + `{"app":"crm","links":0,"waiting":{"files":2,"bytes":12}}]`
+    expect listed("waiting_on=crm") == [f, g] and listed("waiting_on=billing") == [f]
+    for query in ["waiting_on=hr", "waiting_on=", "waiting_on=crm&only_purgeable=true"] {
+      expect listed(query).is_empty()
+    }
+
+    _ = purge_without([f, g], ["crm"])
+    expect apps() == "[{billing}," + `{"app":"crm","links":0,"waiting":{"files":1,"bytes":5}}]`
+    _ = purge_without([f], ["hr", "crm", "billing"])
+    expect apps() == "[]"
+    for name in ["ann", "billing"] { expect client(name).get("/apps").status() == 403 }
+  })
+}
+
+// Reads a list to its end, and returns one field of each item on each page.
+fn pages_of(path: Str, field: Str = "id") -> List<List<Text>> {
+  var pages = List<List<Text>>(), from = ""
+  loop {
+    page = json.parse(client("olga").get("{path}&from={from}").body)
+    pages.push(page.at("items").items().map(item => item.at(field).text()))
+    from = page.at("next").opt_text() else return pages
+  }
+}
+
+test "the applications are paged in order of name, whatever puts each in the list" {
+  with_grace("1s", () => {
+    names = ["a", "a1", "b", "c", "d", "e"]
+    start(["APP_TOKENS={names.map(name => "{name}:{token(name)}").join(",")}"])
+    (kept, orphan) = (new_file(), new_file())
+    for app in ["d", "a1", "a"] {
+      for record in ["r", "s"] { link(app, record, kept) }
+    }
+
+    link("b", "r", orphan)
+    unlink("b", "r", orphan)
+    for app in ["a", "c"] { _ = begin_inventory(app) }
+
+    // Only a file that's still attached waits on this one.
+    link("e", "r", kept)
+    unlink("e", "r", kept)
+    expect pages_of("/apps?limit=2", "app") == [["a", "a1"], ["b", "c"], ["d"]]
+    expect client("olga").get("/apps").int_at("items.1.links") == 2
+  })
+}
+
+test "only the last page of orphans is short, and one inventory ends any number of waits at once" {
+  set_time_limit(5m)
+  with_grace("1s", () => {
+    // These make each item as large as it can be.
+    long = "x".repeat(251)
+    upload = "/files?name={long}name&media_type={long}type"
+    references: List<(Text, Text)> = List.filled_by(2_500, i => {
+      ("{long}{i}", client("ann").post(upload, "x", :text).text_at("id"))
+    })
+
+    adopting = begin_inventory("billing")
+    for at, page in references.chunks(500) { _ = send_page(adopting, at + 1, page) }
+    empty = begin_inventory("billing")
+    expect finish(empty, 0).text_at("status") == "held"
+    _ = review_as("olga", empty, "approve")
+    wait_until_applied(empty)
+    strays: List<Text> = List.filled_by(3, _ => new_file())
+    for id in strays { _ = client("olga").post("/unattached/{id}/set-aside", "") }
+    wait(2s)
+
+    expect pages_of("/orphans?only_purgeable=true&limit=2") == [strays[..2], strays[2..]]
+    waiting = pages_of("/orphans?waiting_on=billing&limit=1000")
+    expect waiting.map(page => page.size) == [1_000, 1_000, 500]
+    expect waiting.flat_map(page => page).sorted() == references.map(((_, id)) => id).sorted()
+    expect client("olga").get("/apps").json_at("items.0.waiting") == `{"files":2500,"bytes":2500}`
+
+    confirm("billing")
+    expect client("olga").get("/apps").json_at("items.0.waiting") == `{"files":0,"bytes":0}`
+    expect pages_of("/orphans?only_purgeable=true&limit=1000").map(page => page.size)
+      == [1_000, 1_000, 503]
   })
 }
