@@ -21,6 +21,7 @@ import ./retention
 import ./reviews
 import ./state { database }
 import ./sweep
+import ./waits
 
 const user_quota = attachments.Options {
   max_bytes_per_owner: 100 << 30,
@@ -53,6 +54,8 @@ fn main() {
       saved_state.Store =
         saved_state_disk.open(database, saved_state.Options { files: user_quota }) {
     retention.protect_earlier_drops(chosen_policy.grace)
+    waits.note_earlier_acceptances()
+    waits.note_earlier_losses()
     cores.each(config.core_count(port), _ => {
       http.serve(
         host,

@@ -4,9 +4,14 @@
 // inventory number. The wait is over once an inventory with a higher number has been accepted. So
 // accepting one writes a single row, however many waits it ends.
 import json { Json }
+import server/rules
+import server/store
 import ./files { File }
 import ./inventories { InventoryKey }
-import ./state { State }
+import ./links
+import ./state { database, State }
+
+const files_per_change = 1_000
 
 // The last time that an application lost the last of its own links to a file. A new link needn't
 // remove this, since the file can't be an orphan again until a newer loss has replaced it.
@@ -60,5 +65,68 @@ pub fn totals(state: State) -> Map<Text, Waiting> {
     }
 
     previous = key
+  }
+}
+
+// An earlier release kept no `last_accepted`, so it starts from the inventories that are still
+// kept. Call this before the server takes requests or runs its jobs.
+pub fn note_earlier_acceptances() {
+  for key in unnoted_acceptances(database.state()) {
+    database.change(rules.no_caller(), (state, tx) => {
+      tx.allow_when_full()
+      inventory = inventories.find(state, key)
+      if inventory.status is not :applying(_) | :applied { panic("the inventory was accepted") }
+      note_accepted(edit state, key, inventory.begun_at)
+    })
+  }
+}
+
+// Each application's latest accepted inventory that's still kept, unless it has been noted.
+fn unnoted_acceptances(state: State) -> List<InventoryKey> {
+  var latest = Map<Text, Int>()
+  for ((application, number), inventory) in state.inventories.all().to_list() {
+    is_kept = inventory.discard_at is none
+    if is_kept and inventory.status is :applying(_) | :applied { latest[application] = number }
+  }
+
+  latest
+    .filter((application, number) => not has_accepted_after(state, application, number - 1))
+    .map((application, number) => (application, number))
+}
+
+// Makes each orphan that an earlier release saved wait on the application of its last link. Call
+// this before the server takes requests or runs its jobs. No inventory can then begin until it's
+// done, so it's safe to go on after a crash.
+pub fn note_earlier_losses() {
+  var from = ""
+  loop {
+    page = unnoted_losses(database.state(), from)
+    if not page.items.is_empty() {
+      database.change(rules.no_caller(), (state, tx) => {
+        tx.allow_when_full()
+        note_losses(edit state, page.items)
+      })
+    }
+
+    from = page.next else return
+  }
+}
+
+// Only an earlier release's orphan has no loss for its last link, since a loss stays until the
+// purge.
+fn unnoted_losses(state: State, from: Str) -> store.Page<(Text, Text)> {
+  state.files.all_by(it => it.grace_ends).page(from, files_per_change, (id, file) => {
+    :orphan(orphan) = file.status else panic("only an orphan has a grace period")
+    last_link = try orphan.last_link
+    if file.losses.any(loss => loss.app == last_link.app) { return none }
+    some((last_link.app, id))
+  })
+}
+
+fn note_losses(edit state: State, losses: [(Text, Text)]) {
+  for (application, id) in losses {
+    if state.files.get(id)?.status is not some(:orphan(_)) { panic("the file is an orphan") }
+    if links.has_links(state, id) { panic("an orphan has no links") }
+    note_loss(edit state, application, id)
   }
 }
