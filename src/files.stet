@@ -34,24 +34,20 @@ pub data File {
   uploaded_at: Moment,
   contents: attachments.File?,  // none once it's purged, which deletes them from the disk
   status: Status,
-  losses: List<Loss> = [],  // at most one for each application
+  losses: List<Loss> = [],  // At most one for each application. See `waits.losses`.
 }
 
 pub data FileIndexes {
   uploader: store.Index<Text>,
   unattached_since: store.Index<Moment>,  // only files that have never been attached
   grace_ends: store.Index<Moment>,        // only orphans
-  loss: store.Index<(Text, Int)>,         // only orphans, with their sizes
 }
 
 pub FileIndexes is store.Indexes<Text, File> {
   fn add_keys(edit self, _id: Text, file: File) {
     @uploader.add(file.uploaded_by)
     if file.status is :unattached { @unattached_since.add(file.uploaded_at) }
-    if file.status is :orphan(orphan) {
-      @grace_ends.add(orphan.grace_ends)
-      for loss in file.losses { @loss.add_amount((loss.app, loss.during), file.size) }
-    }
+    if file.status is :orphan(orphan) { @grace_ends.add(orphan.grace_ends) }
   }
 }
 
@@ -83,6 +79,7 @@ pub fn set_aside(edit state: State, tx: Tx, id: Str, grace: Grace, take last_lin
   var file = state.files.get(id) else panic("a file's row is never removed")
   if file.status is :orphan(_) | :purged(_) { panic("a file is set aside only once") }
   file.status = :orphan(Orphan { since: tx.now, grace_ends: tx.now + grace, last_link })
+  waits.count_orphan(edit state, file, 1)
   state.files.put(id, file)
 }
 
@@ -157,6 +154,7 @@ pub fn purge(edit state: State, tx: Tx, ids: [Text], without: [Text]) -> PurgeOu
     }
 
     if links.has_links(state, id) { panic("an orphan has no links") }
+    waits.count_orphan(edit state, file, -1)
     file.status = :purged(Purge { at: tx.now, by: tx.user_id, unconfirmed_by })
     file.contents = none
     file.losses = []

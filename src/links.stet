@@ -67,6 +67,8 @@ pub fn attach(edit state: State, tx: Tx, key: LinkKey) -> Bool {
   var file = error.found(state.files.get(file_id))
   if file.status is :purged(_) { fail files.gone() }
   if file.status is not :attached {
+    if file.status is :orphan(_) { waits.count_orphan(edit state, file, -1) }
+    file.losses = waits.losses(state, file)
     file.status = :attached
     state.files.put(file_id, file)
   }

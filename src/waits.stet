@@ -5,13 +5,9 @@
 // accepting one writes a single row, however many waits it ends.
 import json { Json }
 import server/rules
-import server/store
 import ./files { File }
 import ./inventories { InventoryKey }
-import ./links
 import ./state { database, State }
-
-const files_per_change = 1_000
 
 // The last time that an application lost the last of its own links to a file. A new link needn't
 // remove this, since the file can't be an orphan again until a newer loss has replaced it.
@@ -39,9 +35,21 @@ fn has_accepted_after(state: State, application: Str, number: Int) -> Bool {
   state.last_accepted.get(application) is some(accepted) and accepted.number > number
 }
 
+// Read a file's losses through this, since an earlier release's orphan has none in its row.
+pub fn losses(state: State, file: File) -> List<Loss> {
+  app = earlier_last_link(file) else return file.losses
+  [Loss { app, during: state.latest_at_upgrade.get(app) else panic("the first start noted this") }]
+}
+
+// The application whose link the file lost last, if it's an orphan that an earlier release saved.
+fn earlier_last_link(file: File) -> Text? {
+  :orphan(orphan) = file.status else return none
+  if file.losses.is_empty() { orphan.last_link?.app } else { none }
+}
+
 // The applications that an orphan waits on, in order of name.
 pub fn waiting_on(state: State, orphan: File) -> List<Text> {
-  orphan.losses
+  losses(state, orphan)
     .filter(loss => not has_accepted_after(state, loss.app, loss.during))
     .map(loss => loss.app)
     .sorted()
@@ -49,23 +57,33 @@ pub fn waiting_on(state: State, orphan: File) -> List<Text> {
 
 pub data Waiting is Json { files: Int = 0, bytes: Int = 0 }
 
-// The orphans that wait on each application, if any do. The index has a count and a total for each
-// application and stamp, so this reads only one entry for each of those.
-pub fn totals(state: State) -> Map<Text, Waiting> {
-  var found = Map<Text, Waiting>(), previous: (Text, Int)? = none
-  loop {
-    all = state.files.all_by(it => it.loss)
-    rest = if previous is some(done) { all.after(done) } else { all }
-    key = rest.limit(1).map(row => row.walk_key()).first() else return found
-    (application, during) = key
-    if not has_accepted_after(state, application, during) {
-      edit total = found.get_or_insert(application, Waiting {})
-      total.files += state.files.count_by(it => it.loss, key)
-      total.bytes += state.files.sum_by(it => it.loss, key)
+// Call this with 1 as a file becomes an orphan, and with -1 as it stops being one. An index could
+// keep these totals, but its entry for each orphan might not fit when memory is full.
+pub fn count_orphan(edit state: State, orphan: File, change: Int) {
+  for loss in losses(state, orphan) {
+    key = (loss.app, loss.during)
+    var total = state.orphan_totals.get(key) else Waiting {}
+    total.files += change
+    total.bytes += change * orphan.size
+    if total.files == 0 {
+      state.orphan_totals.remove(key)
+    } else {
+      state.orphan_totals.put(key, total)
     }
-
-    previous = key
   }
+}
+
+// The orphans that wait on each application, if any do.
+pub fn totals(state: State) -> Map<Text, Waiting> {
+  var found = Map<Text, Waiting>()
+  for ((application, during), part) in state.orphan_totals.all().to_list() {
+    if has_accepted_after(state, application, during) { continue }
+    edit total = found.get_or_insert(application, Waiting {})
+    total.files += part.files
+    total.bytes += part.bytes
+  }
+
+  found
 }
 
 // An earlier release kept no `last_accepted`, so it starts from the inventories that are still
@@ -94,39 +112,30 @@ fn unnoted_acceptances(state: State) -> List<InventoryKey> {
     .map((application, number) => (application, number))
 }
 
-// Makes each orphan that an earlier release saved wait on the application of its last link. Call
-// this before the server takes requests or runs its jobs. No inventory can then begin until it's
-// done, so it's safe to go on after a crash.
+// Fixes when the last links of an earlier release's orphans count as lost, and adds up those
+// orphans. Their own rows are left alone, so that this fits even when memory is full. Call it
+// before the server takes requests or runs its jobs.
 pub fn note_earlier_losses() {
-  var from = ""
-  loop {
-    page = unnoted_losses(database.state(), from)
-    if not page.items.is_empty() {
-      database.change(rules.no_caller(), (state, tx) => {
-        tx.allow_when_full()
-        note_losses(edit state, page.items)
-      })
-    }
-
-    from = page.next else return
+  for application, waiting in unnoted_losses(database.state()) {
+    database.change(rules.no_caller(), (state, tx) => {
+      tx.allow_when_full()
+      during = inventories.latest_number(state, application)
+      state.latest_at_upgrade.insert(application, during)
+      state.orphan_totals.insert((application, during), waiting)
+    })
   }
 }
 
-// Only an earlier release's orphan has no loss for its last link, since a loss stays until the
-// purge.
-fn unnoted_losses(state: State, from: Str) -> store.Page<(Text, Text)> {
-  state.files.all_by(it => it.grace_ends).page(from, files_per_change, (id, file) => {
-    :orphan(orphan) = file.status else panic("only an orphan has a grace period")
-    last_link = try orphan.last_link
-    if file.losses.any(loss => loss.app == last_link.app) { return none }
-    some((last_link.app, id))
-  })
-}
-
-fn note_losses(edit state: State, losses: [(Text, Text)]) {
-  for (application, id) in losses {
-    if state.files.get(id)?.status is not some(:orphan(_)) { panic("the file is an orphan") }
-    if links.has_links(state, id) { panic("an orphan has no links") }
-    note_loss(edit state, application, id)
+fn unnoted_losses(state: State) -> Map<Text, Waiting> {
+  var found = Map<Text, Waiting>()
+  for row in state.files.all_by(it => it.grace_ends) {
+    orphan = row.value()
+    application = earlier_last_link(orphan) else continue
+    if state.latest_at_upgrade.has(application) { continue }
+    edit total = found.get_or_insert(application, Waiting {})
+    total.files += 1
+    total.bytes += orphan.size
   }
+
+  found
 }

@@ -397,8 +397,17 @@ test "an earlier release's wait outlasts another application's rescue" {
   with_earlier_data(() => {
     start([])
     link("crm", "r", detached)
+    expect client("olga").get("/apps").int_at("items.0.waiting.files") == 0
     unlink("crm", "r", detached)
     expect waits_of(detached) == `["billing","crm"]`
+
+    _ = purge_without([detached_by_both], ["crm"])
+    expect unconfirmed_by(detached_by_both) == `["crm"]`
+    start([])
+    shown = client("olga").get("/apps")
+    for at in 0..2 {
+      expect shown.json_at("items.{at}.waiting") == `{"files":1,"bytes":3}`
+    }
   })
 }
 
