@@ -96,6 +96,12 @@ pub spec fn is_linked(state: State, file_id: Text) -> Bool {
   any key: LinkKey { key.2 == file_id and state.links.row(key) is not none }
 }
 
+pub spec fn is_linked_by(state: State, application: Text, file_id: Text) -> Bool {
+  any key: LinkKey {
+    key.0 == application and key.2 == file_id and state.links.row(key) is not none
+  }
+}
+
 pub fn has_links(state: State, file_id: Text) -> Bool {
   claim result == is_linked(state, file_id)
 
@@ -104,11 +110,7 @@ pub fn has_links(state: State, file_id: Text) -> Bool {
 
 // A proof doesn't know what `under` leaves of a walk by an index key, so this tests the key too.
 pub fn has_own_link(state: State, application: Text, id: Text) -> Bool {
-  claim if result {
-    any key: LinkKey {
-      key.0 == application and key.2 == id and state.links.row(key) is not none
-    }
-  }
+  claim if result { is_linked_by(state, application, id) }
 
   keys = state.links.all_with_key(it => it.file, id).under(application).limit(1).keys()
   keys.first() is some(key) and key.0 == application

@@ -1,10 +1,10 @@
 // Each test plays a scene with a secret and without it. The outsiders then call every route, with
 // each id and name in the scene, and have to be sent the same bytes both times.
-import server/scenarios { Reply, TestClient, anonymous, wait }
+import server/scenarios { Reply, TestClient, anonymous, day, move_clock, wait }
 import server/two_worlds
 import ./scene {
-  begin_inventory, client, finish, link, link_path, new_file, review_as, send_page, unlink,
-  with_server,
+  begin_inventory, client, finish, link, link_path, new_file, purge_without, review_as, send_page,
+  unlink, with_server,
 }
 
 with scenarios
@@ -97,6 +97,24 @@ test "an uploader can't tell which application let go of their file last" {
       () => link_and_let_go("billing", id),
       () => link_and_let_go("crm", id),
     )
+  })
+}
+
+test "neither a user nor another application can tell who a file waits on, or was purged without" {
+  set_time_limit(5m)
+  is_purged = each(false, true)
+  two_worlds.run(with_server, worlds => {
+    id = new_file()
+    link("crm", "r", id)
+    _ = worlds.secretly(owner: client("olga"), outsiders: clients(["ann", "crm"]), () => {
+      link_and_let_go("billing", id)
+    })
+
+    unlink("crm", "r", id)
+    if is_purged {
+      move_clock(day * 30)
+      expect purge_without([id], ["billing", "crm"]).text_at("purged.0") == id
+    }
   })
 }
 

@@ -3,10 +3,12 @@
 // routes use, so that one slip can't change both.
 import server/saved_state { Tx }
 import ./access { operator_role }
+import ./files { File }
 import ./inventories { Finish, InventoryKey, Report }
 import ./links { LinkKey, Stamp }
 import ./policy { Policy }
 import ./state { State }
+import ./waits { Loss }
 
 fn has_links(state: State, file_id: Text) -> Bool {
   claim result == links.is_linked(state, file_id)
@@ -159,6 +161,94 @@ pub fn only_approved_purges_delete(before: State, after: State, tx: Tx) -> Bool 
     is_purged_now = file.status is :purged(_) and was.status is not :purged(_)
     if file.contents == was.contents and not is_purged_now { return true }
     tx.role == operator_role and was.status is :orphan(orphan) and orphan.grace_ends <= tx.now
+  })
+}
+
+// An application that's left with no link to a file has that loss stamped with its latest number.
+pub fn losses_start_a_wait(before: State, after: State) -> Bool {
+  after.links.all_changes(before.links, ((app, _, id), _, new_link) => {
+    new_link is not none
+      or has_own_link(after, app, id)
+      or (after.files.get(id) is some(file)
+        and file.losses.has(Loss { app, during: latest(after, app) }))
+  })
+}
+
+fn has_own_link(state: State, application: Text, file_id: Text) -> Bool {
+  state.links.all_with_key(it => it.file, file_id).under(application).count() > 0
+}
+
+// An earlier release's orphan has lost just its last link, as of the upgrade.
+fn losses_of(state: State, file: File) -> List<Loss> {
+  if file.losses.is_empty() and file.status is :orphan(orphan) and orphan.last_link is some(last) {
+    during = state.latest_at_upgrade.get(last.app) else latest(state, last.app)
+    return [Loss { app: last.app, during }]
+  }
+
+  file.losses
+}
+
+// Until a file is purged, each of its losses stays, unless one that's stamped now replaces it.
+pub fn losses_stand(before: State, after: State) -> Bool {
+  files_keep_them = after.files.all_changes(before.files, (_, old_file, new_file) => {
+    was = old_file else return true
+    file = new_file else return false
+    if file.status is :purged(_) { return true }
+    kept = losses_of(after, file)
+    losses_of(before, was).all(loss => {
+      kept.has(loss) or kept.has(Loss { app: loss.app, during: latest(after, loss.app) })
+    })
+  })
+
+  files_keep_them
+    and after.latest_at_upgrade.all_changes(
+      before.latest_at_upgrade,
+      (application, was, number) => was is none and number == latest(before, application),
+    )
+}
+
+fn has_accepted_after(state: State, application: Text, stamp: Int) -> Bool {
+  state.last_accepted.get(application) is some(accepted) and stamp < accepted.number
+}
+
+// `last_accepted` names only an accepted inventory, and never goes back. It follows each
+// acceptance.
+pub fn acceptances_are_noted(before: State, after: State) -> Bool {
+  only_those = after.last_accepted.all_changes(
+    before.last_accepted,
+    (application, old_accepted, new_accepted) => {
+      accepted = new_accepted else return false
+      inventory = after.inventories.get((application, accepted.number)) else return false
+      inventory.status is :applying(_) | :applied
+        and inventory.begun_at == accepted.begun_at
+        and (old_accepted is none or (old_accepted is some(was) and was.number < accepted.number))
+    },
+  )
+
+  only_those
+    and after.inventories.all_changes(
+      before.inventories,
+      ((application, number), old_inventory, new_inventory) => {
+        new_inventory?.status is not some(:applying(_))
+          or old_inventory?.status is some(:applying(_))
+          or (after.last_accepted.get(application) is some(accepted) and number <= accepted.number)
+      },
+    )
+}
+
+// A purge names each application that hasn't had an inventory accepted since its loss, and no
+// other.
+pub fn purges_record_their_waits(before: State, after: State) -> Bool {
+  after.files.all_changes(before.files, (_, old_file, new_file) => {
+    some(:purged(purge)) = new_file?.status else return true
+    was = old_file else return false
+    losses = losses_of(before, was)
+    (losses.all(loss => {
+      has_accepted_after(before, loss.app, loss.during) or purge.unconfirmed_by.has(loss.app)
+    }))
+      and purge.unconfirmed_by.all(app => {
+        losses.any(loss => loss.app == app and not has_accepted_after(before, app, loss.during))
+      })
   })
 }
 

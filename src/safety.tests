@@ -4,9 +4,10 @@ import settings
 import server/attachments
 import server/saved_state
 import ./access { application_role }
-import ./files { File, Orphan, Purge, Status }
+import ./files { File, LastLink, Orphan, Purge, Status }
 import ./inventories { Counts, Finish, Inventory, Page }
 import ./links { Link, LinkKey }
+import ./waits { Accepted }
 
 const start_time = Moment.epoch()
 
@@ -55,9 +56,15 @@ fn is_allowed(before: State, take tx: Tx, change: fn(edit State)) -> Bool {
   tx.broken_rule is none
 }
 
+fn let_go(edit state: State, app: Str) {
+  state.links.remove(key_of(app))
+  loss = Loss { app, during: latest(state, app) }
+  _ = state.files.update("f", file => file.losses.push(loss))
+}
+
 fn drop_and_set_aside(edit state: State, application: Str) {
-  state.links.remove(key_of(application))
-  state.files.put("f", file_with(orphan_until(start_time + 1h)))
+  let_go(edit state, application)
+  _ = state.files.update("f", file => { file.status = orphan_until(start_time + 1h) })
 }
 
 test "a file is an orphan exactly when its last link has gone" {
@@ -72,11 +79,7 @@ test "a file is an orphan exactly when its last link has gone" {
     by_application("billing"),
     state => drop_and_set_aside(edit state, "billing"),
   )
-  expect not is_allowed(
-    only,
-    by_application("billing"),
-    state => state.links.remove(key_of("billing")),
-  )
+  expect not is_allowed(only, by_application("billing"), state => let_go(edit state, "billing"))
   expect not is_allowed(
     linked_by([]),
     by_application("crm"),
@@ -86,12 +89,8 @@ test "a file is an orphan exactly when its last link has gone" {
 
 test "an application can't make or drop another's links" {
   before = linked_by(["billing", "crm"])
-  expect is_allowed(before, by_application("crm"), state => state.links.remove(key_of("crm")))
-  expect not is_allowed(
-    before,
-    by_application("billing"),
-    state => state.links.remove(key_of("crm")),
-  )
+  expect is_allowed(before, by_application("crm"), state => let_go(edit state, "crm"))
+  expect not is_allowed(before, by_application("billing"), state => let_go(edit state, "crm"))
   expect not is_allowed(
     before,
     by_application("billing"),
@@ -204,7 +203,7 @@ fn with_inventory(status: inventories.Status, stamp: Int = 1) -> State {
 
 fn may_sweep(before: State, take tx: Tx, application: Str) -> Bool {
   is_allowed(before, tx, state => {
-    state.links.remove(key_of(application))
+    let_go(edit state, application)
     report_drop(edit state, application)
     touch_inventory(edit state)
   })
@@ -230,7 +229,7 @@ test "an inventory drops a link only once it's accepted, and only an older one o
   expect not may_sweep(with_inventory(each(:open, :abandoned, :held)), by_job(), "billing")
   expect not may_sweep(with_inventory(:open), by_application("billing"), "billing")
   expect not is_allowed(with_inventory(:open), by_application("billing"), state => {
-    state.links.remove(key_of("billing"))
+    let_go(edit state, "billing")
     touch_inventory(edit state)
   })
 }
@@ -239,12 +238,12 @@ test "a dropped link is in the report of the inventory that missed it, and no ot
   before = with_inventory(:applying(start_time))
   expect not is_allowed(before, by_job(), state => report_drop(edit state, "billing"))
   expect not is_allowed(before, by_job(), state => {
-    state.links.remove(key_of("billing"))
+    let_go(edit state, "billing")
     touch_inventory(edit state)
   })
 
   expect not is_allowed(before, by_job(), state => {
-    state.links.remove(key_of("billing"))
+    let_go(edit state, "billing")
     for number in 1..=2 { report_drop(edit state, "billing", number) }
     touch_inventory(edit state)
   })
@@ -301,11 +300,17 @@ fn two_pages(missing: Int) -> Finish {
   Finish { at: start_time, pages: 2, compared: 10, missing, hold_percent: 10 }
 }
 
+fn set_last_accepted(edit state: State, number: Int) {
+  state.last_accepted.put("billing", Accepted { number, begun_at: start_time })
+}
+
 fn set_inventory(edit state: State, status: inventories.Status, finish: Finish?) {
   _ = state.inventories.update(("billing", 2), inventory => {
     inventory.status = status
     inventory.finish = finish
   })
+
+  if status is :applying(_) { set_last_accepted(edit state, 2) }
 }
 
 // Returns whether such an inventory can be accepted as one of two pages.
@@ -475,7 +480,7 @@ test "a drop protects its inventory for twice the grace period" {
   until = each(none, some(start_time + 2h - 1ms), some(start_time + 2h))
   before = with_inventory(:applying(start_time))
   expect (until == start_time + 2h) == is_allowed(before, by_job(), state => {
-    state.links.remove(key_of("billing"))
+    let_go(edit state, "billing")
     report_drop(edit state, "billing")
     set_protection(edit state, until)
   })
@@ -509,4 +514,97 @@ test "a report stays whole for as long as it can be read" {
   expect may_remove_item(state, report) == (report != :dropped)
   _ = state.inventories.update(("billing", 2), hide)
   expect may_remove_item(state, report)
+}
+
+fn set_losses(edit state: State, losses: List<Loss>) {
+  _ = state.files.update("f", file => { file.losses = losses })
+}
+
+fn loss(app: Str, during: Int) -> Loss { Loss { app, during } }
+
+test "a file waits on an application that lets go of it, from that one's latest inventory" {
+  var before = with_inventory(:open)
+  for losses in [List<Loss>(), [loss("billing", 1)], [loss("crm", 2)], [loss("billing", 2)]] {
+    expect losses.has(loss("billing", 2))
+      == is_allowed(before, by_application("billing"), state => {
+        state.links.remove(key_of("billing"))
+        set_losses(edit state, losses)
+      })
+  }
+
+  before.links.put(("billing", "other", "f"), any_link())
+  expect is_allowed(
+    before,
+    by_application("billing"),
+    state => state.links.remove(key_of("billing")),
+  )
+}
+
+// The file is an orphan that billing lost during its inventory 1, and that's past its grace period.
+// An earlier release's has that loss only as its last link.
+fn waiting_on_billing(is_earlier: Bool) -> State {
+  last_link = LastLink { app: "billing", record: "r", inventory: none }
+  var state = State {}
+  state.files.put("f", file_with(:orphan(Orphan {
+    since: start_time,
+    grace_ends: start_time,
+    last_link,
+  })))
+
+  state.latest_inventory.put("billing", 2)
+  if is_earlier {
+    state.latest_at_upgrade.put("billing", 1)
+  } else {
+    set_losses(edit state, [loss("billing", 1)])
+  }
+
+  state
+}
+
+test "a loss outlasts another application's rescue of the file" {
+  before = waiting_on_billing(is_earlier: each(false, true))
+  for losses in [List<Loss>(), [loss("billing", 0)], [loss("crm", 1)], [loss("billing", 1)]] {
+    expect losses.has(loss("billing", 1)) == is_allowed(before, by_application("crm"), state => {
+      attach_file(edit state, "crm")
+      set_losses(edit state, losses)
+    })
+  }
+}
+
+test "an earlier release's losses are stamped once, with the latest number" {
+  before = waiting_on_billing(is_earlier: each(false, true))
+  for number in [0, 2] {
+    expect (number == 2 and not before.latest_at_upgrade.has("billing"))
+      == is_allowed(before, by_job(), state => state.latest_at_upgrade.put("billing", number))
+  }
+}
+
+test "an application's word is just its latest accepted inventory" {
+  status = each(inventories.Status.open, :abandoned, :held, :rejected, :superseded, :applied)
+  var before = with_inventory(status)
+  expect (status is :applied)
+    == is_allowed(before, by_job(), state => set_last_accepted(edit state, 2))
+  expect not is_allowed(before, by_job(), state => set_last_accepted(edit state, 3))
+
+  set_last_accepted(edit before, 3)
+  expect not is_allowed(before, by_job(), state => set_last_accepted(edit state, 2))
+  expect not is_allowed(before, by_job(), state => state.last_accepted.remove("billing"))
+
+  expect not is_allowed(with_inventory(:held), by_operator(start_time), state => {
+    set_inventory(edit state, :applying(start_time), none)
+    state.last_accepted.remove("billing")
+  })
+}
+
+test "a purge records just the applications that the file still waited on" {
+  var before = waiting_on_billing(is_earlier: each(false, true))
+  accepted = each(0..=2)
+  if accepted > 0 { set_last_accepted(edit before, accepted) }
+  waiting: List<Text> = if accepted == 2 { [] } else { ["billing"] }
+  for unconfirmed_by in [List<Text>(), ["billing"], ["crm"], ["billing", "crm"]] {
+    purged = file_with(:purged(Purge { at: start_time, by: "olga", unconfirmed_by }))
+    expect (unconfirmed_by == waiting) == is_allowed(before, by_operator(start_time), state => {
+      state.files.put("f", File { ..purged, contents: none })
+    })
+  }
 }

@@ -156,6 +156,33 @@ pub State is saved_state.Stored {
 
     proved require kept_contents
 
+    // A proof can't follow this rule's lookup of a link, so history.stet proves the same by itself.
+    tx.guard_rule(
+      "a file waits on an application that lets go of it",
+      safety.losses_start_a_wait(before, after),
+    )
+
+    kept_waits = tx.keeps_rule(
+      "a loss stays with its file until a newer one or the purge",
+      safety.losses_stand(before, after),
+    )
+
+    proved require kept_waits
+
+    kept_accepted = tx.keeps_rule(
+      "an application's word is just its latest accepted inventory",
+      safety.acceptances_are_noted(before, after),
+    )
+
+    proved require kept_accepted
+
+    kept_unconfirmed = tx.keeps_rule(
+      "a purge records just the applications that the file still waited on",
+      safety.purges_record_their_waits(before, after),
+    )
+
+    proved require kept_unconfirmed
+
     kept_purges = tx.keeps_rule(
       "a purge deletes the contents, and is never undone",
       safety.purges_are_final(before, after),

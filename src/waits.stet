@@ -19,6 +19,7 @@ pub data Accepted is Json { number: Int, begun_at: Moment }
 // Makes the file wait on the application, until it has an inventory accepted that's yet to begin.
 pub fn note_loss(edit state: State, application: Text, file_id: Str) {
   var file = state.files.get(file_id) else panic("a file's row is never removed")
+  if file.status is not :attached { panic("a file that had a link is attached") }
   file.losses.retain(loss => loss.app != application)
   file.losses.push(Loss { app: application, during: inventories.latest_number(state, application) })
   state.files.put(file_id, file)
