@@ -114,14 +114,22 @@ fn purge_refusal(status: Status, now: Moment) -> PurgeRefusal? {
   }
 }
 
-spec fn is_same_or_purged(before: State, after: State, id: Text, now: Moment) -> Bool {
+spec fn is_same_or_purged(
+  before: State,
+  after: State,
+  id: Text,
+  now: Moment,
+  without: [Text],
+) -> Bool {
   identical(after.files.row(id), before.files.row(id))
     or (before.files.row(id) is some(was)
       and was.status is :orphan(orphan)
       and orphan.grace_ends <= now
       and not links.is_linked(before, id)
       and after.files.row(id) is some(file)
-      and file.status is :purged(_)
+      and file.status is :purged(purge)
+      and waits.are_waited_on(before, was, purge.unconfirmed_by)
+      and (every application in purge.unconfirmed_by { without.has(application) })
       and file.contents is none
       and file.uploaded_by == was.uploaded_by)
 }
@@ -132,10 +140,12 @@ pub data PurgeOutcome is Json { purged: List<Text> = [], refused: List<Refused> 
 // Deletes the contents of each file that may be purged, and says why the others may not. A wait on
 // an application that's named in `without` doesn't stop it.
 pub fn purge(edit state: State, tx: Tx, ids: [Text], without: [Text]) -> PurgeOutcome {
+  claim every id: Text { is_same_or_purged(old state, state, id, tx.now, without) }
+
   access.check_operator(tx)
   var outcome = PurgeOutcome {}
   for id in ids {
-    invariant every other: Text { is_same_or_purged(old state, state, other, tx.now) }
+    invariant every other: Text { is_same_or_purged(old state, state, other, tx.now, without) }
 
     var file = state.files.get(id) else {
       outcome.refused.push(Refused { file: id, reason: :unknown_file })

@@ -1,5 +1,7 @@
-// What holds over any number of changes. `State.rules` requires `may_follow` of each change, and
-// it's transitive, so it holds between any state and any later one. The lemmas go on from there.
+// What holds over any number of changes. `State.rules` requires `may_follow` and `keeps_waits` of
+// each change. Both are transitive, so they hold between any state and any later one. The lemmas go
+// on from there.
+import ./files { Purge }
 import ./guarantees { latest, missed_by }
 import ./inventories { Finding, FindingKey, Finish, InventoryKey, Reference, Report }
 import ./links { Link, LinkKey }
@@ -110,4 +112,51 @@ proof fn has_no_more_findings(
   if report.keys().first() is some(key) {
     has_no_more_findings(report.without(key), missed.without((key.0, key.3, key.4)), inventory)
   }
+}
+
+spec fn has_accepted_after(state: State, application: Text, number: Int) -> Bool {
+  state.last_accepted.row(application) is some(accepted) and number < accepted.number
+}
+
+// The application had a link to the file at some time since its inventory `number` began, and the
+// store hasn't forgotten that. It still has one, or the file has its loss, or the purge either had
+// its word or says that it didn't.
+spec fn is_remembered(state: State, application: Text, id: Text, number: Int) -> Bool {
+  state.files.row(id) is some(file)
+    and if file.status is :purged(purge) {
+      has_accepted_after(state, application, number) or purge.unconfirmed_by.has(application)
+    } else {
+      links.is_linked_by(state, application, id)
+        or any loss in file.losses { loss.app == application and number <= loss.during }
+    }
+}
+
+pub spec fn keeps_waits(earlier: State, later: State) -> Bool {
+  every application: Text {
+    latest(earlier, application) <= latest(later, application) and every id: Text {
+      every number: Int {
+        number > latest(earlier, application)
+          or not is_remembered(earlier, application, id, number)
+          or is_remembered(later, application, id, number)
+      }
+    }
+  }
+}
+
+pub proof fn keeps_waits_is_transitive(first: State, second: State, third: State) {
+  require keeps_waits(first, second), keeps_waits(second, third)
+
+  claim keeps_waits(first, third)
+}
+
+// Take any moment at which an application had a link to a file. By the time that the file is
+// purged, an inventory of that application's that began after that moment has been accepted. Or
+// else the purge says that it went without that application.
+pub proof fn purges_have_a_second_word(linked: State, purged: State, key: LinkKey, purge: Purge) {
+  require guarantees.is_valid(linked), linked.links.row(key) is not none
+  require keeps_waits(linked, purged), purged.files.row(key.2)?.status == some(:purged(purge))
+
+  claim has_accepted_after(purged, key.0, latest(linked, key.0)) or purge.unconfirmed_by.has(key.0)
+
+  prove is_remembered(linked, key.0, key.2, latest(linked, key.0))
 }

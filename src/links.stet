@@ -7,7 +7,7 @@ import ./guarantees
 import ./inventories
 import ./policy { Grace }
 import ./state { State }
-import ./waits
+import ./waits { Loss }
 
 // An application's own name for one of its records.
 pub type RecordId = Text where 1 <= it.size <= 255
@@ -54,6 +54,7 @@ pub spec fn only_confirms(before: State, after: State, application: Text) -> Boo
           and file.status is :attached
           and file.contents == was.contents
           and file.uploaded_by == was.uploaded_by
+          and waits.are_losses(before, was, file.losses)
           and is_linked(after, id))
     }
 }
@@ -129,7 +130,30 @@ pub spec fn is_set_aside(before: File?, after: File?, now: Moment, grace: Grace)
     and orphan.grace_ends == now + grace
 }
 
-// The file is as it was, unless it has lost its last link and has been set aside.
+// The file is still attached, with the same contents and uploader.
+pub spec fn is_still_attached(before: File?, after: File?) -> Bool {
+  before is some(was)
+    and was.status is :attached
+    and after is some(file)
+    and file.status is :attached
+    and file.contents == was.contents
+    and file.uploaded_by == was.uploaded_by
+}
+
+// The file has the losses that it had, except that this application's may be stamped now. It is, if
+// the application has just lost the last of its links.
+pub spec fn notes_loss(before: State, after: State, application: Text, id: Text) -> Bool {
+  now = Loss { app: application, during: guarantees.latest(before, application) }
+  (identical(after.files.row(id), before.files.row(id))
+      and (is_linked_by(after, application, id) or not is_linked_by(before, application, id)))
+    or (before.files.row(id) is some(was)
+      and was.status is :attached
+      and after.files.row(id) is some(file)
+      and file.losses.has(now)
+      and every loss in was.losses { loss.app == application or file.losses.has(loss) })
+}
+
+// The file has been set aside if it has lost its last link. Otherwise only its losses may differ.
 pub spec fn follows_removal(
   before: State,
   after: State,
@@ -141,6 +165,7 @@ pub spec fn follows_removal(
     is_set_aside(before.files.row(id), after.files.row(id), now, grace)
   } else {
     identical(after.files.row(id), before.files.row(id))
+      or (is_still_attached(before.files.row(id), after.files.row(id)) and is_linked(after, id))
   }
 }
 
@@ -151,6 +176,7 @@ pub fn remove(edit state: State, tx: Tx, key: LinkKey, grace: Grace, inventory: 
 
   claim state.links.row(key) is none and state.links.differs_only_at(old state.links, key)
   claim every id: Text { follows_removal(old state, state, id, tx.now, grace) }
+  claim every id: Text { notes_loss(old state, state, key.0, id) }
   claim is_linked(state, key.2) or state.files.row(key.2)?.status is some(:orphan(_))
 
   (app, record, file_id) = key

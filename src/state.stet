@@ -208,6 +208,7 @@ pub State is saved_state.Stored {
     if not tx.skips_proof {
       proved require if guarantees.is_valid(before) { guarantees.is_valid(after) }
       proved require history.may_follow(before, after)
+      proved require history.keeps_waits(before, after)
       proved require guarantees.reconciles_new_pages(before, after)
       proved require if guarantees.is_valid(before) and guarantees.can_be_counted(after) {
         guarantees.counts_truly(before, after)

@@ -49,6 +49,7 @@ fn drop_links(
   }
 
   claim every id: Text { is_kept_or_set_aside(old state, state, id, tx.now, grace) }
+  claim every id: Text { links.notes_loss(old state, state, application, id) }
 
   claim every finding: FindingKey {
     is_kept_or_reports_a_drop(old state, state, finding, application, number)
@@ -99,7 +100,8 @@ spec fn is_kept_or_reports_a_drop(
       and after.links.row((application, record, file)) is none)
 }
 
-// The file is as it was, or else it has no links and has just been set aside.
+// The file is as it was, or it's still linked and attached, or else it has no links and has just
+// been set aside.
 spec fn is_kept_or_set_aside(
   before: State,
   after: State,
@@ -108,6 +110,8 @@ spec fn is_kept_or_set_aside(
   grace: Grace,
 ) -> Bool {
   identical(after.files.row(id), before.files.row(id))
+    or (links.is_still_attached(before.files.row(id), after.files.row(id))
+      and links.is_linked(after, id))
     or (links.is_set_aside(before.files.row(id), after.files.row(id), now, grace)
       and links.is_linked(before, id)
       and not links.is_linked(after, id))

@@ -6,6 +6,7 @@
 import json { Json }
 import server/rules
 import ./files { File }
+import ./guarantees
 import ./inventories { InventoryKey }
 import ./state { database, State }
 
@@ -17,7 +18,15 @@ pub data Loss { app: Text, during: Int }
 pub data Accepted is Json { number: Int, begun_at: Moment }
 
 // Makes the file wait on the application, until it has an inventory accepted that's yet to begin.
-pub fn note_loss(edit state: State, application: Text, file_id: Str) {
+pub fn note_loss(edit state: State, application: Text, file_id: Text) {
+  claim state.files.differs_only_at(old state.files, file_id)
+  claim (old state).files.row(file_id) is some(was)
+    and was.status is :attached
+    and state.files.row(file_id) is some(file)
+    and file == File { ..was, losses: file.losses }
+    and file.losses.has(Loss { app: application, during: guarantees.latest(state, application) })
+    and every loss in was.losses { loss.app == application or file.losses.has(loss) }
+
   var file = state.files.get(file_id) else panic("a file's row is never removed")
   if file.status is not :attached { panic("a file that had a link is attached") }
   file.losses.retain(loss => loss.app != application)
@@ -38,8 +47,19 @@ fn has_accepted_after(state: State, application: Str, number: Int) -> Bool {
 
 // Read a file's losses through this, since an earlier release's orphan has none in its row.
 pub fn losses(state: State, file: File) -> List<Loss> {
+  claim are_losses(state, file, result)
+
   app = earlier_last_link(file) else return file.losses
   [Loss { app, during: state.latest_at_upgrade.get(app) else panic("the first start noted this") }]
+}
+
+pub spec fn are_losses(state: State, file: File, losses: [Loss]) -> Bool {
+  if file.losses.is_empty() and file.status is :orphan(orphan) and orphan.last_link is some(last) {
+    state.latest_at_upgrade.row(last.app) is some(during)
+      and losses == [Loss { app: last.app, during }]
+  } else {
+    losses == file.losses
+  }
 }
 
 // The application whose link the file lost last, if it's an orphan that an earlier release saved.
@@ -50,10 +70,36 @@ fn earlier_last_link(file: File) -> Text? {
 
 // The applications that an orphan waits on, in order of name.
 pub fn waiting_on(state: State, orphan: File) -> List<Text> {
+  claim are_waited_on(state, orphan, result)
+
   losses(state, orphan)
     .filter(loss => not has_accepted_after(state, loss.app, loss.during))
     .map(loss => loss.app)
     .sorted()
+}
+
+pub spec fn is_waiting(state: State, orphan: File, application: Text) -> Bool {
+  if orphan.losses.is_empty() {
+    orphan.status is :orphan(set_aside)
+      and set_aside.last_link?.app == some(application)
+      and is_unanswered(
+        state,
+        application,
+        state.latest_at_upgrade.row(application) else guarantees.latest(state, application),
+      )
+  } else {
+    any loss in orphan.losses {
+      loss.app == application and is_unanswered(state, application, loss.during)
+    }
+  }
+}
+
+spec fn is_unanswered(state: State, application: Text, during: Int) -> Bool {
+  (state.last_accepted.row(application)?.number else during) <= during
+}
+
+pub spec fn are_waited_on(state: State, orphan: File, names: [Text]) -> Bool {
+  every name: Text { names.has(name) == is_waiting(state, orphan, name) }
 }
 
 pub data Waiting is Json { files: Int = 0, bytes: Int = 0 }
