@@ -1,8 +1,12 @@
 #!/usr/bin/env python3
-"""Fills the built server's memory with a broken export's links, and has an operator get it back."""
-from harness import call, done, send, send_inventory, start_server, upload, wait_until
+"""Fills the built server's memory with a broken export's links, and has an operator get it back.
+
+The export also leaves out good links, so the approval makes orphans that wait on its application.
+"""
+from harness import call, done, send, send_inventory, start_server, upload, upload_many, wait_until
 
 LINKS = 20_000
+GOOD_FILES = 5_000
 FULL = (503, 507)
 
 
@@ -26,7 +30,8 @@ def fill_memory(file):
 server = start_server(STET_MEMORY="128M", GRACE="1h")
 try:
     file = upload(b"stored")["id"]
-    first = send_inventory(new_records(0, file))
+    good = [{"record": "good", "file": id} for id in upload_many(GOOD_FILES)]
+    first = send_inventory(new_records(0, file) + good)
     wait_until(lambda: call("olga", "GET", first)["status"] == "applied")
     done(f"filled memory with broken export {fill_memory(file)}")
 
@@ -36,6 +41,7 @@ try:
     assert approval[0] == 200, approval
     wait_until(lambda: call("olga", "GET", path)["status"] == "applied")
     assert call("olga", "GET", path)["dropped"] == held["finish"]["missing"]
+    assert call("olga", "GET", f"/files/{good[0]['file']}")["orphan"]["waiting_on"] == ["billing"]
     done("applied the held inventory")
 
     newcomer = upload(b"new")["id"]

@@ -5,8 +5,11 @@ LINKS in the environment sets how many links the application has.
 """
 import hashlib
 import os
+import time
 
-from harness import PAGE, call, done, send, send_inventory, start_server, upload, wait_until
+from harness import (
+    PAGE, call, done, send, send_inventory, start_server, upload, upload_many, wait_until,
+)
 
 LINKS = int(os.environ.get("LINKS", 100_000))
 MAX_FILE = 100 << 20
@@ -57,6 +60,16 @@ try:
     assert send("ann", "GET", f"/files/{large['id']}/contents")[0] == 410
     assert send("ann", "GET", f"/files/{kept}/contents") == (200, b"kept")
     done("purged the orphan")
+
+    lost = upload_many(1_000)
+    for file in lost:
+        for method in ["PUT", "DELETE"]:
+            assert send("billing", method, f"/apps/billing/records/r/files/{file}")[0] in (201, 204)
+    time.sleep(1.1)
+    assert call("olga", "GET", "/apps")["items"][0]["waiting"] == {"files": 1_000, "bytes": 1_000}
+    without = ["billing"] + [f"{i:0255}" for i in range(99)]
+    assert call("olga", "POST", "/purges", {"files": lost, "without": without})["purged"] == lost
+    done("made the largest purge")
 finally:
     server.kill()
     server.wait()

@@ -38,6 +38,12 @@ def upload(contents):
     return json.loads(reply)
 
 
+def upload_many(count):
+    """Returns the ids of that many new files, of one byte each."""
+    with ThreadPoolExecutor(16) as pool:
+        return list(pool.map(lambda _: upload(b"x")["id"], range(count)))
+
+
 def wait_until(condition):
     deadline = time.monotonic() + 300
     while not condition():
