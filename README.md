@@ -3,8 +3,9 @@
 An HTTP attachment store that finds abandoned files. Users upload files, and applications attach
 them to their records. Every so often an application sends an inventory of all its references, a
 page at a time. The service reports the references that dangle, drops the links that the inventory
-left out, and sets a file aside as an orphan when its last link goes. After a grace period, an
-operator can approve its purge. [NOTES.md](NOTES.md) has the finer rules.
+left out, and sets a file aside as an orphan when its last link goes. An operator can approve its
+purge after a grace period, once each application that let go of it has confirmed that with a later
+inventory. [NOTES.md](NOTES.md) has the finer rules.
 
 ## Running it
 
@@ -39,6 +40,13 @@ In another shell, this takes a file from upload to purge:
     as olga /reviews
     as olga /apps/billing/inventories/1/review --json '{"decision":"approve"}'
     sleep 5
+
+    # The file is now an orphan that waits on billing, until another inventory leaves it out too.
+    as olga '/orphans?waiting_on=billing'
+    as olga /apps
+    as billing /apps/billing/inventories -X POST
+    as billing /apps/billing/inventories/2/finish --json '{"pages":0}'
+
     as olga '/orphans?only_purgeable=true'
     as olga /purges --json "{\"files\":[\"$id\"]}"
 
@@ -61,8 +69,9 @@ In another shell, this takes a file from upload to purge:
 | `POST /apps/:app/inventories/:number/review` | operator | `{"decision":"approve"}` or `"reject"` |
 | `GET /files/:id/links` | operator | A file's links |
 | `GET /unattached`, `POST /unattached/:id/set-aside` | operator | Lists the uploads that were never attached, or makes one an orphan |
-| `GET /orphans?only_purgeable=true` | operator | The orphans, or just those past their grace period |
-| `POST /purges` | operator | `{"files":[…]}`. Replies with the `purged`, and the `refused` and why |
+| `GET /orphans?only_purgeable=true&waiting_on=…` | operator | The orphans. The filters keep those that a purge with no `without` would take, and those that wait on that application |
+| `POST /purges` | operator | `{"files":[…],"without":[…]}`, where `without` is optional. Replies with the `purged`, and the `refused` and why |
+| `GET /apps` | operator | Each application that has a link, has begun an inventory or has an orphan waiting on it: its number of `links`, its `last_accepted` inventory, and the `files` and `bytes` of the orphans `waiting` on it |
 | `GET /healthz` | anyone | Whether it's up |
 
 A list is `{"items":[…],"next":…}`. Pass `next` as `?from=` for more, and `?limit=` for up to 1,000
@@ -74,6 +83,20 @@ several at once, and again if a reply is lost. A finished inventory is either `h
 and soon `applied`. One can also end as `abandoned`, `rejected` or `superseded`. It's held if
 `finish.missing` is more than `HOLD_PERCENT` of either `finish.compared` or its `baseline`.
 
+**Waiting.** When an application loses the last of its own links to a file, by a detach or a drop,
+the file waits on it until an inventory that it begins after that is accepted. An operator sees who
+an orphan waits on in its `orphan.waiting_on`, and a purge refuses such a file as `unconfirmed`. An
+application that has gone silent shows in `GET /apps`, with an old `last_accepted` and files that are
+`waiting`. A purge doesn't wait for the applications named in its `without`, and each file keeps
+those that it was still waiting on in `purged.unconfirmed_by`. An orphan from before waits were kept
+waits on the application of its `last_link`, for an inventory that's begun after the upgrade.
+
+**Retiring an application.** Have it send an empty inventory, and approve that. Once it's `applied`,
+have it send a second empty one, which ends the waits on it, and then remove its token. If it's
+already gone, and `GET /apps` shows that it still has links, send those inventories with its token
+yourself. If it has no links, list its orphans with `GET /orphans?waiting_on=crm`, and purge them
+with `"without":["crm"]` once their grace period has ended.
+
 **Old inventories.** An application's latest 30 are kept whole, as is an older one that's held or
 being applied. The others are discarded when it begins another, unless they're protected. Each link
 that an inventory drops protects it for twice the `GRACE` in force at the drop, and such an old
@@ -82,8 +105,9 @@ but its `dangling` and `adopted` reports get 410 `report_expired`.
 
 **Limits.** A file has up to 100 MiB, and a user up to 100 GiB in a million files. A file's name and
 a record's id have up to 255 bytes. An inventory has up to 100,000 pages of 1,000 references, and a
-purge up to 1,000 files. Links and files' details are also kept in memory, and inventories' reports
-only on disk. A million links took about 240 MB, and an inventory of them about 20 seconds. Nothing
+purge up to 1,000 files and 100 names. Links and files' details are also kept in memory, and
+inventories' reports only on disk. A million links took about 240 MB, and an inventory of them about
+20 seconds. A filtered list of orphans took about 0.2 seconds for 200,000 that it left out. Nothing
 limits an application's links or the size of its reports, and once memory or the disk is full, a
 write that adds data gets 507 or 503. The store sets aside up to 350 MB of the disk for itself.
 
@@ -129,6 +153,10 @@ checked on every change.
 - A file loses its contents only when an operator purges it, as an orphan whose grace period has
   ended, and a purged file stays purged. That period starts when the file is set aside, is as long
   as the policy says, and is never shortened.
+- A file keeps each application's loss of it until a newer loss or the purge. An application's
+  `last_accepted` names only an inventory that was accepted, follows each one, and never goes back.
+- A purge records just the applications that have had no later-begun inventory accepted since their
+  loss of the file, and that record never changes.
 - A file is always in the name of whoever uploaded it.
 
 **Proved over any series of changes,** starting from an empty store (src/guarantees.stet and
@@ -142,6 +170,10 @@ edited some other way.
 - A page counts as arrived only once each of its references is linked or recorded as dangling. An
   inventory never drops a link that it listed, or one that was attached after it began. A page that's
   sent again is known by its SHA-256 hash, so this assumes that different pages have different ones.
+- If an application ever had a link to a file that's now purged, then an inventory of that
+  application's that began after it let go was accepted before the purge, or else the file's
+  `unconfirmed_by` names it. `files.purge` is also proved to put a name there only if it was given that
+  name in `without`. That the route passes on the operator's `without` is only tested.
 
 **Proved about who sees what** (src/access.stet, src/privacy.stet and the functions behind the
 routes). That each route takes the right kind of caller, and passes that caller on, is only tested.
@@ -150,7 +182,8 @@ routes). That each route takes the right kind of caller, and passes that caller 
 - The lookup behind a file's details and contents gives it only to its uploader, an application that
   has linked it or an operator. Anyone else gets just what an empty store would give them. It never
   refuses the uploader or an operator. That it lets in such an application is only tested.
-- Those details tell nobody but an operator which link an orphan lost, or who purged a file.
+- Those details tell nobody but an operator which link an orphan lost or who it waits on, or who
+  purged a file and without whom.
 - A user's list of files has only their own. The lists of a record's links, of inventories and of a
   report's findings have only the application's that was asked about. That they leave none out is
   only tested, as are their order, their cursors and the `missing` list.
@@ -159,7 +192,8 @@ routes). That each route takes the right kind of caller, and passes that caller 
 **Checked on every call,** where a failure would undo the change. The proofs above rely on these:
 that the sweep picks only links that its inventory missed, that a file which an operator sets aside
 or purges has no links, that an open inventory is its application's latest and has no counts yet,
-and that the background jobs are given only inventories that are due.
+that a file which loses a link was attached, and that the background jobs are given only inventories
+that are due. That a loss is recorded as it happens is checked on every change too.
 
 **Only tested:** that valid requests are accepted, signing in, reading the policy from `GRACE` and
 `HOLD_PERCENT`, that a route acts on what it was sent (the link, the page, the number of pages, a
@@ -167,14 +201,16 @@ review's decision or the files to purge), the `adopted` report, the rest of what
 sweep runs to its end, that purged bytes leave the disk, and that an approval works while memory is
 full. So is the rest of what becomes of an old inventory: that the routes show what's kept of it,
 with the same counts, that its other rows are freed, and that it's kept no longer than its own drops
-call for, whatever other applications do.
+call for, whatever other applications do. So are `GET /apps` and its totals, the filters of
+`GET /orphans`, the order of names, that a wait which has ended doesn't come back without a new loss,
+and the upgrade of an earlier release's orphans and accepted inventories.
 
-- Generated histories are compared with a plain model, including each inventory's counts and reports
-  and whatever comes between a sweep's batches.
+- Generated histories are compared with a plain model, including each inventory's counts and reports,
+  who each orphan waits on, the operators' lists, and whatever comes between a sweep's batches.
 - Scenes are played with and without another caller's file, link or inventory, and the outsiders have
   to get the same bytes from every route. The exception is that an application which knows a file's
   id can attach or list it. Nothing checks what a reply's timing gives away.
 - Other tests call every route as every kind of caller, break each rule on purpose, race requests
   against each other, inject crashes and disk faults, and open data that an earlier release saved.
-  They also run the built server with the largest file, 100,000 links, a month of reports that
-  wouldn't fit in its memory, and a broken export that fills it.
+  They also run the built server with the largest file and purge, 100,000 links, a month of reports
+  that wouldn't fit in its memory, and a broken export that fills it.
