@@ -157,6 +157,4 @@ pub proof fn purges_have_a_second_word(linked: State, purged: State, key: LinkKe
   require keeps_waits(linked, purged), purged.files.row(key.2)?.status == some(:purged(purge))
 
   claim has_accepted_after(purged, key.0, latest(linked, key.0)) or purge.unconfirmed_by.has(key.0)
-
-  prove is_remembered(linked, key.0, key.2, latest(linked, key.0))
 }
