@@ -14,14 +14,17 @@ None.
    whole grace period. A purge is never undone.
 6. One application can't make or drop another's links, and one user can't see another's files.
    No reply to an application depends on another's records or inventories, unless they've led to the
-   purge of a file that it names, or have filled the server's memory or disk.
+   purge of a file that it names or that waited on it, or have filled the server's memory or disk.
 7. A link's drop can be looked up in its inventory's report for at least twice the grace period,
    however many inventories follow.
 8. How long an application's inventory is kept depends on no other application.
 9. A file is never purged until every application that let go of it has had a later-begun inventory
    accepted, unless the operator named that application in that purge.
 10. A purge that goes without an application's word says so for good.
-11. Only operators learn who a file waits on.
+11. Only operators learn who a file waits on, except that an application can list the files that
+    wait on it.
+12. A file is in an application's list only while it waits on that application.
+13. Looking at that list changes nothing, and never brings a purge nearer.
 
 ## Other rules
 - Each user, application and operator has a bearer token from the server's settings.
@@ -55,6 +58,11 @@ None.
 - An orphan that was saved before waits were kept waits on the application of its `last_link`, as if
   that link were lost at the first start after the upgrade. Other earlier losses make no wait, and
   `last_accepted` starts from the inventories that were still kept.
+- An application's list has the files that wait on it whether or not they're orphans, since leaving
+  out those that others still link would tell it of their links. Being listed doesn't let it read one.
+- The list leaves out a wait that the upgrade gave to an earlier release's orphan, even after another
+  application rescues the file, since it would tell whose link was the last. If that rescue came
+  before there were lists, the wait can't be told from any other, and is listed.
 - `GET /orphans?waiting_on=` with an empty name lists nothing, since no application has that name.
 - A purge deletes a file's contents and keeps its details. Downloading or attaching it gets 410.
 - An uploader sees their file's status, and so whether any application has linked it.
