@@ -182,7 +182,7 @@ fn has_own_link(state: State, application: Text, file_id: Text) -> Bool {
 fn losses_of(state: State, file: File) -> List<Loss> {
   if file.losses.is_empty() and file.status is :orphan(orphan) and orphan.last_link is some(last) {
     during = state.latest_at_upgrade.get(last.app) else latest(state, last.app)
-    return [Loss { app: last.app, during }]
+    return [Loss { app: last.app, during, is_from_upgrade: true }]
   }
 
   file.losses

@@ -562,9 +562,17 @@ fn waiting_on_billing(is_earlier: Bool) -> State {
 }
 
 test "a loss outlasts another application's rescue of the file" {
-  before = waiting_on_billing(is_earlier: each(false, true))
-  for losses in [List<Loss>(), [loss("billing", 0)], [loss("crm", 1)], [loss("billing", 1)]] {
-    expect losses.has(loss("billing", 1)) == is_allowed(before, by_application("crm"), state => {
+  is_earlier = each(false, true)
+  before = waiting_on_billing(is_earlier)
+  kept = Loss { app: "billing", during: 1, is_from_upgrade: is_earlier }
+  for losses in [
+    List<Loss>(),
+    [Loss { ..kept, during: 0 }],
+    [Loss { ..kept, app: "crm" }],
+    [Loss { ..kept, is_from_upgrade: not is_earlier }],
+    [kept],
+  ] {
+    expect losses.has(kept) == is_allowed(before, by_application("crm"), state => {
       attach_file(edit state, "crm")
       set_losses(edit state, losses)
     })

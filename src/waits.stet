@@ -12,7 +12,8 @@ import ./state { database, State }
 
 // The last time that an application lost the last of its own links to a file. A new link needn't
 // remove this, since the file can't be an orphan again until a newer loss has replaced it.
-pub data Loss { app: Text, during: Int }
+// `is_from_upgrade` marks the one that an earlier release's orphan is given for its last link.
+pub data Loss { app: Text, during: Int, is_from_upgrade: Bool = false }
 
 // An application's latest accepted inventory. This outlasts the inventory's own row.
 pub data Accepted is Json { number: Int, begun_at: Moment }
@@ -50,13 +51,14 @@ pub fn losses(state: State, file: File) -> List<Loss> {
   claim are_losses(state, file, result)
 
   app = earlier_last_link(file) else return file.losses
-  [Loss { app, during: state.latest_at_upgrade.get(app) else panic("the first start noted this") }]
+  during = state.latest_at_upgrade.get(app) else panic("the first start noted this")
+  [Loss { app, during, is_from_upgrade: true }]
 }
 
 pub spec fn are_losses(state: State, file: File, losses: [Loss]) -> Bool {
   if file.losses.is_empty() and file.status is :orphan(orphan) and orphan.last_link is some(last) {
     state.latest_at_upgrade.row(last.app) is some(during)
-      and losses == [Loss { app: last.app, during }]
+      and losses == [Loss { app: last.app, during, is_from_upgrade: true }]
   } else {
     losses == file.losses
   }
