@@ -65,6 +65,7 @@ In another shell, this takes a file from upload to purge:
 | `GET /apps/:app/inventories`, `…/:number` | that application, operator | Its inventories, newest first, or one of them |
 | `GET …/:number/dangling`, `/adopted`, `/dropped` | that application, operator | What it listed that isn't stored, what it listed that wasn't linked, and the links that it dropped |
 | `GET …/:number/missing` | that application, operator | The links that it would drop if it were applied now |
+| `GET /apps/:app/waiting` | that application, operator | The `id`, `name` and `size` of each file that waits on it, in order of id. Only the last page is short |
 | `GET /reviews` | operator | The held inventories |
 | `POST /apps/:app/inventories/:number/review` | operator | `{"decision":"approve"}` or `"reject"` |
 | `GET /files/:id/links` | operator | A file's links |

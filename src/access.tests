@@ -34,6 +34,7 @@ fn calls(id: Str, stray: Str) -> List<Call> {
     Call { route: "GET /orphans", allowed: "olga" },
     Call { route: "GET /orphans?waiting_on=billing", allowed: "olga" },
     Call { route: "GET /apps", allowed: "olga" },
+    Call { route: "GET /apps/billing/waiting", allowed: "billing olga" },
     Call { route: "POST /purges", allowed: "olga", body: `{"files":["unknown"]}` },
   ]
 }

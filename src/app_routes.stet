@@ -1,15 +1,20 @@
-// The list from which an operator can tell that an application has gone silent.
+// The lists from which an operator can tell that an application has gone silent, and an application
+// can tell what it's holding up.
 import json { Json }
+import system
 import server/http { Request }
 import server/store
 import server/verbs { Verbs }
-import ./access { Operator }
+import ./access { ApplicationOrOperator, Operator }
 import ./links
 import ./paging { Listing, Wanted }
 import ./state { database, State }
 import ./waits { Accepted, Waiting }
 
-pub fn add_routes(edit router: http.Router<Text>) { router.read("GET /apps", list) }
+pub fn add_routes(edit router: http.Router<Text>) {
+  router.read("GET /apps", list)
+  router.read("GET /apps/:app/waiting", list_waiting)
+}
 
 pub data AppView is Json { app: Text, links: Int, last_accepted: Accepted?, waiting: Waiting }
 
@@ -33,4 +38,26 @@ pub fn applications(state: State, wanted: Wanted) -> Listing<AppView> {
     last_accepted: state.last_accepted.get(app),
     waiting,
   }))
+}
+
+pub data WaitingFile is Json { id: Text, name: Text, size: Int }
+
+fn list_waiting(
+  reader: ApplicationOrOperator,
+  request: Request,
+  wanted: Wanted,
+) -> Listing<WaitingFile> {
+  database.read(request, state => waiting_files(state, reader.application, wanted))
+}
+
+// This reads past the files that it leaves out. An index of losses would spare it that, but would
+// grow with each file that an approval drops, and that has to work when memory is full. Only the
+// last page is short, however large its items.
+pub fn waiting_files(state: State, application: Text, wanted: Wanted) -> Listing<WaitingFile> {
+  paging.listing(
+    state.files.all().page(wanted.from, wanted.limit, (id, file) => {
+      if not waits.is_listed(state, application, id, file) { return none }
+      some(WaitingFile { id, name: file.name, size: file.size })
+    }, max_bytes: system.no_limit)
+  )
 }

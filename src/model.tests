@@ -430,6 +430,13 @@ fn expect_same_application(real: Real, model: Model, app: App) {
     file_numbers.filter(file => model.fates[file] is :orphan(_) and model.waits.has((app, file)))
   expect real.listed(OrphanFilter { waiting_on: app.name }) == waiting
 
+  own_list = app_routes.waiting_files(real.state, app.name, Wanted {}).items
+  expect own_list.map(item => (item.id, item.size))
+    == file_numbers
+      .filter(file => model.waits.has((app, file)))
+      .map(file => (real.ids[file], size_of(file)))
+      .sorted()
+
   owned = model.links.count(((owner, _)) => owner == app)
   own = model.inventories.filter(inventory => inventory.app == app)
   shown = app_routes.applications(real.state, Wanted {}).items.filter(item => item.app == app.name)

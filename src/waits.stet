@@ -8,6 +8,7 @@ import server/rules
 import ./files { File }
 import ./guarantees
 import ./inventories { InventoryKey }
+import ./links
 import ./state { database, State }
 
 // The last time that an application lost the last of its own links to a file. A new link needn't
@@ -102,6 +103,19 @@ spec fn is_unanswered(state: State, application: Text, during: Int) -> Bool {
 
 pub spec fn are_waited_on(state: State, orphan: File, names: [Text]) -> Bool {
   every name: Text { names.has(name) == is_waiting(state, orphan, name) }
+}
+
+// Whether the file is in the application's own list, which mustn't depend on anyone else's links.
+// So it needn't be an orphan, and a wait that came only from having the last link is left out.
+pub fn is_listed(state: State, application: Text, id: Text, file: File) -> Bool {
+  is_owed_a_word = file.losses.any(loss => {
+    loss.app == application
+      and not loss.is_from_upgrade
+      and not has_accepted_after(state, application, loss.during)
+  })
+
+  // A new link ends the wait, but leaves the loss in the file's row.
+  is_owed_a_word and not links.has_own_link(state, application, id)
 }
 
 pub data Waiting is Json { files: Int = 0, bytes: Int = 0 }

@@ -6,8 +6,8 @@ import ./inventories { Counts, Inventory }
 import ./main
 import ./scene {
   Begun, token_settings, begin_inventory, client, confirm, finish, link, link_path, link_twenty,
-  new_file, new_orphan, purge_as, purge_without, review_as, send_inventory, send_page, status_of,
-  token, unlink, wait_until_applied, with_grace,
+  new_file, new_orphan, own_list, purge_as, purge_without, review_as, send_inventory, send_page,
+  status_of, token, unlink, wait_until_applied, with_grace,
 }
 
 with scenarios
@@ -278,10 +278,10 @@ test "an operator sees what waits on each application, even one that has lost it
 }
 
 // Reads a list to its end, and returns one field of each item on each page.
-fn pages_of(path: Str, field: Str = "id") -> List<List<Text>> {
+fn pages_of(path: Str, field: Str = "id", reader: Str = "olga") -> List<List<Text>> {
   var pages = List<List<Text>>(), from = ""
   loop {
-    page = json.parse(client("olga").get("{path}&from={from}").body)
+    page = json.parse(client(reader).get("{path}&from={from}").body)
     pages.push(page.at("items").items().map(item => item.at(field).text()))
     from = page.at("next").opt_text() else return pages
   }
@@ -308,7 +308,7 @@ test "the applications are paged in order of name, whatever puts each in the lis
   })
 }
 
-test "only the last page of orphans is short, and one inventory ends any number of waits at once" {
+test "only the last page of a list is short, and one inventory ends any number of waits at once" {
   set_time_limit(5m)
   with_grace("1s", () => {
     // These make each item as large as it can be.
@@ -322,6 +322,7 @@ test "only the last page of orphans is short, and one inventory ends any number 
     for at, page in references.chunks(500) { _ = send_page(adopting, at + 1, page) }
     empty = begin_inventory("billing")
     expect finish(empty, 0).text_at("status") == "held"
+    expect own_list("billing").is_empty()
     _ = review_as("olga", empty, "approve")
     wait_until_applied(empty)
     strays: List<Text> = List.filled_by(3, _ => new_file())
@@ -334,7 +335,12 @@ test "only the last page of orphans is short, and one inventory ends any number 
     expect waiting.flat_map(page => page).sorted() == references.map(((_, id)) => id).sorted()
     expect client("olga").get("/apps").json_at("items.0.waiting") == `{"files":2500,"bytes":2500}`
 
+    own = pages_of("/apps/billing/waiting?limit=1000", reader: "billing")
+    expect own.map(page => page.size) == [1_000, 1_000, 500]
+    expect own.flat_map(page => page) == references.map(((_, id)) => id).sorted()
+
     confirm("billing")
+    expect own_list("billing").is_empty()
     expect client("olga").get("/apps").json_at("items.0.waiting") == `{"files":0,"bytes":0}`
     expect pages_of("/orphans?only_purgeable=true&limit=1000").map(page => page.size)
       == [1_000, 1_000, 503]
