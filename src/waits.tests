@@ -417,6 +417,38 @@ test "an earlier release's wait outlasts another application's rescue" {
   })
 }
 
+test "an earlier release's wait isn't in the application's list, whatever another does" {
+  with_earlier_data(() => {
+    start([])
+    expect own_list("billing").is_empty() and own_list("crm").is_empty()
+    link("crm", "r", detached)
+    expect own_list("billing").is_empty()
+    unlink("crm", "r", detached)
+    start([])
+    expect own_list("billing").is_empty() and own_list("crm") == [detached]
+
+    link("billing", "r", detached)
+    unlink("billing", "r", detached)
+    expect own_list("billing") == [detached]
+  })
+}
+
+// The last release that had no lists for applications saved this, starting from `earlier_data`.
+// Billing let go of three new files, one of which crm had linked, and attached the third again. Crm
+// then rescued `detached`.
+const data_without_lists = embed "../test/data_without_lists/"
+const orphaned = "0664758daf8ee0de20ad5bfeb1f595ad"
+const kept_by_crm = "0664758daf96b0d0f56e9b28ff4967d8"
+
+test "waits that began before there were lists are listed" {
+  scenarios.run(main.main, autostart: false, settings: token_settings(), () => {
+    for (name, bytes) in data_without_lists { write_file("data/{name}", bytes) }
+    start([])
+    expect own_list("billing") == [detached, orphaned, kept_by_crm] and own_list("crm").is_empty()
+    expect waits_of(orphaned) == `["billing"]` and waits_of(detached_by_both) == `["crm"]`
+  })
+}
+
 test "whatever fails during the upgrade, a later start finishes it" {
   with_earlier_data(() => {
     simulate(() => start([]))
