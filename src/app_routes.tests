@@ -1,8 +1,9 @@
 import json
+import tasks
 import server/scenarios { kill, start, wait }
 import ./scene {
-  begin_inventory, client, finish, link, link_twenty, new_file, new_orphan, own_list, purge_as,
-  purge_without, review_as, send_inventory, send_page, unlink, with_grace,
+  begin_inventory, client, finish, ids_in, link, link_twenty, new_file, new_orphan, own_list,
+  purge_as, purge_without, review_as, send_inventory, send_page, unlink, with_grace,
 }
 
 with scenarios
@@ -88,5 +89,28 @@ test "an operator gets an empty list for a name that nothing waits on" {
   with_grace("1s", () => {
     _ = new_orphan()
     expect client("olga").get("/apps/nobody/waiting").body == empty_list
+  })
+}
+
+test "a file that keeps waiting is on just one page, whatever others do meanwhile" {
+  with_grace("1s", () => {
+    (attached_again, rescued, last) = (new_orphan(), new_orphan(), new_orphan())
+    wait(2s)
+    (_, _, outcome, (first, rest)) = simulate(
+      only: [],
+      () => tasks.all(
+        () => link("billing", "r", attached_again),
+        () => link("crm", "r", rescued),
+        () => purge_as("olga", [last]),
+        () => {
+          page = client("billing").get("{list_path}?limit=1")
+          (page, client("billing").get("{list_path}?from={page.text_at("next")}"))
+        },
+      ),
+    )
+
+    expect (ids_in(first) + ids_in(rest)).filter(id => id != attached_again) == [rescued, last]
+    expect outcome.text_at("refused.0.reason") == "unconfirmed"
+    expect own_list("billing") == [rescued, last]
   })
 }

@@ -118,6 +118,21 @@ test "neither a user nor another application can tell who a file waits on, or wa
   })
 }
 
+test "an application's list, and its cursors, don't tell who else has linked or let go of a file" {
+  set_time_limit(5m)
+  two_worlds.run(with_server, worlds => {
+    (first, between, last, after) = (new_file(), new_file(), new_file(), new_file())
+    for id in [first, last] { link("crm", "r", id) }
+    _ = worlds.secretly(owner: client("billing"), outsiders: clients(["crm"]), () => {
+      for id in [between, last, after] { _ = link_and_let_go("billing", id) }
+      client("billing").put(link_path("billing", "r", first), "")
+    })
+
+    for id in [first, last] { unlink("crm", "r", id) }
+    worlds.also_get(["/apps/crm/waiting?limit=1", "/apps/crm/waiting?limit=2"])
+  })
+}
+
 fn link_and_let_go(app: Str, id: Str) -> Reply {
   link(app, "r", id)
   client(app).delete(link_path(app, "r", id))

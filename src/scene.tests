@@ -65,11 +65,12 @@ pub fn confirm(app: Str) {
   expect finish(begin_inventory(app), 0).text_at("status") == "applying"
 }
 
-// The ids on the first page of the application's own list of the files that wait on it.
-pub fn own_list(app: Str) -> List<Text> {
-  page = client(app).get("/apps/{app}/waiting")
+pub fn ids_in(page: Reply) -> List<Text> {
   List.filled_by(page.int_at("items.size"), i => page.text_at("items.{i}.id"))
 }
+
+// The ids on the first page of the application's own list of the files that wait on it.
+pub fn own_list(app: Str) -> List<Text> { ids_in(client(app).get("/apps/{app}/waiting")) }
 
 pub fn purge_as(name: Str, ids: [Text]) -> Reply {
   client(name).post("/purges", json.object().put("files", ids).finish())

@@ -5,9 +5,9 @@ import server/scenarios { Reply, day, kill, move_clock, start, wait, write_file 
 import ./inventories { Counts, Inventory }
 import ./main
 import ./scene {
-  Begun, token_settings, begin_inventory, client, confirm, finish, link, link_path, link_twenty,
-  new_file, new_orphan, own_list, purge_as, purge_without, review_as, send_inventory, send_page,
-  status_of, token, unlink, wait_until_applied, with_grace,
+  Begun, token_settings, begin_inventory, client, confirm, finish, ids_in, link, link_path,
+  link_twenty, new_file, new_orphan, own_list, purge_as, purge_without, review_as, send_inventory,
+  send_page, status_of, token, unlink, wait_until_applied, with_grace,
 }
 
 with scenarios
@@ -131,10 +131,6 @@ test "an upload that was never attached waits on nobody" {
     reply = client("olga").post("/unattached/{new_file()}/set-aside", "")
     expect reply.json_at("orphan.waiting_on") == "[]"
   })
-}
-
-fn ids_in(page: Reply) -> List<Text> {
-  List.filled_by(page.int_at("items.size"), i => page.text_at("items.{i}.id"))
 }
 
 fn listed(query: Str) -> List<Text> { ids_in(client("olga").get("/orphans?{query}")) }
