@@ -3,7 +3,9 @@
 
 The export also leaves out good links, so the approval makes orphans that wait on its application.
 """
-from harness import call, done, send, send_inventory, start_server, upload, upload_many, wait_until
+from harness import (
+    call, done, send, send_inventory, start_server, upload, upload_many, wait_until, waiting_ids,
+)
 
 LINKS = 20_000
 GOOD_FILES = 5_000
@@ -42,6 +44,7 @@ try:
     wait_until(lambda: call("olga", "GET", path)["status"] == "applied")
     assert call("olga", "GET", path)["dropped"] == held["finish"]["missing"]
     assert call("olga", "GET", f"/files/{good[0]['file']}")["orphan"]["waiting_on"] == ["billing"]
+    assert waiting_ids() == sorted(reference["file"] for reference in good)
     done("applied the held inventory")
 
     newcomer = upload(b"new")["id"]

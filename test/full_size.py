@@ -9,6 +9,7 @@ import time
 
 from harness import (
     PAGE, call, done, send, send_inventory, start_server, upload, upload_many, wait_until,
+    waiting_ids,
 )
 
 LINKS = int(os.environ.get("LINKS", 100_000))
@@ -51,7 +52,9 @@ try:
     done("dropped the other half")
 
     assert call("olga", "GET", f"/files/{large['id']}")["orphan"]["waiting_on"] == ["billing"]
+    assert waiting_ids() == [large["id"]]
     send_inventory(references[::2] + [{"record": "new", "file": newcomer}])
+    assert waiting_ids() == []
     done("confirmed that")
 
     wait_until(lambda: call("olga", "GET", "/orphans?only_purgeable=true")["items"])
@@ -67,6 +70,7 @@ try:
             assert send("billing", method, f"/apps/billing/records/r/files/{file}")[0] in (201, 204)
     time.sleep(1.1)
     assert call("olga", "GET", "/apps")["items"][0]["waiting"] == {"files": 1_000, "bytes": 1_000}
+    assert waiting_ids() == sorted(lost)
     without = ["billing"] + [f"{i:0255}" for i in range(99)]
     assert call("olga", "POST", "/purges", {"files": lost, "without": without})["purged"] == lost
     done("made the largest purge")

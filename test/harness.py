@@ -44,6 +44,16 @@ def upload_many(count):
         return list(pool.map(lambda _: upload(b"x")["id"], range(count)))
 
 
+def waiting_ids():
+    """Reads all of billing's own list, in the largest pages."""
+    ids, cursor = [], ""
+    while cursor is not None:
+        page = call("billing", "GET", f"/apps/billing/waiting?limit={PAGE}&from={cursor}")
+        ids += [item["id"] for item in page["items"]]
+        cursor = page["next"]
+    return ids
+
+
 def wait_until(condition):
     deadline = time.monotonic() + 300
     while not condition():
