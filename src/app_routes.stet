@@ -54,6 +54,14 @@ fn list_waiting(
 // grow with each file that an approval drops, and that has to work when memory is full. Only the
 // last page is short, however large its items.
 pub fn waiting_files(state: State, application: Text, wanted: Wanted) -> Listing<WaitingFile> {
+  // `is_waiting` is what a purge goes by, so no listed file can be purged without this name.
+  claim every item in result.items {
+    state.files.row(item.id) is some(file)
+      and item.name == file.name
+      and item.size == file.size
+      and waits.is_waiting(state, file, application)
+  }
+
   paging.listing(
     state.files.all().page(wanted.from, wanted.limit, (id, file) => {
       if not waits.is_listed(state, application, id, file) { return none }

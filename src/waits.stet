@@ -108,6 +108,12 @@ pub spec fn are_waited_on(state: State, orphan: File, names: [Text]) -> Bool {
 // Whether the file is in the application's own list, which mustn't depend on anyone else's links.
 // So it needn't be an orphan, and a wait that came only from having the last link is left out.
 pub fn is_listed(state: State, application: Text, id: Text, file: File) -> Bool {
+  claim if result { has_unanswered_loss(state, file, application) }
+  claim if has_unanswered_loss(state, file, application)
+      and not links.is_linked_by(state, application, id) {
+    result
+  }
+
   is_owed_a_word = file.losses.any(loss => {
     loss.app == application
       and not loss.is_from_upgrade
@@ -116,6 +122,14 @@ pub fn is_listed(state: State, application: Text, id: Text, file: File) -> Bool 
 
   // A new link ends the wait, but leaves the loss in the file's row.
   is_owed_a_word and not links.has_own_link(state, application, id)
+}
+
+pub spec fn has_unanswered_loss(state: State, file: File, application: Text) -> Bool {
+  any loss in file.losses {
+    loss.app == application
+      and not loss.is_from_upgrade
+      and is_unanswered(state, application, loss.during)
+  }
 }
 
 pub data Waiting is Json { files: Int = 0, bytes: Int = 0 }
