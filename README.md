@@ -44,6 +44,7 @@ In another shell, this takes a file from upload to purge:
     # The file is now an orphan that waits on billing, until another inventory leaves it out too.
     as olga '/orphans?waiting_on=billing'
     as olga /apps
+    as billing /apps/billing/waiting
     as billing /apps/billing/inventories -X POST
     as billing /apps/billing/inventories/2/finish --json '{"pages":0}'
 
@@ -92,6 +93,14 @@ application that has gone silent shows in `GET /apps`, with an old `last_accepte
 those that it was still waiting on in `purged.unconfirmed_by`. An orphan from before waits were kept
 waits on the application of its `last_link`, for an inventory that's begun after the upgrade.
 
+**What waits on an application.** `GET /apps/:app/waiting` shows an application that another
+inventory is due, and lets it look over what it has let go of before that inventory confirms it. The
+list has each file that waits on it, even one that others still link. Reading it ends no wait, and
+doesn't let the application read the file. To undo a mistake, or to read the file, attach it again.
+The list leaves out the waits that an upgrade gave to orphans from before waits were kept, since
+those would tell an application that its link was the last. Operators still see them in
+`GET /orphans?waiting_on=…`, and they end like any other.
+
 **Retiring an application.** Have it send an empty inventory, and approve that. Once it's `applied`,
 have it send a second empty one, which ends the waits on it, and then remove its token. If it's
 already gone, and `GET /apps` shows that it still has links, send those inventories with its token
@@ -108,9 +117,11 @@ but its `dangling` and `adopted` reports get 410 `report_expired`.
 a record's id have up to 255 bytes. An inventory has up to 100,000 pages of 1,000 references, and a
 purge up to 1,000 files and 100 names. Links and files' details are also kept in memory, and
 inventories' reports only on disk. A million links took about 240 MB, and an inventory of them about
-20 seconds. A filtered list of orphans took about 0.2 seconds for 200,000 that it left out. Nothing
-limits an application's links or the size of its reports, and once memory or the disk is full, a
-write that adds data gets 507 or 503. The store sets aside up to 350 MB of the disk for itself.
+20 seconds. A filtered list of orphans took about 0.2 seconds for 200,000 that it left out. An
+application's `waiting` list reads past all other files, and took up to 0.15 seconds for 240,000.
+Nothing limits an application's links or the size of its reports, and once memory or the disk is
+full, a write that adds data gets 507 or 503. The store sets aside up to 350 MB of the disk for
+itself.
 
 **If a broken export fills memory.** An export that keeps naming new records has their links adopted,
 while its inventories are held and drop none. To get the service back, stop the export, find the held
@@ -188,6 +199,11 @@ routes). That each route takes the right kind of caller, and passes that caller 
 - A user's list of files has only their own. The lists of a record's links, of inventories and of a
   report's findings have only the application's that was asked about. That they leave none out is
   only tested, as are their order, their cursors and the `missing` list.
+- An application's `waiting` list has only files that record its own loss of them, with no later-begun
+  inventory accepted since, and gives their true names and sizes. The test of each file passes every
+  such one that the application hasn't linked again, apart from the waits that an upgrade gave. That
+  a new link or a purge takes a file out of the list is only tested, as are its pages and their
+  order. The compiler checks that the route saves nothing.
 - No link, inventory, page or finding of another application's changes how an inventory is shown.
 
 **Checked on every call,** where a failure would undo the change. The proofs above rely on these:
@@ -207,7 +223,8 @@ call for, whatever other applications do. So are `GET /apps` and its totals, the
 and the upgrade of an earlier release's orphans and accepted inventories.
 
 - Generated histories are compared with a plain model, including each inventory's counts and reports,
-  who each orphan waits on, the operators' lists, and whatever comes between a sweep's batches.
+  who each orphan waits on, the operators' lists, each application's `waiting` list, and whatever
+  comes between a sweep's batches.
 - Scenes are played with and without another caller's file, link or inventory, and the outsiders have
   to get the same bytes from every route. The exception is that an application which knows a file's
   id can attach or list it. Nothing checks what a reply's timing gives away.

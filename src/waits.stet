@@ -1,4 +1,4 @@
-// Which applications an orphan waits on for a second word.
+// Which applications a file waits on for a second word.
 //
 // A file keeps each application's loss of it, stamped as a link is with that application's latest
 // inventory number. The wait is over once an inventory with a higher number has been accepted. So
