@@ -99,7 +99,8 @@ list has each file that waits on it, even one that others still link. Reading it
 doesn't let the application read the file. To undo a mistake, or to read the file, attach it again.
 The list leaves out the waits that an upgrade gave to orphans from before waits were kept, since
 those would tell an application that its link was the last. Operators still see them in
-`GET /orphans?waiting_on=…`, and they end like any other.
+`GET /orphans?waiting_on=…`, and they end like any other. Such a wait is listed only if another
+application had rescued its file before this list was added.
 
 **Retiring an application.** Have it send an empty inventory, and approve that. Once it's `applied`,
 have it send a second empty one, which ends the waits on it, and then remove its token. If it's
