@@ -155,9 +155,10 @@ checked on every change.
   inventory reports the link as dropped, and reports no link that it didn't drop.
 - An inventory whose count of missing links is over the policy's limit is accepted only by an
   operator. Its counts never change once it's finished.
-- That limit is a share of no more than the inventory's `baseline`, which rises only
-  after an accepted inventory. So the links that an unfinished, held or rejected one adopts never
-  raise the baseline of the next.
+- That limit is a share of no more than the inventory's `baseline`, which rises only after an
+  accepted inventory. This is just part of the rule that an unfinished, held or rejected inventory
+  never helps a later one past its review. The links that it adopts can still keep the baseline from
+  falling as real links go, and the rule then fails (bug 1 in [REVIEWS.md](REVIEWS.md)).
 - An inventory isn't discarded until twice the grace period has passed since each of its drops, and
   nothing leaves its `dropped` report before then. That goes by the policy at the drop. Drops that
   were made before inventories were protected are only tested.
@@ -173,8 +174,9 @@ checked on every change.
 - A file is always in the name of whoever uploaded it.
 
 **Proved over any series of changes,** starting from an empty store (src/guarantees.stet and
-src/history.stet). These aren't checked as the server runs, so they don't cover rows that were
-edited some other way.
+src/history.stet). These aren't checked as the server runs, so they don't cover what an earlier
+release did, or rows that were edited some other way. In particular, a purge may not wait for an
+application that let go of the file before waits were kept.
 
 - A file is attached exactly when it has a link, and has its contents unless it's purged.
 - An inventory's `compared` counts the links that its application had when it began and still has,
@@ -191,21 +193,21 @@ edited some other way.
 **Proved about who sees what** (src/access.stet, src/privacy.stet and the functions behind the
 routes). That each route takes the right kind of caller, and passes that caller on, is only tested.
 
-- Each kind of caller lets in just those with its role, and an application only under its own name.
-- The lookup behind a file's details and contents gives it only to its uploader, an application that
-  has linked it or an operator. Anyone else gets just what an empty store would give them. It never
-  refuses the uploader or an operator. That it lets in such an application is only tested.
+- The check for a user, an application or an operator lets in just the callers with that role, and an
+  application only under its own name.
+- A file's details and contents go only to its uploader, an operator or an application that has a
+  link to it now. Anyone else is answered as if the file didn't exist. The uploader and operators are
+  never refused access. That an application with a link is let in is only tested.
 - Those details tell nobody but an operator which link an orphan lost or who it waits on, or who
   purged a file and without whom.
 - A user's list of files has only their own. The lists of a record's links, of inventories and of a
   report's findings have only the application's that was asked about. That they leave none out is
   only tested, as are their order, their cursors and the `missing` list.
-- An application's `waiting` list has only files that record its own loss of them, with no later-begun
-  inventory accepted since, and gives their true names and sizes. The test of each file passes every
-  such one that the application hasn't linked again, apart from the waits that an upgrade gave. That
-  a new link or a purge takes a file out of the list is only tested, as are its pages and their
-  order. The compiler checks that the route saves nothing.
-- No link, inventory, page or finding of another application's changes how an inventory is shown.
+- A file is in an application's `waiting` list only if that application let go of it, and has had no
+  later-begun inventory accepted. The list gives its true name and size, and the compiler checks that
+  reading it saves nothing. That a new link or a purge takes a file out of the list is only tested. So
+  are its order, and that its pages leave out no file that should be there.
+- Another application's links, inventories and reports never show in an inventory's details or counts.
 
 **Checked on every call,** where a failure would undo the change. The proofs above rely on these:
 that the sweep picks only links that its inventory missed, that a file which an operator sets aside
@@ -216,12 +218,13 @@ that are due. That a loss is recorded as it happens is checked on every change t
 **Only tested:** that valid requests are accepted, signing in, reading the policy from `GRACE` and
 `HOLD_PERCENT`, that a route acts on what it was sent (the link, the page, the number of pages, a
 review's decision or the files to purge), the `adopted` report, the rest of what replies show, that a
-sweep runs to its end, that purged bytes leave the disk, and that an approval works while memory is
-full. So is the rest of what becomes of an old inventory: that the routes show what's kept of it,
-with the same counts, that its other rows are freed, and that it's kept no longer than its own drops
-call for, whatever other applications do. So are `GET /apps` and its totals, the filters of
-`GET /orphans`, the order of names, that a wait which has ended doesn't come back without a new loss,
-and the upgrade of an earlier release's orphans and accepted inventories.
+sweep runs to its end, that purged bytes leave the disk, and that an approval is applied while memory
+is full. (It may not free enough: see bug 2 in REVIEWS.md.) Also only tested is the rest of what
+becomes of an old inventory: that the routes show what's kept of it, with the same counts, that its
+other rows are freed, and that it's kept no longer than its own drops call for, whatever other
+applications do. So are `GET /apps` and its totals, the filters of `GET /orphans`, the order of
+names, that a wait which has ended doesn't come back without a new loss, and the upgrade of an earlier
+release's orphans and accepted inventories.
 
 - Generated histories are compared with a plain model, including each inventory's counts and reports,
   who each orphan waits on, the operators' lists, each application's `waiting` list, and whatever
