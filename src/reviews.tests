@@ -1,8 +1,8 @@
 import tasks
-import server/scenarios { set_disk_fault, wait }
+import server/scenarios { kill, set_disk_fault, start, wait }
 import ./scene {
-  Begun, begin_inventory, client, finish, link, link_path, new_file, review_as, send_page,
-  status_of, with_server,
+  Begun, begin_inventory, client, finish, link, link_path, new_file, review_as, send_inventory,
+  send_page, status_of, unlink, wait_until_applied, with_server,
 }
 
 with scenarios
@@ -90,6 +90,83 @@ test "once an inventory is accepted, the links that it adopted count in the next
     expect finish(next, 1).int_at("baseline") == 10
     wait(5s)
     expect status_of(own) == "orphan"
+  })
+}
+
+// Billing attaches 100 new files to the records r0 to r99, one each.
+fn link_hundred() -> List<(Text, Text)> {
+  references: List<(Text, Text)> = List.filled_by(100, i => ("r{i}", new_file()))
+  for (record, id) in references { link("billing", record, id) }
+  references
+}
+
+// What a broken export lists: another stored file, under the records j0 to j99.
+fn new_junk() -> List<(Text, Text)> {
+  id = new_file()
+  List.filled_by(100, i => ("j{i}", id))
+}
+
+// Begins an inventory of billing's, and sends its only page.
+fn listing(references: [(Text, Text)]) -> Begun {
+  inventory = begin_inventory("billing")
+  expect send_page(inventory, 1, references).status() == 200
+  inventory
+}
+
+fn unlink_all(references: [(Text, Text)]) {
+  for (record, id) in references { unlink("billing", record, id) }
+}
+
+fn expect_held_for(inventory: Begun, missed: [(Text, Text)]) {
+  reply = finish(inventory, 1)
+  expect reply.text_at("status") == "held" and reply.int_at("finish.missing") == missed.size
+  wait(5s)
+  for (_, id) in missed { expect status_of(id) == "attached" }
+}
+
+test "a rejected inventory's links don't make up for those that are detached" {
+  with_server(() => {
+    (real, junk) = (link_hundred(), new_junk())
+    first = listing(junk)
+    expect_held_for(first, real)
+    expect review_as("olga", first, "reject").status() == 200
+
+    (detaches_first, is_killed) = each((true, false), (false, false), (true, true))
+    if detaches_first { unlink_all(real[10..]) }
+    if is_killed {
+      kill()
+      start([])
+    }
+
+    second = listing(junk)
+    if not detaches_first { unlink_all(real[10..]) }
+    expect_held_for(second, real[..10])
+  })
+}
+
+test "an unfinished inventory's links don't make up for those that an approval drops" {
+  with_server(() => {
+    real = link_hundred()
+    first = listing(real[..10])
+    expect_held_for(first, real[10..])
+
+    // Those that it keeps from being dropped are there only on its word too.
+    (junk, dropped) = if each(true, false) { (new_junk(), 90) } else { (copy real[10..], 0) }
+    _ = listing(junk)
+    expect review_as("olga", first, "approve").status() == 200
+    wait_until_applied(first)
+    expect client("olga").get(first.path).int_at("dropped") == dropped
+    expect_held_for(listing(junk), real[..10])
+  })
+}
+
+test "an unfinished inventory's links count once an accepted one has listed them" {
+  with_server(() => {
+    references = link_hundred() + new_junk()
+    _ = listing(references)
+    _ = send_inventory(references)
+    third = send_inventory(references[20..])
+    expect client("olga").get(third.path).int_at("dropped") == 20
   })
 }
 
