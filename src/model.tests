@@ -584,6 +584,101 @@ test "inventories that aren't accepted never help another past the review" (
   }
 }
 
+// Whether each of an application's six possible links is meant. Drawn lists of them are too short.
+type Choice = [Bool; 6]
+
+fn chosen(choice: Choice, record: Record) -> Uses {
+  file_numbers.filter(file => choice[Int(record) * 3 + file]).map(file => Use { record, file })
+}
+
+fn all_chosen(choice: Choice) -> List<Use> { chosen(choice, :first) + chosen(choice, :second) }
+
+fn pages_of(choice: Choice) -> List<Step> {
+  [:page(:billing, 1, chosen(choice, :first)), :page(:billing, 2, chosen(choice, :second))]
+}
+
+type Event = attach(Use) | detach(Choice) | approve | approve_and_sweep
+
+// Two stores that differ only in that `other` has also been sent inventories that weren't accepted.
+type Twins { plain: Real, other: Real }
+
+fn Twins.apply(edit self, steps: [Step]) {
+  for step in steps {
+    @plain.apply(step)
+    @other.apply(step)
+  }
+}
+
+fn Twins.undergo(edit self, event: Event) {
+  match event {
+    :attach(use) => @apply([:attach(:billing, use)])
+    :detach(choice) => @apply(all_chosen(choice).map(use => Step.detach(:billing, use)))
+    :approve | :approve_and_sweep => if held_key(@plain) == held_key(@other) {
+      @apply([:review(:billing, :approve)])
+      if event is :approve_and_sweep { @apply([:sweep]) }
+    }
+  }
+}
+
+fn held_key(real: Real) -> InventoryKey? {
+  real.state.inventories.find(it => it.held, "billing").map(((key, _)) => key)
+}
+
+// Sends an inventory to `other` alone, unless it would be accepted.
+fn Twins.attempt(edit self, listed: Choice, ending: Ending) {
+  var after = copy @other
+  after.apply(:begin(:billing))
+  for step in pages_of(listed) { after.apply(step) }
+  if ending != :unfinished { after.apply(:finish(:billing, 2)) }
+  if ending == :rejected { after.apply(:review(:billing, :reject)) }
+  if after.latest_status(:billing) is not :applying(_) { @other = after }
+}
+
+// Links come and go between and after the attempts, and while the last inventory is open.
+data Story {
+  attached: Choice,
+  first: Choice?,
+  attempts: [(Choice, Ending, Event); 2],
+  last: Choice,
+  while_open: (Event, Event),
+}
+
+fn expect_no_help(story: Story) {
+  Story { attached, first, attempts, last, while_open } = story
+  empty = Real.with_files()
+  var twins = Twins { plain: copy empty, other: empty }
+  twins.apply(all_chosen(attached).map(use => Step.attach(:billing, use)))
+  if first is some(listed) {
+    twins.apply([:begin(:billing)])
+    twins.apply(pages_of(listed) + [:finish(:billing, 2)])
+  }
+
+  for (attempt, ending, event) in attempts {
+    twins.attempt(attempt, ending)
+    twins.undergo(event)
+
+    // A broken export tends to list the same again.
+    for listed in [attempt, last] {
+      var next = copy twins
+      next.apply([:begin(:billing)])
+      next.undergo(while_open.0)
+      next.apply(pages_of(listed))
+      next.undergo(while_open.1)
+      next.apply([:finish(:billing, 2)])
+      if next.plain.latest_status(:billing) is :held {
+        expect next.other.latest_status(:billing) is :held
+      }
+    }
+  }
+}
+
+// Few stories have an inventory that's near the limit, so each run tries several.
+test "an inventory that's held is still held if others were sent first and not accepted" (
+  stories: [Story; 10],
+) {
+  for story in stories { expect_no_help(story) }
+}
+
 test "a baseline falls with the links, so adoptions can't make up for those that have gone" {
   var real = Real.with_files()
   for file in 0..=1 { real.apply(:attach(:billing, Use { record: :first, file })) }
