@@ -71,8 +71,12 @@ None.
 - A page that's sent again with different references gets 409, and the first one stands.
 - An inventory with no pages can be finished, and says that the application has no references.
 - The share that an inventory drops is out of the links that its application had when it began and
-  still has when it finishes (`compared`), or out of its `baseline` if that's smaller. So links that
-  are made meanwhile don't dilute it.
+  still has when it finishes (`compared`), or out of its `baseline` or `vouched` if either is smaller.
+  So links that are made meanwhile don't dilute it.
+- If an inventory is approved after a later one has listed a link that it missed, the link is kept,
+  but is no longer vouched for. That later one still counts it, and those after it don't until one
+  that lists it is accepted or it's attached again.
+- An inventory that an earlier release finished has no `vouched`, and is held or not as it was.
 - An inventory's `baseline` is the number of links that its application had when it began. But if the
   inventory before it hadn't been accepted by then, it's no more than that one's. An inventory that was
   saved before baselines were kept has 0, so any drop is reviewed until one is accepted.

@@ -83,7 +83,16 @@ at once. An error is `{"error":CODE,"message":…}`. A write can have an `idempo
 key and not by offset, so that a deletion can't make you skip one. Pages can be sent in any order,
 several at once, and again if a reply is lost. A finished inventory is either `held`, or `applying`
 and soon `applied`. One can also end as `abandoned`, `rejected` or `superseded`. It's held if
-`finish.missing` is more than `HOLD_PERCENT` of either `finish.compared` or its `baseline`.
+`finish.missing` is more than `HOLD_PERCENT` of `finish.compared`, of `finish.vouched` or of its
+`baseline`.
+
+**Links from inventories that weren't accepted.** `finish.vouched` is `compared` without the links
+that are there only because of such inventories, which adopted them or kept an approved one from
+dropping them. Those still count as `missing` when they're left out. They count like any others once
+an accepted inventory has listed them, or in inventories that begin after they're attached. Data from
+a release without `vouched` doesn't show how a link was made. Such a link counts until it's next
+attached or listed. It's then taken to be from an inventory that wasn't accepted if it was made after
+one began that's newer than its application's last accepted one.
 
 **Waiting.** When an application loses the last of its own links to a file, by a detach or a drop,
 the file waits on it until an inventory that it begins after that is accepted. An operator sees who
@@ -155,10 +164,10 @@ checked on every change.
   inventory reports the link as dropped, and reports no link that it didn't drop.
 - An inventory whose count of missing links is over the policy's limit is accepted only by an
   operator. Its counts never change once it's finished.
-- That limit is a share of no more than the inventory's `baseline`, which rises only after an
-  accepted inventory. This is just part of the rule that an unfinished, held or rejected inventory
-  never helps a later one past its review. The links that it adopts can still keep the baseline from
-  falling as real links go, and the rule then fails (bug 1 in [REVIEWS.md](REVIEWS.md)).
+- That limit is a share of no more than the inventory's `finish.vouched`, and of no more than its
+  `baseline`, which rises only after an accepted inventory. That `vouched` counts the right links is
+  only tested, and so is the rule that an unfinished, held or rejected inventory never helps a later
+  one past its review.
 - An inventory isn't discarded until twice the grace period has passed since each of its drops, and
   nothing leaves its `dropped` report before then. That goes by the policy at the drop. Drops that
   were made before inventories were protected are only tested.
@@ -229,6 +238,8 @@ release's orphans and accepted inventories.
 - Generated histories are compared with a plain model, including each inventory's counts and reports,
   who each orphan waits on, the operators' lists, each application's `waiting` list, and whatever
   comes between a sweep's batches.
+- Generated stories are played with and without some inventories that aren't accepted, and whatever
+  is held without them has to be held with them.
 - Scenes are played with and without another caller's file, link or inventory, and the outsiders have
   to get the same bytes from every route. The exception is that an application which knows a file's
   id can attach or list it. Nothing checks what a reply's timing gives away.

@@ -12,6 +12,7 @@ import ./links { LinkKey, RecordId, Tally }
 import ./policy { Policy }
 import ./retention
 import ./state { State }
+import ./vouching
 import ./waits
 
 pub type InventoryKey = (Text, Int)  // the application, and the inventory's number
@@ -26,8 +27,16 @@ pub type Status =
   | applied
 
 // How things stood when an inventory was finished. `compared` counts the links that it had to
-// account for, and `missing` those of them that it didn't.
-pub data Finish is Json { at: Moment, pages: Int, compared: Int, missing: Int, hold_percent: Int }
+// account for, `missing` those of them that it didn't, and `vouched` those that weren't there only
+// because of inventories that hadn't been accepted.
+pub data Finish is Json {
+  at: Moment,
+  pages: Int,
+  compared: Int,
+  missing: Int,
+  hold_percent: Int,
+  vouched: Int? = none,  // One that an earlier release finished has none.
+}
 
 pub data Review is Json { at: Moment, by: Text }
 
@@ -251,7 +260,7 @@ fn reconcile(edit state: State, tx: Tx, number: Int, reference: Reference) {
     none => report(edit state, number, :dangling, key, :unknown_file)
     some(:purged(_)) => report(edit state, number, :dangling, key, :purged)
     some(:unattached | :attached | :orphan(_)) => {
-      is_new = links.attach(edit state, tx, key)
+      is_new = links.attach(edit state, tx, key, :listed)
       if is_new { report(edit state, number, :adopted, key) }
     }
   }
@@ -278,15 +287,17 @@ pub fn finish(edit state: State, tx: Tx, number: Int, pages: PageCount, policy: 
   supersede_held(edit state, tx.user_id)
 
   Tally { compared, missing } = links.tally(state, tx.user_id, number)
+  vouched = min(compared, vouching.count(state, tx.user_id))
   inventory.finish = Finish {
     at: tx.now,
     pages,
     compared,
     missing,
     hold_percent: policy.hold_percent,
+    vouched,
   }
 
-  is_suspicious = policy.is_suspicious(missing, min(compared, inventory.baseline))
+  is_suspicious = policy.is_suspicious(missing, min(vouched, inventory.baseline))
   inventory.status = if is_suspicious { :held } else { :applying(tx.now) }
   if not is_suspicious { waits.note_accepted(edit state, key, inventory.begun_at) }
   state.inventories.put(key, inventory)

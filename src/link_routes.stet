@@ -31,7 +31,7 @@ fn attach(application: Application, request: Request, record: WithSlashes, id: S
   checked_record = record_id(record)
   database.write(request, application.caller, (state, tx) => {
     key: LinkKey = (tx.user_id, checked_record, id)
-    is_new = links.attach(edit state, tx, key)
+    is_new = links.attach(edit state, tx, key, :attached)
     http.json_of(if is_new { 201 } else { 200 }, view(key, error.found(state.links.get(key))))
   })
 }

@@ -7,6 +7,7 @@ import ./guarantees
 import ./inventories
 import ./policy { Grace }
 import ./state { State }
+import ./vouching { Backing, Mention }
 import ./waits { Loss }
 
 // An application's own name for one of its records.
@@ -16,7 +17,12 @@ pub type LinkKey = (Text, Text, Text)  // the application, its record and the fi
 
 // `made_during` is the number of the application's latest inventory when the link was made, and
 // `confirmed_during` is that number when the link was last attached or listed.
-pub data Link { attached_at: Moment, made_during: Int, confirmed_during: Int }
+pub data Link {
+  attached_at: Moment,
+  made_during: Int,
+  confirmed_during: Int,
+  backing: Backing? = none,  // One that an earlier release saved has none.
+}
 
 // The application, `confirmed_during`, and whether the link was also made then.
 pub type Stamp = (Text, Int, Bool)
@@ -61,7 +67,7 @@ pub spec fn only_confirms(before: State, after: State, application: Text) -> Boo
 
 // Makes the link, which rescues an orphan, or confirms it if it's already there. Either way, no
 // inventory that has already begun can drop it. Returns whether it's new.
-pub fn attach(edit state: State, tx: Tx, key: LinkKey) -> Bool {
+pub fn attach(edit state: State, tx: Tx, key: LinkKey, how: Mention) -> Bool {
   claim if succeeds { is_confirmed(state, key) }
 
   (application, _, file_id) = key
@@ -75,14 +81,16 @@ pub fn attach(edit state: State, tx: Tx, key: LinkKey) -> Bool {
   }
 
   latest = inventories.latest_number(state, application)
-  if state.links.update(key, link => { link.confirmed_during = latest }) { return false }
-  state.links.insert(key, Link {
-    attached_at: tx.now,
-    made_during: latest,
+  was = state.links.get(key)
+  backing = vouching.note_mention(edit state, application, was, how)
+  state.links.put(key, Link {
+    attached_at: was?.attached_at else tx.now,
+    made_during: was?.made_during else latest,
     confirmed_during: latest,
+    backing,
   })
 
-  true
+  was is none
 }
 
 // Removes one of the caller's links.
@@ -180,6 +188,8 @@ pub fn remove(edit state: State, tx: Tx, key: LinkKey, grace: Grace, inventory: 
   claim is_linked(state, key.2) or state.files.row(key.2)?.status is some(:orphan(_))
 
   (app, record, file_id) = key
+  link = state.links.get(key) else panic("the link is there")
+  vouching.note_removal(edit state, app, link)
   state.links.remove(key)
   if has_own_link(state, app, file_id) { return }
   waits.note_loss(edit state, app, file_id)

@@ -51,7 +51,7 @@ const inventories_kept = 30
 
 type Stage = open | abandoned | held | rejected | superseded | applying | applied
 
-data Counts { compared: Int, missing: Int }
+data Counts { compared: Int, missing: Int, vouched: Int? }
 
 data ModelInventory {
   app: App,
@@ -59,10 +59,13 @@ data ModelInventory {
   stage: Stage = :open,
   pages: Map<Int, List<Use>> = Map(),
   baseline: Int,
-  had: Set<Use>,           // the links that it began with, while they last
-  unaccounted: Set<Use>,   // those of them that nobody has mentioned since
-  counts: Counts? = none,  // the sizes of those two when it was finished
-  answers: Set<Int>,       // the files that waited on it when it began, while those waits last
+  had: Set<Use>,  // the links that it began with, while they last
+  unaccounted: Set<Use>,  // those of them that nobody has mentioned since
+  counts: Counts? = none,  // as they were when it was finished
+  backed: Set<Use> = Set(),  // the links that it listed, or that were attached since it began
+  counted: Set<Use> = Set(),  // those of `had` that were vouched for when they were mentioned
+  counted_on_approval: Set<Use> = Set(),  // those that the held inventory had backed by then
+  answers: Set<Int>,  // the files that waited on it when it began, while those waits last
   dangling: Set<Use> = Set(),
   adopted: Set<Use> = Set(),
   dropped: Set<Use> = Set(),
@@ -77,6 +80,7 @@ type Model {
   hour: Int = 0,
   fates: List<Fate> = [:unattached, :unattached, :unattached],
   links: Set<(App, Use)> = Set(),
+  vouched: Set<(App, Use)> = Set(),  // those backed by their application's last accepted inventory
   waits: Set<(App, Int)> = Set(),
   inventories: List<ModelInventory> = [],
 }
@@ -86,11 +90,26 @@ fn Model.mention(edit self, app: App, use: Use) -> Bool {
   @links.add((app, use))
   @fates[use.file] = :attached
   @end_wait(app, use.file)
+  if @find(app, :open) is some(at) and @inventories[at].unaccounted.has(use) {
+    if @vouched.has((app, use)) { @inventories[at].counted.add(use) }
+    if @find(app, :held) is some(held) and @inventories[held].backed.has(use) {
+      @inventories[at].counted_on_approval.add(use)
+    }
+  }
+
   for edit inventory in @inventories {
     if inventory.app == app { inventory.unaccounted.retain(other => other != use) }
   }
 
   true
+}
+
+fn Model.attach(edit self, app: App, use: Use) {
+  if not @mention(app, use) { return }
+  @vouched.add((app, use))
+  for edit inventory in @inventories {
+    if inventory.app == app { inventory.backed.add(use) }
+  }
 }
 
 fn Model.end_wait(edit self, app: App, file: Int) {
@@ -106,12 +125,20 @@ fn Model.waiting_on(self, file: Int) -> List<Text> {
 
 fn Model.accept(edit self, at: Int) {
   @inventories[at].stage = :applying
-  for file in @inventories[at].answers.keys() { @end_wait(@inventories[at].app, file) }
+  app = @inventories[at].app
+  for file in @inventories[at].answers.keys() { @end_wait(app, file) }
+  @vouched.retain(((owner, _)) => owner != app)
+  for use in @inventories[at].backed.keys() { @vouched.add((app, use)) }
+  if @find(app, :open) is some(open) {
+    edit later = @inventories[open]
+    later.counted.add_all(later.counted_on_approval)
+  }
 }
 
 fn Model.let_go(edit self, app: App, use: Use) {
   if not @links.has((app, use)) { return }
   @links.retain(link => link != (app, use))
+  @vouched.retain(link => link != (app, use))
   if not @links.any(((_, other)) => other.file == use.file) { @fates[use.file] = :orphan(@hour) }
   if not @links.any(((owner, other)) => owner == app and other.file == use.file) {
     @waits.add((app, use.file))
@@ -120,6 +147,7 @@ fn Model.let_go(edit self, app: App, use: Use) {
   for edit inventory in @inventories {
     if inventory.app != app { continue }
     inventory.had.retain(other => other != use)
+    inventory.backed.retain(other => other != use)
     inventory.unaccounted.retain(other => other != use)
   }
 }
@@ -170,23 +198,31 @@ fn Model.page(edit self, app: App, page: Int, uses: [Use]) {
     was_linked = @links.has((app, use))
     if not @mention(app, use) {
       @inventories[at].dangling.add(use)
-    } else if not was_linked {
-      @inventories[at].adopted.add(use)
+      continue
     }
+
+    @inventories[at].backed.add(use)
+    if not was_linked { @inventories[at].adopted.add(use) }
   }
+}
+
+// A link that an accepted inventory has yet to drop counts too.
+fn Model.counts_in_share(self, inventory: ModelInventory, use: Use) -> Bool {
+  if not inventory.unaccounted.has(use) { return inventory.counted.has(use) }
+  @vouched.has((inventory.app, use)) or @inventories.any(it => {
+    it.app == inventory.app and it.stage == :applying and it.unaccounted.has(use)
+  })
 }
 
 fn Model.finish(edit self, app: App, pages: Int) {
   at = @find(app, :open) else return
   if @inventories[at].pages.keys().sorted() != List.filled_by(pages, i => i + 1) { return }
   if @find(app, :held) is some(older) { @inventories[older].stage = :superseded }
+  vouched = @inventories[at].had.count(use => @counts_in_share(@inventories[at], use))
   edit inventory = @inventories[at]
-  inventory.counts = Counts { compared: inventory.had.size, missing: inventory.unaccounted.size }
-  if inventory.unaccounted.size * 2 > min(inventory.had.size, inventory.baseline) {
-    inventory.stage = :held
-  } else {
-    @accept(at)
-  }
+  missing = inventory.unaccounted.size
+  inventory.counts = Counts { compared: inventory.had.size, missing, vouched }
+  if missing * 2 > min(vouched, inventory.baseline) { inventory.stage = :held } else { @accept(at) }
 }
 
 fn Model.drop(edit self, at: Int, use: Use) {
@@ -231,7 +267,7 @@ fn Model.may_purge(self, file: Int, without: [App]) -> Bool {
 
 fn Model.apply(edit self, step: Step, batches: [List<Use>]) {
   match step {
-    :attach(app, use) => _ = @mention(app, use)
+    :attach(app, use) => @attach(app, use)
     :detach(app, use) => @let_go(app, use)
     :begin(app) => @begin(app)
     :page(app, page, uses) => @page(app, page, uses)
@@ -338,7 +374,7 @@ fn Real.apply(edit self, step: Step) {
   ids = copy @ids
   match step {
     :attach(app, use) => @as_app(app, (state, tx, _) => {
-      _ = links.attach(edit state, tx, (app.name, use.record.name, ids[use.file]))
+      _ = links.attach(edit state, tx, (app.name, use.record.name, ids[use.file]), :attached)
     })
     :detach(app, use) => @as_app(app, (state, tx, _) => {
       links.detach(edit state, tx, use.record.name, ids[use.file], real_policy.grace)
@@ -460,8 +496,11 @@ fn expect_same_inventory(real: Real, key: InventoryKey, expected: ModelInventory
   inventory = inventories.find(real.state, key)
   expect inventory.status.name == expected.stage.name and inventory.baseline == expected.baseline
   expect inventory.references == expected.pages.values().sum(uses => uses.size)
-  expect inventory.finish.map(it => Counts { compared: it.compared, missing: it.missing })
-    == expected.counts
+  expect inventory.finish.map(it => Counts {
+    compared: it.compared,
+    missing: it.missing,
+    vouched: it.vouched,
+  }) == expected.counts
 
   shown = inventory_routes.details(real.state, key)
   expect (shown.pages, shown.dangling, shown.adopted, shown.dropped)
@@ -599,6 +638,31 @@ fn pages_of(choice: Choice) -> List<Step> {
 
 type Event = attach(Use) | detach(Choice) | approve | approve_and_sweep
 
+fn steps_of(event: Event) -> List<Step> {
+  match event {
+    :attach(use) => [:attach(:billing, use)]
+    :detach(choice) => all_chosen(choice).map(use => Step.detach(:billing, use))
+    :approve => [:review(:billing, :approve)]
+    :approve_and_sweep => [:review(:billing, :approve), :sweep]
+  }
+}
+
+// Few generated histories have a link that several inventories list while one of them is held.
+test "the store agrees with the model on which links are vouched for" (
+  attached: Choice,
+  rounds: [(Event, Choice, Event, Ending); 12],
+) {
+  var steps = all_chosen(attached).map(use => Step.attach(:billing, use))
+  for (before_pages, listed, after_pages, ending) in rounds {
+    steps.push(:begin(:billing))
+    steps.append(steps_of(before_pages) + pages_of(listed) + steps_of(after_pages))
+    if ending != :unfinished { steps.push(:finish(:billing, 2)) }
+    if ending == :rejected { steps.push(:review(:billing, :reject)) }
+  }
+
+  expect_agreement(steps)
+}
+
 // Two stores that differ only in that `other` has also been sent inventories that weren't accepted.
 type Twins { plain: Real, other: Real }
 
@@ -610,14 +674,8 @@ fn Twins.apply(edit self, steps: [Step]) {
 }
 
 fn Twins.undergo(edit self, event: Event) {
-  match event {
-    :attach(use) => @apply([:attach(:billing, use)])
-    :detach(choice) => @apply(all_chosen(choice).map(use => Step.detach(:billing, use)))
-    :approve | :approve_and_sweep => if held_key(@plain) == held_key(@other) {
-      @apply([:review(:billing, :approve)])
-      if event is :approve_and_sweep { @apply([:sweep]) }
-    }
-  }
+  is_review = event is :approve | :approve_and_sweep
+  if not is_review or held_key(@plain) == held_key(@other) { @apply(steps_of(event)) }
 }
 
 fn held_key(real: Real) -> InventoryKey? {

@@ -1,8 +1,9 @@
 import tasks
-import server/scenarios { kill, set_disk_fault, start, wait }
+import server/scenarios { kill, set_disk_fault, start, wait, write_file }
+import ./main
 import ./scene {
   Begun, begin_inventory, client, finish, link, link_path, new_file, review_as, send_inventory,
-  send_page, status_of, unlink, wait_until_applied, with_server,
+  send_page, status_of, token_settings, unlink, wait_until_applied, with_server,
 }
 
 with scenarios
@@ -120,6 +121,7 @@ fn unlink_all(references: [(Text, Text)]) {
 fn expect_held_for(inventory: Begun, missed: [(Text, Text)]) {
   reply = finish(inventory, 1)
   expect reply.text_at("status") == "held" and reply.int_at("finish.missing") == missed.size
+  expect missed.size * 10 > reply.int_at("finish.vouched")
   wait(5s)
   for (_, id) in missed { expect status_of(id) == "attached" }
 }
@@ -167,6 +169,29 @@ test "an unfinished inventory's links count once an accepted one has listed them
     _ = send_inventory(references)
     third = send_inventory(references[20..])
     expect client("olga").get(third.path).int_at("dropped") == 20
+  })
+}
+
+// The last release that kept no backings saved this. Billing had attached one file to r0 to r9, and
+// its inventory 1 listed that under r0 to r19 and was applied. Inventory 2 listed only another
+// file, under j0 to j19, and is held.
+const earlier_data = embed "../test/data_without_backings/"
+const real_id = "066479a289b879bd34fc839415529ac1"
+const junk_id = "066479a289c81833b433ffdead58dbaf"
+
+test "an earlier release's links are vouched for if they're no newer than an accepted inventory" {
+  scenarios.run(main.main, autostart: false, settings: token_settings(), () => {
+    for (name, bytes) in earlier_data { write_file("data/{name}", bytes) }
+    start([])
+    held = client("olga").get("/reviews")
+    expect held.int_at("items.0.finish.missing") == 20 and not held.contains("vouched")
+
+    real: List<(Text, Text)> = List.filled_by(20, i => ("r{i}", real_id))
+    junk: List<(Text, Text)> = List.filled_by(20, i => ("j{i}", junk_id))
+    unlink_all(real[..5])
+    third = listing(real[7..] + junk)
+    expect_held_for(third, real[5..7])
+    expect client("olga").get(third.path).int_at("finish.vouched") == 15
   })
 }
 

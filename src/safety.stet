@@ -426,7 +426,7 @@ pub fn baselines_wait_for_acceptance(before: State, after: State) -> Bool {
 }
 
 // An inventory is accepted without an operator only if its missing links are within the policy's
-// limit, as a share both of those that it was compared with and of its baseline.
+// limit, as a share of those that it was compared with, of those vouched for, and of its baseline.
 pub fn suspicious_inventories_wait(before: State, after: State, tx: Tx, policy: Policy) -> Bool {
   after.inventories.all_changes(before.inventories, (_, old_inventory, new_inventory) => {
     inventory = new_inventory else return true
@@ -437,6 +437,8 @@ pub fn suspicious_inventories_wait(before: State, after: State, tx: Tx, policy: 
     if old_inventory?.status is some(:held) { return tx.role == operator_role }
     inventory.finish is some(finish)
       and i128(finish.missing) * 100 <= i128(finish.compared) * i128(policy.hold_percent)
+      and finish.vouched is some(vouched)
+      and i128(finish.missing) * 100 <= i128(vouched) * i128(policy.hold_percent)
       and i128(finish.missing) * 100 <= i128(inventory.baseline) * i128(policy.hold_percent)
   })
 }

@@ -297,7 +297,7 @@ fn with_pages(status: inventories.Status, pages: [Int], missing: Int) -> State {
 }
 
 fn two_pages(missing: Int) -> Finish {
-  Finish { at: start_time, pages: 2, compared: 10, missing, hold_percent: 10 }
+  Finish { at: start_time, pages: 2, compared: 10, missing, hold_percent: 10, vouched: 10 }
 }
 
 fn set_last_accepted(edit state: State, number: Int) {
@@ -421,6 +421,14 @@ test "only an operator accepts an inventory that's over the limit for its baseli
   set_baseline(edit before, baseline)
   expect (baseline == 10) == is_allowed(before, by_application("billing"), state => {
     set_inventory(edit state, :applying(start_time), two_pages(missing: 1))
+  })
+}
+
+test "only an operator accepts an inventory that's over the limit for the links vouched for" {
+  vouched = each(none, some(9), some(10))
+  before = with_pages(:open, [1, 2], missing: 1)
+  expect (vouched == 10) == is_allowed(before, by_application("billing"), state => {
+    set_inventory(edit state, :applying(start_time), Finish { ..two_pages(missing: 1), vouched })
   })
 }
 

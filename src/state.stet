@@ -11,12 +11,14 @@ import ./inventories {
 import ./links { Link, LinkIndexes, LinkKey }
 import ./policy
 import ./safety
+import ./vouching { Group }
 import ./waits { Accepted, Waiting }
 
 pub type State {
   pub files: store.Table<Text, File, store.InMemory, FileIndexes> = store.Table(),  // by id
   pub orphan_totals: store.Table<(Text, Int), Waiting> = store.Table(),  // by each of their losses
   pub links: store.Table<LinkKey, Link, store.InMemory, LinkIndexes> = store.Table(),
+  pub link_groups: store.Table<Group, Int> = store.Table(),        // how many links each has
   pub latest_inventory: store.Table<Text, Int> = store.Table(),    // its number, by application
   pub last_accepted: store.Table<Text, Accepted> = store.Table(),  // by application
   // The latest number at the first start that kept waits, for an earlier release's orphans.
