@@ -1,0 +1,51 @@
+// The store refuses additions here as it does when memory is full, but no task is stopped for the
+// memory that it uses. The scripts in test/ and slow/ cover that.
+import runtime
+import server/scenarios
+import ./scene {
+  Begun, begin_inventory, client, finish, link_twenty, new_file, review_as, send_page,
+  wait_until_applied, with_server,
+}
+
+with scenarios
+
+fn links_of_billing() -> Int { client("olga").get("/apps").int_at("items.0.links") }
+
+// A broken export lists one stored file under records that are new in each run.
+fn broken_run(run: Int, count: Size) -> Begun {
+  (id, inventory) = (new_file(), begin_inventory("billing"))
+  expect send_page(inventory, 1, List.filled_by(count, i => ("{run}-{i}", id))).status() == 200
+  inventory
+}
+
+// This is README.md's way out of full memory.
+fn send_and_approve(pages: [List<(Text, Text)>]) -> Begun {
+  expect client("billing").post("/apps/billing/inventories", "").status() == 201
+  number = client("billing").get("/apps/billing/inventories").int_at("items.0.number")
+  inventory = Begun { app: "billing", path: "/apps/billing/inventories/{number}" }
+  for at, page in pages { expect send_page(inventory, at + 1, page).status() == 200 }
+  if finish(inventory, pages.size).text_at("status") == "held" {
+    expect review_as("olga", inventory, "approve").status() == 200
+  }
+
+  wait_until_applied(inventory)
+  inventory
+}
+
+test "a correct inventory drops a broken export's links while memory is full" {
+  with_server(() => {
+    good = link_twenty()
+    has_earlier_run = each(false, true)
+    if has_earlier_run {
+      expect finish(broken_run(1, 50), 1).text_at("status") == "held"
+    }
+
+    last = broken_run(2, 50)
+    runtime.simulate_memory_shortage(true)
+    expect send_page(last, 2, [("one more", good[0].1)]).status() == 507
+
+    correct = send_and_approve([good])
+    expect client("olga").get(correct.path).int_at("dropped") == 50 * (1 + Int(has_earlier_run))
+    expect links_of_billing() == 20
+  })
+}
