@@ -1,9 +1,9 @@
 // The store refuses additions here as it does when memory is full, but no task is stopped for the
 // memory that it uses. The scripts in test/ and slow/ cover that.
 import runtime
-import server/scenarios
+import server/scenarios { wait }
 import ./scene {
-  Begun, begin_inventory, client, finish, link_twenty, new_file, review_as, send_page,
+  Begun, begin_inventory, client, finish, link_twenty, new_file, review_as, send_page, status_of,
   wait_until_applied, with_server,
 }
 
@@ -47,5 +47,37 @@ test "a correct inventory drops a broken export's links while memory is full" {
     correct = send_and_approve([good])
     expect client("olga").get(correct.path).int_at("dropped") == 50 * (1 + Int(has_earlier_run))
     expect links_of_billing() == 20
+  })
+}
+
+type Ending = unfinished | finished | rejected
+type Count = Size where it <= 30
+type Cut = Int where 0 <= it <= 20
+
+// A run may list some of the good links too, and is then accepted if it lists nearly all of them.
+data Run { bad: Count, good: Cut, ending: Ending }
+
+test "after any broken runs, the way out leaves just the good links and drops none of them" (
+  runs: [Run; 3],
+  cut: Cut,
+  has_dangling: Bool,
+) {
+  with_server(() => {
+    good = link_twenty()
+    for at, run in runs {
+      inventory = broken_run(at, run.bad)
+      _ = send_page(inventory, 2, good[..run.good])
+      if run.ending != :unfinished { _ = finish(inventory, 2) }
+      if run.ending == :rejected { _ = review_as("olga", inventory, "reject") }
+    }
+
+    // What an accepted run has dropped is a new link again, and has to wait for room.
+    wait(5s)
+    linked = good.filter(((_, id)) => status_of(id) == "attached")
+    dangling: List<(Text, Text)> = if has_dangling { [("r", "lost")] } else { [] }
+    runtime.simulate_memory_shortage(true)
+    _ = send_and_approve([copy linked.first_items(cut), dangling, linked])
+    expect links_of_billing() == linked.size
+    for (_, id) in linked { expect status_of(id) == "attached" }
   })
 }
