@@ -25,6 +25,7 @@ None.
     wait on it.
 12. A file is in an application's list only while it waits on that application.
 13. Looking at that list changes nothing, and never brings a purge nearer.
+14. An operator can recover from a broken export that filled memory without losing a good link.
 
 ## Other rules
 - Each user, application and operator has a bearer token from the server's settings.
@@ -35,7 +36,7 @@ None.
 - A listed file that's stored is adopted, and reported as that. Only a reference to a file that's
   unknown or purged is dangling.
 - Applications have no quota, since they're the company's own. If a broken export fills memory with
-  links, an operator can still approve the held inventory, and that gets the service back.
+  links, the application can still send an inventory that adds no link, and an operator can approve it.
 - An application that knows a file's id can attach it, and can read it for as long as it has a link.
   Ids can't be guessed.
 - Attaching a file again, or listing it in any page, protects that link from every inventory that

@@ -130,15 +130,27 @@ inventories' reports only on disk. A million links took about 240 MB, and an inv
 20 seconds. A filtered list of orphans took about 0.2 seconds for 200,000 that it left out. An
 application's `waiting` list reads past all other files, and took up to 0.15 seconds for 240,000.
 Nothing limits an application's links or the size of its reports, and once memory or the disk is
-full, a write that adds data gets 507 or 503. The store sets aside up to 350 MB of the disk for
+full, a write that adds data gets 507 or 503. While memory is full, a small reserve lets reviews,
+purges and inventories that add no link through. The store sets aside up to 350 MB of the disk for
 itself.
 
 **If a broken export fills memory.** An export that keeps naming new records has their links adopted,
-while its inventories are held and drop none. To get the service back, stop the export, find the held
-inventory in `GET /reviews`, and approve it. That works while memory is full, and once it's `applied`,
-the links that it missed are gone and writes work again. It also drops any good links that the export
-left out, so look at its `missing` list first, and have the application attach those again from its
-`dropped` report before you purge anything.
+while its inventories are held or never finished, and drop none. This gets the service back with no
+restart, whichever run filled memory:
+
+1. Stop the export. Don't approve any inventory of its, since that would drop the good links that it
+   left out.
+2. Have the application send a correct inventory, which supersedes a held one. Any of its requests,
+   or your approval, may still get 507 or 503 at first. Keep sending that request again, for up to a
+   minute. If records' ids are long, a page of 1,000 references may never fit, so use pages of 100.
+3. If it's held, check in its `missing` list that only bad links will go, and approve it. Once it's
+   `applied`, they're gone and writes work again.
+
+A page that has a new link is refused for as long as memory is full. If the correct inventory has
+such links, leave them out: `GET /apps/:app/records/:record/files` shows which links are here. That
+drops nothing good, since they aren't linked yet. Once it's `applied`, send a whole inventory, which
+adopts them. Their files may meanwhile be `unattached` or orphans, so until then don't set aside or
+purge any.
 
 **If the disk is full.** Don't count on a purge to make room. A purge has to be saved before any
 bytes are deleted. It may use the store's reserve for that, but if the disk takes no write at all, it
@@ -227,13 +239,12 @@ that are due. That a loss is recorded as it happens is checked on every change t
 **Only tested:** that valid requests are accepted, signing in, reading the policy from `GRACE` and
 `HOLD_PERCENT`, that a route acts on what it was sent (the link, the page, the number of pages, a
 review's decision or the files to purge), the `adopted` report, the rest of what replies show, that a
-sweep runs to its end, that purged bytes leave the disk, and that an approval is applied while memory
-is full. (It may not free enough: see bug 2 in REVIEWS.md.) Also only tested is the rest of what
-becomes of an old inventory: that the routes show what's kept of it, with the same counts, that its
-other rows are freed, and that it's kept no longer than its own drops call for, whatever other
-applications do. So are `GET /apps` and its totals, the filters of `GET /orphans`, the order of
-names, that a wait which has ended doesn't come back without a new loss, and the upgrade of an earlier
-release's orphans and accepted inventories.
+sweep runs to its end, that purged bytes leave the disk, and the ways out of full memory. Also only
+tested is the rest of what becomes of an old inventory: that the routes show what's kept of it, with
+the same counts, that its other rows are freed, and that it's kept no longer than its own drops call
+for, whatever other applications do. So are `GET /apps` and its totals, the filters of `GET /orphans`,
+the order of names, that a wait which has ended doesn't come back without a new loss, and the upgrade
+of an earlier release's orphans and accepted inventories.
 
 - Generated histories are compared with a plain model, including each inventory's counts and reports,
   who each orphan waits on, the operators' lists, each application's `waiting` list, and whatever

@@ -1,5 +1,5 @@
-// The store refuses additions here as it does when memory is full, but no task is stopped for the
-// memory that it uses. The scripts in test/ and slow/ cover that.
+// README.md's way out of full memory. A simulated shortage takes the store's reserve too, so it has
+// to end before the correct inventory begins. test/broken_export.py sends one while memory is full.
 import runtime
 import server/scenarios { wait }
 import ./scene {
@@ -18,11 +18,14 @@ fn broken_run(run: Int, count: Size) -> Begun {
   inventory
 }
 
-// This is README.md's way out of full memory.
+fn expect_no_room(inventory: Begun, page: Int, references: [(Text, Text)]) {
+  runtime.simulate_memory_shortage(true)
+  expect send_page(inventory, page, references).status() == 507
+  runtime.simulate_memory_shortage(false)
+}
+
 fn send_and_approve(pages: [List<(Text, Text)>]) -> Begun {
-  expect client("billing").post("/apps/billing/inventories", "").status() == 201
-  number = client("billing").get("/apps/billing/inventories").int_at("items.0.number")
-  inventory = Begun { app: "billing", path: "/apps/billing/inventories/{number}" }
+  inventory = begin_inventory("billing")
   for at, page in pages { expect send_page(inventory, at + 1, page).status() == 200 }
   if finish(inventory, pages.size).text_at("status") == "held" {
     expect review_as("olga", inventory, "approve").status() == 200
@@ -32,7 +35,7 @@ fn send_and_approve(pages: [List<(Text, Text)>]) -> Begun {
   inventory
 }
 
-test "a correct inventory drops a broken export's links while memory is full" {
+test "a correct inventory drops a broken export's links, whichever run filled memory" {
   with_server(() => {
     good = link_twenty()
     has_earlier_run = each(false, true)
@@ -40,13 +43,24 @@ test "a correct inventory drops a broken export's links while memory is full" {
       expect finish(broken_run(1, 50), 1).text_at("status") == "held"
     }
 
-    last = broken_run(2, 50)
-    runtime.simulate_memory_shortage(true)
-    expect send_page(last, 2, [("one more", good[0].1)]).status() == 507
-
+    expect_no_room(broken_run(2, 50), 2, [("one more", good[0].1)])
     correct = send_and_approve([good])
     expect client("olga").get(correct.path).int_at("dropped") == 50 * (1 + Int(has_earlier_run))
     expect links_of_billing() == 20
+  })
+}
+
+test "new links that don't fit are left out, and adopted once the bad ones have gone" {
+  with_server(() => {
+    good = link_twenty()
+    new: List<(Text, Text)> = [("new", new_file())]
+    _ = broken_run(1, 50)
+    expect_no_room(begin_inventory("billing"), 1, good + new)
+    _ = send_and_approve([good])
+    expect status_of(new[0].1) == "unattached"
+
+    _ = send_and_approve([good + new])
+    expect links_of_billing() == 21
   })
 }
 
@@ -71,11 +85,10 @@ test "after any broken runs, the way out leaves just the good links and drops no
       if run.ending == :rejected { _ = review_as("olga", inventory, "reject") }
     }
 
-    // What an accepted run has dropped is a new link again, and has to wait for room.
+    // What an accepted run has dropped is a new link again, which has to wait for room.
     wait(5s)
     linked = good.filter(((_, id)) => status_of(id) == "attached")
     dangling: List<(Text, Text)> = if has_dangling { [("r", "lost")] } else { [] }
-    runtime.simulate_memory_shortage(true)
     _ = send_and_approve([copy linked.first_items(cut), dangling, linked])
     expect links_of_billing() == linked.size
     for (_, id) in linked { expect status_of(id) == "attached" }

@@ -64,8 +64,8 @@ fn list_missing(
 
 data NewReview is Json { decision: Decision }
 
-// An approval is the way out when a broken export has filled memory. So it may use the store's
-// reserve, and waits a little if the export's last pages have taken even that for a moment.
+// An approval is part of the way out when a broken export has filled memory. So it may use the
+// store's reserve, and waits a little if the export's last pages have taken even that for a moment.
 fn review(operator: Operator, request: Request, app: Str, number: Int, new: NewReview) -> Response {
   backoff.retry(
     () => database.write(request, operator.caller, (state, tx) => {

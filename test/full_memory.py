@@ -4,12 +4,12 @@
 The export also leaves out good links, so the approval makes orphans that wait on its application.
 """
 from harness import (
-    call, done, send, send_inventory, start_server, upload, upload_many, wait_until, waiting_ids,
+    FULL, call, done, send, send_inventory, start_server, upload, upload_many, wait_until,
+    waiting_ids,
 )
 
 LINKS = 20_000
 GOOD_FILES = 5_000
-FULL = (503, 507)
 
 
 def new_records(export, file):

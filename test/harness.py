@@ -7,6 +7,7 @@ import time
 from concurrent.futures import ThreadPoolExecutor
 
 PAGE = 1_000
+FULL = (503, 507)
 started = time.monotonic()
 
 
@@ -32,6 +33,23 @@ def call(name, method, path, value=None):
     return json.loads(reply)
 
 
+def insist(name, method, path, value=None, seconds=60):
+    """Sends the request again for as long as there's no room. Returns the last status and reply."""
+    deadline = time.monotonic() + seconds
+    while True:
+        body = None if value is None else json.dumps(value)
+        status, reply = send(name, method, path, body, "application/json")
+        if status not in FULL or time.monotonic() > deadline:
+            return status, json.loads(reply)
+        time.sleep(0.2)
+
+
+def insist_on(name, method, path, value=None):
+    status, reply = insist(name, method, path, value)
+    assert status in (200, 201), (method, path, status, reply)
+    return reply
+
+
 def upload(contents):
     status, reply = send("ann", "POST", "/files?name=a.bin", contents)
     assert status == 201, (status, reply)
@@ -44,6 +62,55 @@ def upload_many(count):
         return list(pool.map(lambda _: upload(b"x")["id"], range(count)))
 
 
+def attach_new(app, numbers, padding=""):
+    """Has the application attach new files, 16 at once. Returns the references that weren't refused."""
+    def attach_one(number):
+        query = f"name=scan-{number}{padding}.pdf"
+        if padding:
+            query += f"&media_type=text/{padding}"
+        status, reply = send("ann", "POST", f"/files?{query}", b"x")
+        if status == 201:
+            record, file = f"invoice-{number}{padding}", json.loads(reply)["id"]
+            status, reply = send(app, "PUT", f"/apps/{app}/records/{record}/files/{file}")
+        assert status == 201 or status in FULL, (status, reply)
+        return {"record": record, "file": file} if status == 201 else None
+
+    with ThreadPoolExecutor(16) as pool:
+        return [reference for reference in pool.map(attach_one, numbers) if reference]
+
+
+def run_broken_export(file, seconds, page_size=PAGE, padding=""):
+    """Lists the file under ever more new records, until a page has been refused for that long."""
+    number = insist_on("billing", "POST", "/apps/billing/inventories")["number"]
+    for page in range(1, 100_001):
+        records = [f"{number}-{page}-{i}{padding}" for i in range(page_size)]
+        value = {"references": [{"record": record, "file": file} for record in records]}
+        path = f"/apps/billing/inventories/{number}/pages/{page}"
+        status, reply = insist("billing", "PUT", path, value, seconds)
+        if status in FULL:
+            return
+        assert status == 200, (status, reply)
+    raise AssertionError("memory never filled")
+
+
+def insist_on_inventory(app, references, page_size=PAGE):
+    """Sends an inventory as README.md says to when memory is full, and returns its path."""
+    number = insist_on(app, "POST", f"/apps/{app}/inventories")["number"]
+    path = f"/apps/{app}/inventories/{number}"
+    starts = range(0, len(references), page_size)
+    for page, at in enumerate(starts, 1):
+        insist_on(app, "PUT", f"{path}/pages/{page}", {"references": references[at:at + page_size]})
+    insist_on(app, "POST", f"{path}/finish", {"pages": len(starts)})
+    return path
+
+
+def approve(path, seconds=300):
+    """Returns the inventory's details once it's applied."""
+    insist_on("olga", "POST", f"{path}/review", {"decision": "approve"})
+    wait_until(lambda: call("olga", "GET", path)["status"] == "applied", seconds)
+    return call("olga", "GET", path)
+
+
 def waiting_ids():
     """Reads all of billing's own list, in the largest pages."""
     ids, cursor = [], ""
@@ -54,8 +121,8 @@ def waiting_ids():
     return ids
 
 
-def wait_until(condition):
-    deadline = time.monotonic() + 300
+def wait_until(condition, seconds=300):
+    deadline = time.monotonic() + seconds
     while not condition():
         assert time.monotonic() < deadline, "timed out"
         time.sleep(0.05)
@@ -74,6 +141,7 @@ def start_server(**more_settings):
     settings = {"DATA": "data", "GRACE": "1s"} | more_settings
     for setting, name in [("USER", "ann"), ("APP", "billing"), ("OPERATOR", "olga")]:
         settings[f"{setting}_TOKENS"] = f"{name}:{token(name)}"
+    settings["APP_TOKENS"] += f",crm:{token('crm')}"
     with open("server.log", "a") as log:
         server = subprocess.Popen([os.environ["PROGRAM"]], env=os.environ | settings, stderr=log)
     try:
