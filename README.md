@@ -23,6 +23,7 @@ inventory. [NOTES.md](NOTES.md) has the finer rules.
 | `DATA` | `data` | The folder for the files and the rest of the data |
 | `HOST`, `PORT` | `127.0.0.1`, `8080` | Where it listens, in plain HTTP |
 | `HOSTS` | | The domain names that it answers to |
+| `STET_MEMORY` | the container's or machine's | How much memory it may use, as in `2G`. It's full at three quarters of that |
 
 In another shell, this takes a file from upload to purge:
 
@@ -152,6 +153,13 @@ drops nothing good, since they aren't linked yet. Once it's `applied`, send a wh
 adopts them. Their files may meanwhile be `unattached` or orphans, so until then don't set aside or
 purge any.
 
+**If the data has outgrown memory.** If writes get 507 and `GET /apps` shows no application with more
+links than it should have, restart the server with a higher `STET_MEMORY`, or on a larger machine.
+Allow about 1 kB for each file with one link, or up to 3 kB with long names, and keep the total
+under half of the limit. Until then, reads and downloads work, and accepted inventories are still
+applied, in smaller batches. But don't count on drops or purges to make room, since a file's details
+are kept even once it's purged.
+
 **If the disk is full.** Don't count on a purge to make room. A purge has to be saved before any
 bytes are deleted. It may use the store's reserve for that, but if the disk takes no write at all, it
 gets 507 and deletes nothing. Downloads still work. Make room some other way, and send the purge
@@ -257,4 +265,5 @@ of an earlier release's orphans and accepted inventories.
 - Other tests call every route as every kind of caller, break each rule on purpose, race requests
   against each other, inject crashes and disk faults, and open data that an earlier release saved.
   They also run the built server with the largest file and purge, 100,000 links, a month of reports
-  that wouldn't fit in its memory, and a broken export that fills it.
+  that wouldn't fit in its memory, a broken export that fills it, and each background job while it's
+  full. The scripts in slow/, which the gate doesn't run, fill it at larger sizes and with ordinary files.

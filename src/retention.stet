@@ -6,6 +6,7 @@ import server/jobs
 import server/rules
 import server/saved_state { Tx }
 import server/store
+import ./batches
 import ./inventories { Inventory, InventoryKey, Report }
 import ./policy { Grace }
 import ./state { database, State }
@@ -117,32 +118,31 @@ spec fn is_same_or_expired(before: State, after: State, key: InventoryKey) -> Bo
       })
 }
 
-pub fn trim_batch(edit state: State, edit _tx: Tx, key: InventoryKey) {
+pub fn trim_batch(edit state: State, edit tx: Tx, key: InventoryKey) {
   if state.inventories.get(key)?.brief is none { panic("only an inventory in brief is due") }
+  due = state.inventories.get(key)?.trim_at else panic("a row that's due has a time")
+  batch = batches.plan(rows_per_change, due, tx.now)
   (application, number) = key
-  dangling = state.findings.remove_range(
-    :under((application, number, Report.dangling.name)),
-    rows_per_change,
-  )
+  dangling =
+    state.findings.remove_range(:under((application, number, Report.dangling.name)), batch.size)
   adopted =
-    state.findings.remove_range(:under((application, number, Report.adopted.name)), rows_per_change)
-  pages = state.pages.remove_range(:under(key), rows_per_change)
-  is_done = [dangling.size, adopted.size, pages.size].all(size => size < rows_per_change)
+    state.findings.remove_range(:under((application, number, Report.adopted.name)), batch.size)
+  pages = state.pages.remove_range(:under(key), batch.size)
+  is_done = [dangling.size, adopted.size, pages.size].all(size => size < batch.size)
   _ = state.inventories.update(key, inventory => {
-    inventory.trim_at = if is_done { none } else { inventory.trim_at.map(due => due + 1ms) }
+    inventory.trim_at = if is_done { none } else { batch.next_due }
   })
 }
 
-pub fn discard_batch(edit state: State, edit _tx: Tx, key: InventoryKey) {
-  if state.inventories.get(key)?.discard_at is none { panic("only a hidden inventory is due") }
-  _ = state.findings.remove_range(:under(key), rows_per_change)
-  _ = state.pages.remove_range(:under(key), rows_per_change)
+pub fn discard_batch(edit state: State, edit tx: Tx, key: InventoryKey) {
+  due = state.inventories.get(key)?.discard_at else panic("only a hidden inventory is due")
+  batch = batches.plan(rows_per_change, due, tx.now)
+  _ = state.findings.remove_range(:under(key), batch.size)
+  _ = state.pages.remove_range(:under(key), batch.size)
   if state.findings.count_under(key) == 0 and state.pages.count_under(key) == 0 {
     state.inventories.remove(key)
     return
   }
 
-  _ = state.inventories.update(key, inventory => {
-    inventory.discard_at = inventory.discard_at.map(due => due + 1ms)
-  })
+  _ = state.inventories.update(key, inventory => { inventory.discard_at = batch.next_due })
 }

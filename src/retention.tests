@@ -306,8 +306,9 @@ test "trimming an inventory removes all of its rows but its drops, and none of t
 
 test "an inventory can be discarded while it's still being trimmed" {
   var state = with_one_in_brief(pages: 1, dangling: 2_500, adopted: 1)
-  var tx = saved_state.fake_tx("billing", Moment.epoch() + 2h)
+  var tx = saved_state.fake_tx("billing", Moment.epoch())
   trim_batch(edit state, edit tx, ("billing", 1))
+  tx = saved_state.fake_tx("billing", Moment.epoch() + 2h)
   _ = inventories.begin(edit state, tx)
   discard_batch(edit state, edit tx, ("billing", 1))
   trim_batch(edit state, edit tx, ("billing", 1))

@@ -3,6 +3,7 @@
 import server/http
 import server/jobs
 import server/saved_state { Tx }
+import ./batches
 import ./inventories { FindingKey, InventoryKey, Report }
 import ./links { LinkKey }
 import ./policy { Grace }
@@ -25,14 +26,15 @@ pub fn add_job(edit router: http.Router<Text>) {
 
 // The missing links are looked up again for each batch, so one that has been attached or listed
 // since the inventory was accepted is kept.
-pub fn drop_batch(edit state: State, tx: Tx, key: InventoryKey, grace: Grace, batch_size: Int) {
+pub fn drop_batch(edit state: State, tx: Tx, key: InventoryKey, grace: Grace, usual_size: Size) {
   var inventory = state.inventories.get(key) else panic("a row that's due is there")
   :applying(due) = inventory.status else panic("only an inventory that's being applied is due")
   (application, number) = key
-  batch = links.unconfirmed(state, application, number).limit(batch_size).keys()
-  drop_links(edit state, tx, application, number, batch, grace)
-  if not batch.is_empty() { retention.protect(edit inventory, tx.now, grace) }
-  inventory.status = if batch.size < batch_size { :applied } else { :applying(due + 1ms) }
+  batch = batches.plan(usual_size, due, tx.now)
+  keys = links.unconfirmed(state, application, number).limit(batch.size).keys()
+  drop_links(edit state, tx, application, number, keys, grace)
+  if not keys.is_empty() { retention.protect(edit inventory, tx.now, grace) }
+  inventory.status = if keys.size < batch.size { :applied } else { :applying(batch.next_due) }
   state.inventories.put(key, inventory)
 }
 
