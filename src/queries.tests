@@ -1,0 +1,29 @@
+import server/scenarios { Reply, anonymous, wait }
+import ./scene { client, ids_in, new_confirmed_orphan, with_grace }
+
+with scenarios
+
+pub fn expect_refused(reply: Reply, name: Str) {
+  expect reply.status() == 400
+  expect reply.text_at("error") == "bad_request" and reply.text_at("field") == name
+}
+
+test "a misspelt name in a query is refused, and changes nothing" {
+  with_grace("1s", () => {
+    id = new_confirmed_orphan()
+    wait(5s)
+    expect_refused(client("olga").get("/orphans?waitingon=crm"), "waitingon")
+    expect client("ann").get("/orphans?waitingon=crm").status() == 403
+
+    purge = client("olga").post("/purges?dry_run=true", "\{\"files\":[\"{id}\"]}")
+    expect_refused(purge, "dry_run")
+    expect client("olga").get("/files/{id}/contents").status() == 200
+
+    upload = client("bo").post("/files?name=a&mediatype=text/plain", "abc", :text)
+    expect_refused(upload, "mediatype")
+    expect ids_in(client("bo").get("/files")).is_empty()
+
+    expect ids_in(client("olga").get("/orphans?only_purgeable=true&limit=5")) == [id]
+    expect anonymous().get("/healthz?probe=1").status() == 200
+  })
+}
