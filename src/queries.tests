@@ -1,12 +1,7 @@
-import server/scenarios { Reply, anonymous, wait }
-import ./scene { client, ids_in, new_confirmed_orphan, with_grace }
+import server/scenarios { anonymous, wait }
+import ./scene { client, expect_refused, ids_in, new_confirmed_orphan, with_grace }
 
 with scenarios
-
-pub fn expect_refused(reply: Reply, name: Str) {
-  expect reply.status() == 400
-  expect reply.text_at("error") == "bad_request" and reply.text_at("field") == name
-}
 
 test "a misspelt name in a query is refused, and changes nothing" {
   with_grace("1s", () => {

@@ -25,6 +25,11 @@ pub fn client(name: Str) -> TestClient {
   as_user(name).with_header("authorization", "Bearer {token(name)}")
 }
 
+pub fn expect_refused(reply: Reply, field: Str) {
+  expect reply.status() == 400
+  expect reply.text_at("error") == "bad_request" and reply.text_at("field") == field
+}
+
 // Ann uploads a file. Returns its id.
 pub fn new_file() -> Text {
   client("ann").post("/files?name=a.txt", "abc", :text).text_at("id")
