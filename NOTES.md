@@ -26,6 +26,7 @@ None.
 12. A file is in an application's list only while it waits on that application.
 13. Looking at that list changes nothing, and never brings a purge nearer.
 14. An operator can recover from a broken export that filled memory without losing a good link.
+15. A request with a name in its query that the route doesn't take changes nothing.
 
 ## Other rules
 - Each user, application and operator has a bearer token from the server's settings.
@@ -65,6 +66,8 @@ None.
   application rescues the file, since it would tell whose link was the last. If that rescue came
   before there were lists, the wait can't be told from any other, and is listed.
 - `GET /orphans?waiting_on=` with an empty name lists nothing, since no application has that name.
+- Only lists take `from` and `limit`. A pair with no name, as in `?=1`, gets 400 with no `field`, and
+  an empty query is no error. A name that a route doesn't take gets its 400 ahead of a file's 404.
 - A purge deletes a file's contents and keeps its details. Downloading or attaching it gets 410.
 - An uploader sees their file's status, and so whether any application has linked it.
 - Only operators are shown which link an orphan lost last, and who purged a file.

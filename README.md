@@ -79,6 +79,8 @@ In another shell, this takes a file from upload to purge:
 
 A list is `{"items":[…],"next":…}`. Pass `next` as `?from=` for more, and `?limit=` for up to 1,000
 at once. An error is `{"error":CODE,"message":…}`. A write can have an `idempotency-key` header.
+On every route but `/healthz`, a name in the query that the route doesn't take gets 400
+`bad_request`, with that name as the error's `field`, and changes nothing. A 401 or 403 comes first.
 
 **Sending an inventory.** Begin it first, and only then read your references. Page through them by
 key and not by offset, so that a deletion can't make you skip one. Pages can be sent in any order,
@@ -223,7 +225,8 @@ application that let go of the file before waits were kept.
 routes). That each route takes the right kind of caller, and passes that caller on, is only tested.
 
 - The check for a user, an application or an operator lets in just the callers with that role, and an
-  application only under its own name.
+  application only under its own name. It refuses them too if their query was found to have a name
+  that the route doesn't take. Finding such a name is only tested.
 - A file's details and contents go only to its uploader, an operator or an application that has a
   link to it now. Anyone else is answered as if the file didn't exist. The uploader and operators are
   never refused access. That an application with a link is let in is only tested.

@@ -8,6 +8,7 @@ import server/saved_state { Tx }
 import server/verbs { NoDatabase }
 import ./files { File }
 import ./links { LinkKey }
+import ./queries { Stray }
 import ./state { State }
 
 // Roles aren't ranks: an operator can't upload, or speak for an application.
@@ -49,15 +50,34 @@ pub fn Credentials.sign_in(self, request: http.SignInRequest) -> auth.SignIn<Tex
   auth.by_proof(auth.verify_token(request.bearer(), @users), user_role)
 }
 
+// Each `admit` looks at the query last, so that a caller who may not use a route is told that.
+pub data Asked { stray: Stray }
+
+// Anyone who's signed in. The route then asks `visible_file` what they may see.
+pub check Viewer { pub caller: SignedIn<Text> }
+
+pub Viewer is verbs.Caller<Text> {
+  checks = []
+  may_write = false
+
+  fn admit(take by: SignedIn<Text>, given: Asked, edit _tx: NoDatabase) -> Viewer {
+    claim succeeds == (given.stray.name is none)
+
+    given.stray.refuse()
+    Viewer { caller: by }
+  }
+}
+
 pub check User { pub caller: SignedIn<Text> }
 
 pub User is verbs.Caller<Text> {
   checks = ["user"]
 
-  fn admit(take by: SignedIn<Text>, _given: (), edit _tx: NoDatabase) -> User {
-    claim succeeds == (old by.role == user_role)
+  fn admit(take by: SignedIn<Text>, given: Asked, edit _tx: NoDatabase) -> User {
+    claim succeeds == (old by.role == user_role and given.stray.name is none)
 
     if by.role != user_role { fail error.forbidden() }
+    given.stray.refuse()
     User { caller: by }
   }
 }
@@ -67,10 +87,11 @@ pub check Operator { pub caller: SignedIn<Text> }
 pub Operator is verbs.Caller<Text> {
   checks = ["operator"]
 
-  fn admit(take by: SignedIn<Text>, _given: (), edit _tx: NoDatabase) -> Operator {
-    claim succeeds == (old by.role == operator_role)
+  fn admit(take by: SignedIn<Text>, given: Asked, edit _tx: NoDatabase) -> Operator {
+    claim succeeds == (old by.role == operator_role and given.stray.name is none)
 
     if by.role != operator_role { fail error.forbidden() }
+    given.stray.refuse()
     Operator { caller: by }
   }
 }
@@ -80,7 +101,7 @@ pub fn check_operator(tx: Tx) {
   if tx.role != operator_role { fail error.forbidden() }
 }
 
-pub data InApplication { app: Text }  // the path's :app
+pub data InApplication { app: Text, stray: Stray }  // `app` is the path's :app
 
 fn is_application(caller: SignedIn<Text>, name: Str) -> Bool {
   caller.role == application_role and caller.id == name
@@ -93,9 +114,11 @@ pub Application is verbs.Caller<Text> {
   checks = ["application"]
 
   fn admit(take by: SignedIn<Text>, given: InApplication, edit _tx: NoDatabase) -> Application {
-    claim succeeds == (old by.role == application_role and old by.id == given.app)
+    claim succeeds
+      == (old by.role == application_role and old by.id == given.app and given.stray.name is none)
 
     if not is_application(by, given.app) { fail error.forbidden() }
+    given.stray.refuse()
     Application { caller: by }
   }
 }
@@ -113,11 +136,13 @@ pub ApplicationOrOperator is verbs.Caller<Text> {
     edit _tx: NoDatabase,
   ) -> ApplicationOrOperator {
     claim succeeds
-      == (old by.role == operator_role
-        or (old by.role == application_role and old by.id == given.app))
+      == ((old by.role == operator_role
+          or (old by.role == application_role and old by.id == given.app))
+        and given.stray.name is none)
     claim if succeeds { result.application == given.app }
 
     if not (is_application(by, given.app) or by.role == operator_role) { fail error.forbidden() }
+    given.stray.refuse()
     ApplicationOrOperator { application: given.app }
   }
 }

@@ -5,7 +5,7 @@ import server/attachments
 import server/http { Created, Reply, Request, SignedIn }
 import server/rules
 import server/verbs { Verbs }
-import ./access { User }
+import ./access { User, Viewer }
 import ./files { File, FileName, LastLink, MediaType, Purge }
 import ./paging { Listing, Wanted }
 import ./state { database, State }
@@ -106,8 +106,8 @@ fn own_files(state: State, user: Text, wanted: Wanted) -> Listing<FileView> {
   paging.listing(own.page(wanted.from, wanted.limit, (id, file) => view(id, file)))
 }
 
-fn show(caller: SignedIn<Text>, request: Request, id: Str) -> FileView {
-  database.read(request, state => details(state, caller, id))
+fn show(viewer: Viewer, request: Request, id: Str) -> FileView {
+  database.read(request, state => details(state, viewer.caller, id))
 }
 
 pub fn details(state: State, caller: SignedIn<Text>, id: Text) -> FileView {
@@ -120,8 +120,8 @@ pub fn details(state: State, caller: SignedIn<Text>, id: Text) -> FileView {
   if caller.role == access.operator_role { operator_view(state, id, file) } else { view(id, file) }
 }
 
-fn download(caller: SignedIn<Text>, edit out: http.Stream, request: Request, id: Str) {
-  file = database.read(request, state => access.visible_file(state, caller, id))
+fn download(viewer: Viewer, edit out: http.Stream, request: Request, id: Str) {
+  file = database.read(request, state => access.visible_file(state, viewer.caller, id))
   contents = file.contents else fail files.gone()
   attachments.send(
     request,

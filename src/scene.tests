@@ -25,9 +25,14 @@ pub fn client(name: Str) -> TestClient {
   as_user(name).with_header("authorization", "Bearer {token(name)}")
 }
 
+// An error has no `field` for an empty name, in a query as in a body.
 pub fn expect_refused(reply: Reply, field: Str) {
-  expect reply.status() == 400
-  expect reply.text_at("error") == "bad_request" and reply.text_at("field") == field
+  expect reply.status() == 400 and reply.text_at("error") == "bad_request"
+  expect if field.is_empty() {
+    not reply.body.contains("field")
+  } else {
+    reply.text_at("field") == field
+  }
 }
 
 // Ann uploads a file. Returns its id.
