@@ -1,12 +1,14 @@
 #!/usr/bin/env python3
-"""Fills 128M with ordinary uploads and attachments, and then has an operator approve an inventory."""
+"""Fills 128M with ordinary uploads and attachments, and then has an operator approve or purge."""
 import os
 import sys
 import time
 from itertools import count
 
 sys.path.insert(0, os.path.join(os.path.dirname(__file__), "../test"))
-from harness import approve, attach_new, call, done, insist_on_inventory, start_server
+from harness import (
+    approve, attach_new, call, done, insist_on_inventory, new_purgeable, start_server, try_purge,
+)
 
 ROUND = 1_000
 
@@ -23,7 +25,7 @@ def fill_memory():
             return done(f"filled memory with about {first} of billing's files")
 
 
-server = start_server(STET_MEMORY="128M")
+server = start_server(DATA="approval", STET_MEMORY="128M")
 try:
     attach_new("crm", range(20_000))
     held = insist_on_inventory("crm", [])
@@ -31,6 +33,16 @@ try:
     fill_memory()
     assert approve(held, seconds=60)["dropped"] == 20_000
     done("applied crm's inventory")
+finally:
+    server.kill()
+    server.wait()
+
+server = start_server(DATA="purge", STET_MEMORY="128M")
+try:
+    ids = new_purgeable(2_000)
+    fill_memory()
+    assert try_purge(ids[:1_000]) or try_purge(ids[:100])
+    done("purged 1,000 files, or else 100")
 finally:
     server.kill()
     server.wait()

@@ -111,6 +111,27 @@ def approve(path, seconds=300):
     return call("olga", "GET", path)
 
 
+def new_purgeable(count, padding=""):
+    """Returns the ids of that many files that crm has let go of, once they can all be purged."""
+    ids = [reference["file"] for reference in attach_new("crm", range(count), padding)]
+    approve(insist_on_inventory("crm", []))
+    insist_on_inventory("crm", [])
+    time.sleep(2)  # for the grace period
+    return ids
+
+
+def try_purge(ids):
+    """Returns whether they were purged. If not, none may have been, and the reply says what to do."""
+    status, reply = send("olga", "POST", "/purges", json.dumps({"files": ids}), "application/json")
+    if status == 200:
+        assert len(json.loads(reply)["purged"]) == len(ids), reply
+        return True
+    assert status in FULL and "fewer files" in json.loads(reply)["message"], (status, reply)
+    for id in ids:
+        assert send("olga", "GET", f"/files/{id}/contents") == (200, b"x")
+    return False
+
+
 def waiting_ids():
     """Reads all of billing's own list, in the largest pages."""
     ids, cursor = [], ""
