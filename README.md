@@ -162,6 +162,10 @@ under half of the limit. Until then, reads and downloads work, and accepted inve
 applied, in smaller batches. But don't count on drops or purges to make room, since a file's details
 are kept even once it's purged.
 
+**Purging while memory is full.** A large purge may get 507 or 503, with a message that says to send
+fewer files. It has then deleted nothing. Send 100 at a time, which works with a `STET_MEMORY` of
+128M even if the files have the longest names.
+
 **If the disk is full.** Don't count on a purge to make room. A purge has to be saved before any
 bytes are deleted. It may use the store's reserve for that, but if the disk takes no write at all, it
 gets 507 and deletes nothing. Downloads still work. Make room some other way, and send the purge
@@ -268,5 +272,5 @@ of an earlier release's orphans and accepted inventories.
 - Other tests call every route as every kind of caller, break each rule on purpose, race requests
   against each other, inject crashes and disk faults, and open data that an earlier release saved.
   They also run the built server with the largest file and purge, 100,000 links, a month of reports
-  that wouldn't fit in its memory, a broken export that fills it, and each background job while it's
-  full. The scripts in slow/, which the gate doesn't run, fill it at larger sizes and with ordinary files.
+  that wouldn't fit in its memory, a broken export that fills it, and purges and each background job
+  while it's full. The scripts in slow/, which the gate doesn't run, fill it at larger sizes and with ordinary files.

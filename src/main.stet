@@ -62,7 +62,7 @@ fn main() {
         port,
         http_config,
         request => credentials.sign_in(request),
-        http.coded_errors,
+        orphan_routes.errors,
         add_routes,
         store: database.upkeep(),
       )

@@ -82,3 +82,17 @@ fn purge(operator: Operator, request: Request, approval: Approval) -> Response {
     http.json_of(200, files.purge(edit state, tx, approval.files, approval.without))
   })
 }
+
+// A purge is all or nothing, and a large one needs more than a request may hold while memory is
+// full. Its handler is then stopped and can't say so, which leaves that to the server's `errors`
+// function.
+pub fn errors(request: Request, failure: error.Error) -> Response {
+  is_for_memory = failure.server_kind() is :over_memory or failure.cause is :no_memory
+  if not (request.route() == "/purges" and is_for_memory and failure.had_no_effect()) {
+    return http.coded_errors(request, failure)
+  }
+
+  advice: Literal =
+    "Memory is full, so nothing was purged. Send fewer files, such as 100 at a time."
+  http.coded_errors(request, error.with_client_message(copy failure, advice))
+}

@@ -149,7 +149,8 @@ test "a purge that a full disk can't record gets 507, and works once there's roo
     id = new_confirmed_orphan()
     move_clock(day * 30)
     set_disk_fault(:full)
-    expect purge_as("olga", [id]).status() == 507
+    refusal = purge_as("olga", [id])
+    expect refusal.status() == 507 and not refusal.text_at("message").contains("fewer")
     expect client("olga").get("/files/{id}/contents").body == "abc"
 
     set_disk_fault(:ok)
