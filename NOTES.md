@@ -37,7 +37,8 @@ None.
 - A listed file that's stored is adopted, and reported as that. Only a reference to a file that's
   unknown or purged is dangling.
 - Applications have no quota, since they're the company's own. If a broken export fills memory with
-  links, the application can still send an inventory that adds no link, and an operator can approve it.
+  links, its application can still send an inventory that adds no link, and an operator can still
+  approve that.
 - An application that knows a file's id can attach it, and can read it for as long as it has a link.
   Ids can't be guessed.
 - Attaching a file again, or listing it in any page, protects that link from every inventory that

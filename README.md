@@ -273,4 +273,5 @@ of an earlier release's orphans and accepted inventories.
   against each other, inject crashes and disk faults, and open data that an earlier release saved.
   They also run the built server with the largest file and purge, 100,000 links, a month of reports
   that wouldn't fit in its memory, a broken export that fills it, and purges and each background job
-  while it's full. The scripts in slow/, which the gate doesn't run, fill it at larger sizes and with ordinary files.
+  while it's full. The scripts in slow/, which the gate doesn't run, fill it at larger sizes and with
+  ordinary files.

@@ -1,5 +1,8 @@
 # Reviews
 
+Bugs 1 to 3 below have since been fixed, as have the points about the largest purge and misspelled
+filters.
+
 ## 2027-01-07, of 5061622
 Everything below was seen on the built server, with `HOLD_PERCENT` at 10.
 

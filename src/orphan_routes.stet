@@ -84,8 +84,7 @@ fn purge(operator: Operator, request: Request, approval: Approval) -> Response {
 }
 
 // A purge is all or nothing, and a large one needs more than a request may hold while memory is
-// full. Its handler is then stopped and can't say so, which leaves that to the server's `errors`
-// function.
+// full. Its handler is then stopped, so the server's `errors` function has to give the advice.
 pub fn errors(request: Request, failure: error.Error) -> Response {
   is_for_memory = failure.server_kind() is :over_memory or failure.cause is :no_memory
   if not (request.route() == "/purges" and is_for_memory and failure.had_no_effect()) {

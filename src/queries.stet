@@ -1,6 +1,5 @@
 // The names that each route takes in its query. The library ignores any other, so a misspelt filter
-// would list files that an operator didn't mean to purge. Each caller's `admit` refuses one
-// instead.
+// would list files that an operator didn't mean to purge. Each caller's `admit` refuses one.
 import error
 import url
 import server/http { Request }
