@@ -141,11 +141,11 @@ itself.
 while its inventories are held or never finished, and drop none. This gets the service back with no
 restart, whichever run filled memory:
 
-1. Stop the export. Don't approve any inventory of its, since that would drop the good links that it
-   left out.
-2. Have the application send a correct inventory, which supersedes a held one. Any of its requests,
-   or your approval, may still get 507 or 503 at first. Keep sending that request again, for up to a
-   minute. If records' ids are long, a page of 1,000 references may never fit, so use pages of 100.
+1. Stop the export. If an inventory of its is held, reject it. Approving it would drop the good links
+   that it left out.
+2. Have the application send a correct inventory. Any of its requests, or your review, may still get
+   507 or 503 at first. Keep sending that request again, for up to a minute. If records' ids are
+   long, a page of 1,000 references may never fit, so use pages of 100.
 3. If it's held, check in its `missing` list that only bad links will go, and approve it. Once it's
    `applied`, they're gone and writes work again.
 

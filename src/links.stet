@@ -21,7 +21,7 @@ pub data Link {
   attached_at: Moment,
   made_during: Int,
   confirmed_during: Int,
-  backing: Backing? = none,  // One that an earlier release saved has none.
+  backing: Backing? = none,  // One that an earlier release made may have none.
 }
 
 // The application, `confirmed_during`, and whether the link was also made then.

@@ -526,9 +526,19 @@ fn expect_same_inventory(real: Real, key: InventoryKey, expected: ModelInventory
   expect real.reported(key, :dropped).size <= (inventory.finish?.missing else 0)
 }
 
-fn expect_agreement(steps: [Step]) {
+// Leaves the links as a release without backings would have saved them.
+fn Real.forget_backings(edit self) {
+  for (key, link) in @state.links.all().to_list() {
+    @state.links.put(key, links.Link { ..link, backing: none })
+  }
+
+  for group in @state.link_groups.all().keys() { @state.link_groups.remove(group) }
+}
+
+fn expect_agreement(steps: [Step], upgrade_at: Int? = none) {
   var real = Real.with_files(), model = Model {}
-  for step in steps {
+  for at, step in steps {
+    if upgrade_at == some(at) { real.forget_backings() }
     real.apply(step)
     model.apply(step, real.batches)
     expect_same(real, model)
@@ -653,6 +663,7 @@ test "the store agrees with the model on which links are vouched for" (
   rounds: [(Event, Choice, Event, Ending); 12],
 ) {
   var steps = all_chosen(attached).map(use => Step.attach(:billing, use))
+  upgrade_at: Int? = each(none, some(steps.size))
   for (before_pages, listed, after_pages, ending) in rounds {
     steps.push(:begin(:billing))
     steps.append(steps_of(before_pages) + pages_of(listed) + steps_of(after_pages))
@@ -660,7 +671,18 @@ test "the store agrees with the model on which links are vouched for" (
     if ending == :rejected { steps.push(:review(:billing, :reject)) }
   }
 
-  expect_agreement(steps)
+  expect_agreement(steps, upgrade_at)
+}
+
+test "an earlier release's good links take no more room for being listed after a broken export" {
+  var real = Real.with_files()
+  good: Uses = [Use { record: :first, file: 0 }, Use { record: :first, file: 1 }]
+  real.apply(:whole_inventory(:billing, good))
+  real.forget_backings()
+  real.apply(:whole_inventory(:billing, [Use { record: :second, file: 2 }]))
+  real.apply(:review(:billing, :reject))
+  real.apply(:whole_inventory(:billing, good))
+  expect real.state.links.all().to_list().count(((_, link)) => link.backing is none) == 2
 }
 
 // Two stores that differ only in that `other` has also been sent inventories that weren't accepted.

@@ -49,14 +49,10 @@ fn backs(number: Int, stamp: Int, backing: Backing, now: Numbers) -> Bool {
     or (backing.is_attached and number < stamp < now.latest)
 }
 
-// An earlier release didn't save how a link was made, so this goes by when it was.
-fn backing_of(link: Link, now: Numbers) -> Backing {
-  link.backing
-    else if link.made_during <= now.accepted {
-      Backing { accepted: now.accepted, is_attached: true }
-    } else {
-      Backing {}
-    }
+// An earlier release didn't save how a link was made, so this goes by when it was, and by whether the
+// last accepted inventory missed it.
+fn is_taken_as_vouched(link: Link, now: Numbers) -> Bool {
+  link.backing is none and link.made_during <= now.accepted <= link.confirmed_during
 }
 
 // The backing that a link carries over to the latest stamp.
@@ -69,12 +65,19 @@ fn carried_over(stamp: Int, backing: Backing, now: Numbers) -> Backing {
 }
 
 // Call this as a link is attached or listed, with its row if it has one. Returns its new backing.
-pub fn note_mention(edit state: State, application: Text, was: Link?, how: Mention) -> Backing {
+pub fn note_mention(edit state: State, application: Text, was: Link?, how: Mention) -> Backing? {
   now = numbers(state, application)
   var backing = Backing {}
   if was is some(link) {
+    if is_taken_as_vouched(link, now) {
+      // Its stamp says all there is to say, unless the held inventory missed it. Leaving its row the
+      // same size lets an inventory list it while memory is full.
+      if now.held <= link.confirmed_during { return none }
+      backing.accepted = now.accepted
+    }
+
     note_removal(edit state, application, link)
-    backing = carried_over(link.confirmed_during, backing_of(link, now), now)
+    backing = carried_over(link.confirmed_during, link.backing else backing, now)
   }
 
   if how is :attached { backing.is_attached = true }
@@ -93,8 +96,8 @@ fn add_to_group(edit state: State, group: Group, change: Int) {
   if size == 0 { state.link_groups.remove(group) } else { state.link_groups.put(group, size) }
 }
 
-// How many of the application's links count in the share of its latest inventory. An earlier
-// release's link is in no group, so it counts until it's next attached or listed.
+// How many of the application's links count in the share of its latest inventory. A link with no
+// backing is in no group, so it counts.
 pub fn count(state: State, application: Text) -> Int {
   now = numbers(state, application)
   groups = state.link_groups.all().under(application).to_list()

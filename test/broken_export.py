@@ -3,7 +3,7 @@
 from itertools import count
 
 from harness import (
-    FULL, approve, attach_new, call, done, insist_on_inventory, run_broken_export, send,
+    FULL, approve, attach_new, call, done, insist_on, insist_on_inventory, run_broken_export, send,
     send_inventory, start_server, upload, wait_until,
 )
 
@@ -26,6 +26,8 @@ def fill_and_recover(good_links, earlier_links, seconds):
         [billing] = call("olga", "GET", "/apps")["items"]
         done(f"filled memory with {billing['links']} links, {earlier_links} from an earlier run")
 
+        if earlier_links:
+            insist_on("olga", "POST", f"{held}/review", {"decision": "reject"})
         correct = approve(insist_on_inventory("billing", good))
         assert (correct["adopted"], correct["dropped"]) == (0, billing["links"] - good_links)
         assert call("olga", "GET", "/apps")["items"][0]["links"] == good_links
