@@ -49,8 +49,8 @@ fn backs(number: Int, stamp: Int, backing: Backing, now: Numbers) -> Bool {
     or (backing.is_attached and number < stamp < now.latest)
 }
 
-// An earlier release didn't save how a link was made, so this goes by when it was, and by whether the
-// last accepted inventory missed it.
+// An earlier release didn't save how a link was made, so this goes by when it was, and by whether
+// the last accepted inventory missed it.
 fn is_taken_as_vouched(link: Link, now: Numbers) -> Bool {
   link.backing is none and link.made_during <= now.accepted <= link.confirmed_during
 }
@@ -70,8 +70,8 @@ pub fn note_mention(edit state: State, application: Text, was: Link?, how: Menti
   var backing = Backing {}
   if was is some(link) {
     if is_taken_as_vouched(link, now) {
-      // Its stamp says all there is to say, unless the held inventory missed it. Leaving its row the
-      // same size lets an inventory list it while memory is full.
+      // Its stamp says all there is to say, unless the held inventory missed it. Leaving its row
+      // the same size lets an inventory list it while memory is full.
       if now.held <= link.confirmed_during { return none }
       backing.accepted = now.accepted
     }
