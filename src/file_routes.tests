@@ -1,5 +1,5 @@
 import server/scenarios { anonymous, power_loss, start }
-import ./scene { client, new_file, with_server }
+import ./scene { client, expect_refused, ids_in, new_file, with_server }
 
 with scenarios
 
@@ -70,5 +70,38 @@ test "whatever fails, an upload that's retried under its key is stored once" {
     if first.end is :status(201) { expect first.text_at("id") == id }
     expect client("ann").get("/files").int_at("items.size") == 1
     expect client("ann").get("/files/{id}/contents").body == "abc"
+  })
+}
+
+test "a list has 100 items unless it's given one limit, from 1 to 1,000" {
+  with_server(() => {
+    ids: List<Text> = List.filled_by(101, _ => new_file())
+    first = client("ann").get("/files")
+    expect ids_in(first) == ids[..100]
+    second = client("ann").get("/files?from={first.text_at("next")}")
+    expect ids_in(second) == ids[100..] and second.json_at("next") == "null"
+    expect ids_in(client("ann").get("/files?limit=1000")) == ids
+    for query in ["limit=0", "limit=1001", "limit=5&limit=6"] {
+      expect_refused(client("ann").get("/files?{query}"), "limit")
+    }
+  })
+}
+
+test "a name and a media type have up to 255 bytes, and come only from the query" {
+  with_server(() => {
+    ann = client("ann").with_header("content-type", "application/pdf")
+    (longest, too_long) = ("n".repeat(255), "n".repeat(256))
+    stored = ann.call_with_bytes("POST", "/files?name={longest}", "abc")
+    expect stored.text_at("name") == longest
+    expect stored.text_at("media_type") == "application/octet-stream"
+
+    expect_refused(ann.call_with_bytes("POST", "/files?name=", "abc"), "name")
+    expect_refused(ann.call_with_bytes("POST", "/files?name={too_long}", "abc"), "name")
+    expect_refused(
+      ann.call_with_bytes("POST", "/files?name=a&media_type={too_long}", "abc"),
+      "media_type",
+    )
+
+    expect ids_in(client("ann").get("/files")) == [stored.text_at("id")]
   })
 }

@@ -1,7 +1,8 @@
 import server/scenarios { day, move_clock }
 import ./scene {
-  begin_inventory, client, link, new_confirmed_orphan, new_file, new_orphan, purge_as, send_page,
-  status_of, with_server,
+  begin_inventory, client, link, link_path, new_confirmed_orphan, new_file, new_orphan, own_list,
+  purge_as, review_as, send_inventory, send_page, status_of, unlink, wait_until_applied, with_grace,
+  with_server,
 }
 
 with scenarios
@@ -82,5 +83,49 @@ test "only its application writes an inventory, and only operators also read it"
         expect client(name).get(path).status() == if name == "olga" { 200 } else { 403 }
       }
     }
+  })
+}
+
+test "an idempotency key begins just one inventory for each application" {
+  with_grace("1s", () => {
+    for app in ["billing", "billing", "crm"] {
+      reply = client(app).with_header("idempotency-key", "k").post("/apps/{app}/inventories", "")
+      expect reply.status() == 201 and reply.int_at("number") == 1 and reply.text_at("app") == app
+      listed = client(app).get("/apps/{app}/inventories")
+      expect listed.int_at("items.size") == 1 and listed.text_at("items.0.status") == "open"
+    }
+  })
+}
+
+test "a record that a path can't name is linked and let go by inventories" {
+  with_grace("1s", () => {
+    id = new_file()
+    refusal = client("billing").put(link_path("billing", "a%2F..%2Fb", id), "")
+    expect refusal.status() == 400 and refusal.text_at("error") == "odd_path"
+    first = send_inventory([("a/../b", id)])
+    expect client("billing").get(first.path).int_at("adopted") == 1
+
+    second = begin_inventory("billing")
+    expect scene.finish(second, 0).text_at("status") == "held"
+    expect review_as("olga", second, "approve").status() == 200
+    wait_until_applied(second)
+    shown = client("olga").get("/files/{id}")
+    expect shown.text_at("status") == "orphan"
+      and shown.json_at("orphan.waiting_on") == `["billing"]`
+    expect shown.text_at("orphan.last_link.record") == "a/../b"
+    expect shown.int_at("orphan.last_link.inventory") == 2
+  })
+}
+
+test "a page that was read before a detach brings the link back, even if it's never finished" {
+  with_grace("1s", () => {
+    id = new_file()
+    link("billing", "r", id)
+    first = begin_inventory("billing")
+    unlink("billing", "r", id)
+    expect own_list("billing") == [id]
+    expect send_page(first, 1, [("r", id)]).int_at("adopted") == 1
+    _ = begin_inventory("billing")
+    expect status_of(id) == "attached" and own_list("billing").is_empty()
   })
 }

@@ -3,8 +3,8 @@ import server/scenarios {
   becomes_true, count_files_containing, day, kill, move_clock, set_disk_fault, start, wait,
 }
 import ./scene {
-  client, confirm, link, link_path, new_confirmed_orphan, new_file, new_orphan, purge_as, status_of,
-  unlink, with_server,
+  client, confirm, expect_refused, link, link_path, new_confirmed_orphan, new_file, new_orphan,
+  purge_as, status_of, unlink, with_grace, with_server,
 }
 
 with scenarios
@@ -155,5 +155,27 @@ test "a purge that a full disk can't record gets 507, and works once there's roo
 
     set_disk_fault(:ok)
     expect purge_as("olga", [id]).text_at("purged.0") == id
+  })
+}
+
+test "a malformed purge deletes nothing, and one that's repeated under its key is answered alike" {
+  with_grace("1s", () => {
+    id = new_confirmed_orphan()
+    wait(2s)
+    for count in [0, 1_001] {
+      expect_refused(purge_as("olga", List.filled(count, id)), "files")
+    }
+
+    misspelt = client("olga").post("/purges", "\{\"files\":[\"{id}\"],\"withuot\":[\"crm\"]}")
+    expect misspelt.status() == 400 and misspelt.text_at("error") == "unknown_name"
+    expect misspelt.text_at("field") == "withuot"
+    expect client("ann").get("/files/{id}/contents").body == "abc"
+
+    olga = client("olga").with_header("idempotency-key", "k")
+    for _ in 0..2 {
+      expect olga.post("/purges", "\{\"files\":[\"{id}\"]}").json_at("purged") == "[\"{id}\"]"
+    }
+
+    expect purge_as("olga", [id]).text_at("refused.0.reason") == "already_purged"
   })
 }

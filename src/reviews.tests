@@ -172,6 +172,34 @@ test "an unfinished inventory's links count once an accepted one has listed them
   })
 }
 
+test "an unfinished inventory's links count in inventories that begin after they're attached" {
+  with_server(() => {
+    (id, is_attached_first) = (new_file(), each(true, false))
+    real: List<(Text, Text)> = List.filled_by(20, i => ("r{i}", id))
+    for (record, _) in real { link("billing", record, id) }
+    junk = new_junk()[..10]
+    _ = listing(junk)
+
+    if is_attached_first { attach_again(junk[..5]) }
+    second = begin_inventory("billing")
+    if not is_attached_first { attach_again(junk[..5]) }
+    _ = send_page(second, 1, real[2..] + junk)
+    expect finish(second, 1).text_at("status") == "applying"
+    wait_until_applied(second)
+
+    shown = client("billing").get(second.path)
+    expect shown.int_at("baseline") == 20 and shown.int_at("finish.compared") == 30
+    expect shown.int_at("finish.vouched") == if is_attached_first { 25 } else { 20 }
+    expect shown.int_at("finish.missing") == 2 and shown.int_at("dropped") == 2
+  })
+}
+
+fn attach_again(references: [(Text, Text)]) {
+  for (record, id) in references {
+    expect client("billing").put(link_path("billing", record, id), "").status() == 200
+  }
+}
+
 // The last release that kept no backings saved this. Billing had attached one file to r0 to r9, and
 // its inventory 1 listed that under r0 to r19 and was applied. Inventory 2 listed only another
 // file, under j0 to j19, and is held.
