@@ -8,11 +8,11 @@ import json { Json }
 import sha256
 import server/saved_state { Tx }
 import server/store
-import ./links { LinkKey, RecordId, Tally }
+import ./holds
+import ./links { LinkKey, RecordId }
 import ./policy { Policy }
 import ./retention
 import ./state { State }
-import ./vouching
 import ./waits
 
 pub type InventoryKey = (Text, Int)  // the application, and the inventory's number
@@ -26,9 +26,7 @@ pub type Status =
   | applying(Moment)  // It's accepted, and its next batch of links is dropped at this time.
   | applied
 
-// How things stood when an inventory was finished. `compared` counts the links that it had to
-// account for, `missing` those of them that it didn't, and `vouched` those that weren't there only
-// because of inventories that hadn't been accepted.
+// How things stood when an inventory was finished. holds.stet explains the counts.
 pub data Finish is Json {
   at: Moment,
   pages: Int,
@@ -44,8 +42,8 @@ pub data Review is Json { at: Moment, by: Text }
 // it's in brief.
 pub data Counts { pages: Int, dangling: Int, adopted: Int }
 
-// `baseline` is the most links that the share which it drops may be taken out of. `references`
-// counts those in all of its pages so far, with any repeats.
+// holds.stet explains `baseline`. `references` counts those in all of its pages so far, with any
+// repeats.
 pub data Inventory {
   begun_at: Moment,
   baseline: Size = 0,  // One from before these were kept has 0, so any drop of its is reviewed.
@@ -109,7 +107,7 @@ pub fn latest_number(state: State, application: Str) -> Int {
 // Begins the caller's next inventory, and abandons one that it left unfinished.
 pub fn begin(edit state: State, tx: Tx) -> InventoryKey {
   previous = latest_number(state, tx.user_id)
-  baseline = next_baseline(state, tx.user_id, previous)
+  baseline = holds.next_baseline(state, tx.user_id)
   _ = state.inventories.update((tx.user_id, previous), inventory => {
     if inventory.status is :open { inventory.status = :abandoned }
   })
@@ -118,18 +116,6 @@ pub fn begin(edit state: State, tx: Tx) -> InventoryKey {
   state.latest_inventory.put(tx.user_id, previous + 1)
   state.inventories.insert((tx.user_id, previous + 1), Inventory { begun_at: tx.now, baseline })
   (tx.user_id, previous + 1)
-}
-
-// A page adopts links even if its inventory is never accepted, and those mustn't make the next
-// one's drops look small. So the baseline rises only after an accepted inventory.
-fn next_baseline(state: State, application: Text, previous: Int) -> Size {
-  owned = links.count_owned(state, application)
-  if state.inventories.get((application, previous)) is some(inventory)
-      and inventory.status is not :applying(_) | :applied {
-    return min(owned, inventory.baseline)
-  }
-
-  owned
 }
 
 pub fn find(state: State, key: InventoryKey) -> Inventory {
@@ -286,18 +272,17 @@ pub fn finish(edit state: State, tx: Tx, number: Int, pages: PageCount, policy: 
   check_pages(state, key, pages)
   supersede_held(edit state, tx.user_id)
 
-  Tally { compared, missing } = links.tally(state, tx.user_id, number)
-  vouched = min(compared, vouching.count(state, tx.user_id))
+  share = holds.count_share(state, tx.user_id, number, inventory.baseline)
   inventory.finish = Finish {
     at: tx.now,
     pages,
-    compared,
-    missing,
+    compared: share.compared,
+    missing: share.missing,
     hold_percent: policy.hold_percent,
-    vouched,
+    vouched: share.vouched,
   }
 
-  is_suspicious = policy.is_suspicious(missing, min(vouched, inventory.baseline))
+  is_suspicious = share.needs_review(policy)
   inventory.status = if is_suspicious { :held } else { :applying(tx.now) }
   if not is_suspicious { waits.note_accepted(edit state, key, inventory.begun_at) }
   state.inventories.put(key, inventory)

@@ -28,13 +28,14 @@ pub fn current() -> Policy {
   Policy { grace: given.grace, hold_percent: given.hold_percent }
 }
 
-pub fn Policy.is_suspicious(self, missing: Size, compared: Size) -> Bool {
-  claim result == (missing > compared * @hold_percent / 100)
+// Whether that's too many links to drop out of this total. holds.stet says which totals are tried.
+pub fn Policy.is_suspicious(self, missing: Size, total: Size) -> Bool {
+  claim result == (missing > total * @hold_percent / 100)
 
   // Whatever the setting, an inventory that would wipe out an application's links is held, and one
   // that would drop nothing isn't.
-  claim if missing == compared and compared > 0 { result }
+  claim if missing == total and total > 0 { result }
   claim if missing == 0 { not result }
 
-  missing * 100 > compared * @hold_percent
+  missing * 100 > total * @hold_percent
 }

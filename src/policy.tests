@@ -4,12 +4,12 @@ import ./scene { begin_inventory, finish, link_ballast, send_page, token_setting
 
 fn holding(hold_percent: HoldPercent) -> Policy { Policy { grace: 1h, hold_percent } }
 
-expect not holding(10).is_suspicious(missing: 10, compared: 100)
-expect holding(10).is_suspicious(missing: 11, compared: 100)
-expect holding(10).is_suspicious(missing: 1, compared: 9)
-expect holding(0).is_suspicious(missing: 1, compared: 1_000_000)
-expect holding(99).is_suspicious(missing: 1, compared: 1)
-expect not holding(0).is_suspicious(missing: 0, compared: 0)
+expect not holding(10).is_suspicious(missing: 10, total: 100)
+expect holding(10).is_suspicious(missing: 11, total: 100)
+expect holding(10).is_suspicious(missing: 1, total: 9)
+expect holding(0).is_suspicious(missing: 1, total: 1_000_000)
+expect holding(99).is_suspicious(missing: 1, total: 1)
+expect not holding(0).is_suspicious(missing: 0, total: 0)
 
 // Billing has 100 links, and leaves some of them out of an inventory.
 test "an inventory is held once it misses more than HOLD_PERCENT of the links" with scenarios {
