@@ -16,7 +16,7 @@ pub type RecordId = Text where 1 <= it.size <= 255
 pub type LinkKey = (Text, Text, Text)  // the application, its record and the file's id
 
 // `made_during` is the number of the application's latest inventory when the link was made, and
-// `confirmed_during` is that number when the link was last attached or listed.
+// `confirmed_during`, its stamp, is that number when the link was last attached or listed.
 pub data Link {
   attached_at: Moment,
   made_during: Int,
@@ -82,14 +82,15 @@ pub fn attach(edit state: State, tx: Tx, key: LinkKey, how: Mention) -> Bool {
 
   latest = inventories.latest_number(state, application)
   was = state.links.get(key)
-  backing = vouching.note_mention(edit state, application, was, how)
-  state.links.put(key, Link {
+  link = Link {
     attached_at: was?.attached_at else tx.now,
     made_during: was?.made_during else latest,
     confirmed_during: latest,
-    backing,
-  })
+    backing: vouching.next_backing(state, application, was, how),
+  }
 
+  vouching.regroup(edit state, application, before: was, after: link)
+  state.links.put(key, link)
   was is none
 }
 
@@ -189,7 +190,7 @@ pub fn remove(edit state: State, tx: Tx, key: LinkKey, grace: Grace, inventory: 
 
   (app, record, file_id) = key
   link = state.links.get(key) else panic("the link is there")
-  vouching.note_removal(edit state, app, link)
+  vouching.regroup(edit state, app, before: link, after: none)
   state.links.remove(key)
   if has_own_link(state, app, file_id) { return }
   waits.note_loss(edit state, app, file_id)
