@@ -2,7 +2,7 @@ import json
 import tasks
 import server/scenarios { kill, start, wait }
 import ./scene {
-  begin_inventory, client, finish, ids_in, link, link_twenty, new_file, new_orphan, own_list,
+  begin_inventory, client, finish, ids_in, link, link_new_files, new_file, new_orphan, own_list,
   purge_as, purge_without, review_as, send_inventory, send_page, unlink, with_grace,
 }
 
@@ -51,7 +51,7 @@ test "a file is listed from the loss of an application's last link until it has 
 
 test "a dropped file is listed until a later inventory is accepted" {
   with_grace("1s", () => {
-    references = link_twenty()
+    references = link_new_files(20)
     (_, id) = references[0]
     _ = send_inventory(references[1..])
     expect own_list("billing") == [id]

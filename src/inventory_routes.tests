@@ -1,7 +1,7 @@
 import server/scenarios { day, move_clock }
 import ./scene {
-  begin_inventory, client, link, link_path, new_confirmed_orphan, new_file, new_orphan, own_list,
-  purge_as, review_as, send_inventory, send_page, status_of, unlink, wait_until_applied, with_grace,
+  approve_and_wait, begin_inventory, client, link, link_path, new_confirmed_orphan, new_file,
+  new_orphan, own_list, purge_as, send_inventory, send_page, status_of, unlink, with_grace,
   with_server,
 }
 
@@ -107,8 +107,7 @@ test "a record that a path can't name is linked and let go by inventories" {
 
     second = begin_inventory("billing")
     expect scene.finish(second, 0).text_at("status") == "held"
-    expect review_as("olga", second, "approve").status() == 200
-    wait_until_applied(second)
+    approve_and_wait(second)
     shown = client("olga").get("/files/{id}")
     expect shown.text_at("status") == "orphan"
       and shown.json_at("orphan.waiting_on") == `["billing"]`

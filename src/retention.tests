@@ -7,8 +7,9 @@ import server/scenarios {
 import ./inventories { Counts, Finish, Page, Reference, References, Review }
 import ./main
 import ./scene {
-  Begun, begin_inventory, client, finish, link, link_twenty, new_file, purge_as, review_as,
-  send_inventory, send_page, token_settings, wait_until_applied, with_grace, with_server,
+  Begun, approve_and_wait, begin_inventory, client, finish, link, link_new_files, new_file,
+  purge_as, review_as, send_inventory, send_page, token_settings, wait_until_applied, with_grace,
+  with_server,
 }
 
 with scenarios
@@ -40,7 +41,7 @@ fn expect_in_brief(inventory: Begun, dropped: Int) {
 // Billing's first inventory has one item in each report, and is the oldest of 30. It has dropped
 // r0's link to this file.
 fn send_thirty(after_drop: fn(Text)) -> (Begun, Text) {
-  linked = link_twenty()
+  linked = link_new_files(20)
   ((_, dropped), (_, moved)) = (linked[0], linked[1])
   references: List<(Text, Text)> = copy linked[1..] + [("r20", moved)]
   first = send_inventory(references + [("r21", "lost")])
@@ -132,7 +133,7 @@ test "discarding an inventory removes all of its rows, and none of the next one'
 
 test "a drop's record outlasts the purge, and goes at the first inventory after its protection" {
   with_grace("5s", () => {
-    references = link_twenty()
+    references = link_new_files(20)
     (_, id) = references[0]
     first = send_inventory(references[1..])
     _ = send_inventory(references[1..])
@@ -154,7 +155,7 @@ test "a drop's record outlasts the purge, and goes at the first inventory after 
 
 test "a later change of GRACE doesn't shorten a protection" {
   with_grace("1h", () => {
-    first = send_inventory(link_twenty()[1..])
+    first = send_inventory(link_new_files(20)[1..])
     start(["GRACE=1s"])
     wait(3s)
     begin_more(30)
@@ -164,7 +165,7 @@ test "a later change of GRACE doesn't shorten a protection" {
 
 test "a later change of GRACE doesn't lengthen a protection" {
   with_grace("1s", () => {
-    first = send_inventory(link_twenty()[1..])
+    first = send_inventory(link_new_files(20)[1..])
     start(["GRACE=1h"])
     wait(3s)
     begin_more(30)
@@ -174,12 +175,11 @@ test "a later change of GRACE doesn't lengthen a protection" {
 
 test "the protection of an inventory that was held is counted from its drops" {
   with_grace("5s", () => {
-    _ = link_twenty()
+    _ = link_new_files(20)
     first = begin_inventory("billing")
     expect finish(first, 0).text_at("status") == "held"
     wait(11s)
-    expect review_as("olga", first, "approve").status() == 200
-    wait_until_applied(first)
+    approve_and_wait(first)
     begin_more(30)
     expect client("billing").get(first.path).text_at("review.by") == "olga"
     expect_in_brief(first, dropped: 20)
@@ -224,7 +224,7 @@ fn other_replies(inventory: Begun) -> List<(Int, Text)> {
 
 test "other requests about an inventory in brief are answered as before" {
   with_grace("1h", () => {
-    first = send_inventory(link_twenty()[1..])
+    first = send_inventory(link_new_files(20)[1..])
     before = other_replies(first)
     expect before.map(((status, _)) => status) == [200, 409, 409, 409, 200]
     begin_more(30)
@@ -379,7 +379,7 @@ test "an earlier release's drops count from the approval, or else from the finis
 
 test "the server still starts on a full disk" {
   with_grace("1h", () => {
-    first = send_inventory(link_twenty()[1..])
+    first = send_inventory(link_new_files(20)[1..])
     set_disk_fault(:full, optional: true)
     start([])
     expect report(first, "dropped").int_at("items.size") == 1

@@ -2,8 +2,9 @@ import tasks
 import server/scenarios { kill, set_disk_fault, start, wait, write_file }
 import ./main
 import ./scene {
-  Begun, begin_inventory, client, finish, link, link_path, new_file, review_as, send_inventory,
-  send_page, status_of, token_settings, unlink, wait_until_applied, with_server,
+  Begun, Reference, approve_and_wait, begin_inventory, begin_with, client, finish, link, link_all,
+  link_new_files, link_path, new_file, references_to, review_as, send_inventory, send_page,
+  status_of, token_settings, unlink, wait_until_applied, with_server,
 }
 
 with scenarios
@@ -58,7 +59,7 @@ test "the links that an inventory adopted don't get it past the review when it's
     (own, foreign) = (linked_file(), new_file())
 
     // Billing has been pointed at the wrong database.
-    references: List<(Text, Text)> = List.filled_by(9, i => ("customer {i}", foreign))
+    references = references_to(foreign, "customer ", 9)
     first = begin_inventory("billing")
     _ = send_page(first, 1, references)
     if each(true, false) {
@@ -81,7 +82,7 @@ test "once an inventory is accepted, the links that it adopted count in the next
   with_server(() => {
     (own, other) = (linked_file(), new_file())
     _ = held_inventory()
-    references: List<(Text, Text)> = List.filled_by(9, i => ("customer {i}", other))
+    references = references_to(other, "customer ", 9)
     corrected = begin_inventory("billing")
     _ = send_page(corrected, 1, references + [("r", own)])
     expect finish(corrected, 1).int_at("baseline") == 1
@@ -94,31 +95,11 @@ test "once an inventory is accepted, the links that it adopted count in the next
   })
 }
 
-// Billing attaches 100 new files to the records r0 to r99, one each.
-fn link_hundred() -> List<(Text, Text)> {
-  references: List<(Text, Text)> = List.filled_by(100, i => ("r{i}", new_file()))
-  for (record, id) in references { link("billing", record, id) }
-  references
-}
-
-// What a broken export lists: another stored file, under the records j0 to j99.
-fn new_junk() -> List<(Text, Text)> {
-  id = new_file()
-  List.filled_by(100, i => ("j{i}", id))
-}
-
-// Begins an inventory of billing's, and sends its only page.
-fn listing(references: [(Text, Text)]) -> Begun {
-  inventory = begin_inventory("billing")
-  expect send_page(inventory, 1, references).status() == 200
-  inventory
-}
-
-fn unlink_all(references: [(Text, Text)]) {
+fn unlink_all(references: [Reference]) {
   for (record, id) in references { unlink("billing", record, id) }
 }
 
-fn expect_held_for(inventory: Begun, missed: [(Text, Text)]) {
+fn expect_held_for(inventory: Begun, missed: [Reference]) {
   reply = finish(inventory, 1)
   expect reply.text_at("status") == "held" and reply.int_at("finish.missing") == missed.size
   expect missed.size * 10 > reply.int_at("finish.vouched")
@@ -128,8 +109,8 @@ fn expect_held_for(inventory: Begun, missed: [(Text, Text)]) {
 
 test "a rejected inventory's links don't make up for those that are detached" {
   with_server(() => {
-    (real, junk) = (link_hundred(), new_junk())
-    first = listing(junk)
+    (real, junk) = (link_new_files(100), references_to(new_file(), "j", 100))
+    first = begin_with([junk])
     expect_held_for(first, real)
     expect review_as("olga", first, "reject").status() == 200
 
@@ -140,7 +121,7 @@ test "a rejected inventory's links don't make up for those that are detached" {
       start([])
     }
 
-    second = listing(junk)
+    second = begin_with([junk])
     if not detaches_first { unlink_all(real[10..]) }
     expect_held_for(second, real[..10])
   })
@@ -148,24 +129,28 @@ test "a rejected inventory's links don't make up for those that are detached" {
 
 test "an unfinished inventory's links don't make up for those that an approval drops" {
   with_server(() => {
-    real = link_hundred()
-    first = listing(real[..10])
+    real = link_new_files(100)
+    first = begin_with([real[..10]])
     expect_held_for(first, real[10..])
 
     // Those that it keeps from being dropped are there only on its word too.
-    (junk, dropped) = if each(true, false) { (new_junk(), 90) } else { (copy real[10..], 0) }
-    _ = listing(junk)
-    expect review_as("olga", first, "approve").status() == 200
-    wait_until_applied(first)
+    (junk, dropped) = if each(true, false) {
+      (references_to(new_file(), "j", 100), 90)
+    } else {
+      (copy real[10..], 0)
+    }
+
+    _ = begin_with([junk])
+    approve_and_wait(first)
     expect client("olga").get(first.path).int_at("dropped") == dropped
-    expect_held_for(listing(junk), real[..10])
+    expect_held_for(begin_with([junk]), real[..10])
   })
 }
 
 test "an unfinished inventory's links count once an accepted one has listed them" {
   with_server(() => {
-    references = link_hundred() + new_junk()
-    _ = listing(references)
+    references = link_new_files(100) + references_to(new_file(), "j", 100)
+    _ = begin_with([references])
     _ = send_inventory(references)
     third = send_inventory(references[20..])
     expect client("olga").get(third.path).int_at("dropped") == 20
@@ -174,11 +159,10 @@ test "an unfinished inventory's links count once an accepted one has listed them
 
 test "an unfinished inventory's links count in inventories that begin after they're attached" {
   with_server(() => {
-    (id, is_attached_first) = (new_file(), each(true, false))
-    real: List<(Text, Text)> = List.filled_by(20, i => ("r{i}", id))
-    for (record, _) in real { link("billing", record, id) }
-    junk = new_junk()[..10]
-    _ = listing(junk)
+    is_attached_first = each(true, false)
+    real = link_all("billing", references_to(new_file(), "r", 20))
+    junk = references_to(new_file(), "j", 10)
+    _ = begin_with([junk])
 
     if is_attached_first { attach_again(junk[..5]) }
     second = begin_inventory("billing")
@@ -194,7 +178,7 @@ test "an unfinished inventory's links count in inventories that begin after they
   })
 }
 
-fn attach_again(references: [(Text, Text)]) {
+fn attach_again(references: [Reference]) {
   for (record, id) in references {
     expect client("billing").put(link_path("billing", record, id), "").status() == 200
   }
@@ -214,10 +198,10 @@ test "an earlier release's links are vouched for if they're no newer than an acc
     held = client("olga").get("/reviews")
     expect held.int_at("items.0.finish.missing") == 20 and not held.contains("vouched")
 
-    real: List<(Text, Text)> = List.filled_by(20, i => ("r{i}", real_id))
-    junk: List<(Text, Text)> = List.filled_by(20, i => ("j{i}", junk_id))
+    real = references_to(real_id, "r", 20)
+    junk = references_to(junk_id, "j", 20)
     unlink_all(real[..5])
-    third = listing(real[7..] + junk)
+    third = begin_with([real[7..] + junk])
     expect_held_for(third, real[5..7])
     expect client("olga").get(third.path).int_at("finish.vouched") == 15
   })

@@ -90,6 +90,8 @@ pub fn purge_without(ids: [Text], without: [Text]) -> Reply {
   client("olga").post("/purges", json.object().put("files", ids).put("without", without).finish())
 }
 
+pub type Reference = (Text, Text)  // a record, and a file's id
+
 pub data Begun { app: Text, path: Text }
 
 pub fn begin_inventory(app: Str) -> Begun {
@@ -97,8 +99,7 @@ pub fn begin_inventory(app: Str) -> Begun {
   Begun { app, path: "/apps/{app}/inventories/{number}" }
 }
 
-// Each reference is a record and a file's id.
-pub fn send_page(inventory: Begun, page: Int, references: [(Text, Text)]) -> Reply {
+pub fn send_page(inventory: Begun, page: Int, references: [Reference]) -> Reply {
   items = references.map(
     ((record, file)) => json.object().put("record", record).put("file", file).finish()
   )
@@ -114,31 +115,47 @@ pub fn review_as(name: Str, inventory: Begun, decision: Str) -> Reply {
   client(name).post("{inventory.path}/review", json.object().put("decision", decision).finish())
 }
 
-// Gives the application more links for its inventories to list, so that one can drop a few others
-// without being held.
-pub fn link_ballast(app: Str, count: Size) -> List<(Text, Text)> {
-  id = new_file()
-  references: List<(Text, Text)> = List.filled_by(count, i => ("ballast-{i}", id))
-  for (record, _) in references { link(app, record, id) }
-  references
-}
-
-// Billing attaches 20 new files to the records r0 to r19, one each.
-pub fn link_twenty() -> List<(Text, Text)> {
-  references: List<(Text, Text)> = List.filled_by(20, i => ("r{i}", new_file()))
-  for (record, id) in references { link("billing", record, id) }
-  references
+// Begins an inventory and sends these pages, but doesn't finish it.
+pub fn begin_with(pages: [List<Reference>], app: Str = "billing") -> Begun {
+  inventory = begin_inventory(app)
+  for at, page in pages { expect send_page(inventory, at + 1, page).status() == 200 }
+  inventory
 }
 
 pub fn wait_until_applied(inventory: Begun) {
   wait_for(5s, () => client(inventory.app).get(inventory.path).text_at("status") == "applied")
 }
 
+pub fn approve_and_wait(inventory: Begun) {
+  expect review_as("olga", inventory, "approve").status() == 200
+  wait_until_applied(inventory)
+}
+
 // Sends an inventory of one page, which has to be accepted without a review.
-pub fn send_inventory(references: [(Text, Text)], app: Str = "billing") -> Begun {
-  inventory = begin_inventory(app)
-  expect send_page(inventory, 1, references).status() == 200
+pub fn send_inventory(references: [Reference], app: Str = "billing") -> Begun {
+  inventory = begin_with([references], app)
   expect finish(inventory, 1).status() == 200
   wait_until_applied(inventory)
   inventory
+}
+
+// References to one file from many records, such as j0 to j99. A broken export lists these.
+pub fn references_to(id: Str, prefix: Str, count: Size) -> List<Reference> {
+  List.filled_by(count, i => ("{prefix}{i}", id))
+}
+
+pub fn link_all(app: Str, take references: List<Reference>) -> List<Reference> {
+  for (record, id) in references { link(app, record, id) }
+  references
+}
+
+// Gives the application more links for its inventories to list, so that one can drop a few others
+// without being held.
+pub fn link_ballast(app: Str, count: Size) -> List<Reference> {
+  link_all(app, references_to(new_file(), "ballast-", count))
+}
+
+// Billing attaches that many new files, one each to the records r0, r1 and so on.
+pub fn link_new_files(count: Size) -> List<Reference> {
+  link_all("billing", List.filled_by(count, i => ("r{i}", new_file())))
 }

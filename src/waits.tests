@@ -5,9 +5,9 @@ import server/scenarios { Reply, day, kill, move_clock, start, wait, write_file 
 import ./inventories { Counts, Inventory }
 import ./main
 import ./scene {
-  Begun, token_settings, begin_inventory, client, confirm, finish, ids_in, link, link_path,
-  link_twenty, new_file, new_orphan, own_list, purge_as, purge_without, review_as, send_inventory,
-  send_page, status_of, token, unlink, wait_until_applied, with_grace,
+  Begun, approve_and_wait, begin_inventory, client, confirm, finish, ids_in, link, link_new_files,
+  link_path, new_file, new_orphan, own_list, purge_as, purge_without, review_as, send_inventory,
+  send_page, status_of, token, token_settings, unlink, wait_until_applied, with_grace,
 }
 
 with scenarios
@@ -61,7 +61,7 @@ test "a wait starts with the last of an application's own links, and outlasts an
 
 test "only an accepted inventory that began after the loss ends a wait" {
   with_grace("1s", () => {
-    references = link_twenty()
+    references = link_new_files(20)
     (_, id) = references[0]
     (ten, nine) = (references[1..11], references[11..])
     first = begin_inventory("billing")
@@ -86,8 +86,7 @@ test "only an accepted inventory that began after the loss ends a wait" {
     expect waits_of(id) == `["billing"]`
 
     fifth = begin_inventory("billing")
-    expect review_as("olga", fourth, "approve").status() == 200
-    wait_until_applied(fourth)
+    approve_and_wait(fourth)
     expect waits_of(id) == "[]"
     for (_, dropped) in nine { expect waits_of(dropped) == `["billing"]` }
 
@@ -145,7 +144,7 @@ fn reasons(outcome: Reply) -> List<Text> {
 
 test "a dropped file isn't purged until the next inventory, which may rescue it" {
   with_grace("1s", () => {
-    references = link_twenty()
+    references = link_new_files(20)
     (_, id) = references[0]
     _ = send_inventory(references[1..])
     grace_ends = client("olga").get("/files/{id}").text_at("orphan.grace_ends")
