@@ -18,7 +18,7 @@ const paged = "from limit"
 const filtered = "from limit only_purgeable waiting_on"
 
 // The routes in README.md. Ann has uploaded both files, and billing has linked the first.
-fn calls(id: Str, stray: Str) -> List<Call> {
+fn calls(id: Str, unattached: Str) -> List<Call> {
   inventory = "/apps/billing/inventories/1"
   [
     Call { route: "POST /files?name=a", allowed: "ann bo", takes: "name media_type", status: 201 },
@@ -41,7 +41,7 @@ fn calls(id: Str, stray: Str) -> List<Call> {
     Call { route: "GET /reviews", allowed: "olga", takes: paged },
     Call { route: "POST {inventory}/review", allowed: "olga", body: `{"decision":"reject"}` },
     Call { route: "GET /unattached", allowed: "olga", takes: paged },
-    Call { route: "POST /unattached/{stray}/set-aside", allowed: "olga" },
+    Call { route: "POST /unattached/{unattached}/set-aside", allowed: "olga" },
     Call { route: "GET /orphans", allowed: "olga", takes: filtered },
     Call { route: "GET /orphans?waiting_on=billing", allowed: "olga", takes: filtered },
     Call { route: "GET /apps", allowed: "olga", takes: paged },
@@ -50,13 +50,25 @@ fn calls(id: Str, stray: Str) -> List<Call> {
   ]
 }
 
-test "each route lets in just those whom README.md names" {
+// Starts a server on which each of the calls can be made, in order.
+fn with_calls(scene: fn([Call])) {
   with_server(() => {
     id = new_file()
     link("billing", "r", id)
     _ = begin_inventory("billing")
-    for call in calls(id, new_file()) {
-      (method, some(path)) = call.route.cut(' ') else panic("a route has a path")
+    scene(calls(id, unattached: new_file()))
+  })
+}
+
+fn Call.method_and_path(self) -> (Str, Str) {
+  (method, some(path)) = @route.cut(' ') else panic("a route has a path")
+  (method, path)
+}
+
+test "each route lets in just those whom README.md names" {
+  with_calls(all => {
+    for call in all {
+      (method, path) = call.method_and_path()
       for stranger in [anonymous(), client("stranger")] {
         expect stranger.call(method, path, call.body).status() == 401
       }
@@ -81,15 +93,11 @@ fn everything_shown(all: [Call]) -> List<Text> {
 
 // Sends the name to each route that doesn't take it, as each kind of caller.
 fn try_everywhere(name: Str) {
-  with_server(() => {
-    id = new_file()
-    link("billing", "r", id)
-    _ = begin_inventory("billing")
-    all = calls(id, new_file())
+  with_calls(all => {
     before = everything_shown(all)
     for call in all {
       if call.takes.words().has(name) { continue }
-      (method, some(plain)) = call.route.cut(' ') else panic("a route has a path")
+      (method, plain) = call.method_and_path()
       path = with_pair(plain, "{name.percent_encode()}=1")
       expect anonymous().call(method, path, call.body).status() == 401
       for caller in ["ann", "crm", "billing", "olga"] {
@@ -134,12 +142,9 @@ test "any name that a route doesn't take is refused, and changes nothing" (name:
 
 test "each route takes its own names" {
   pairs = ["from=", "limit=5", "only_purgeable=true", "waiting_on=crm", "media_type=text/plain"]
-  with_server(() => {
-    id = new_file()
-    link("billing", "r", id)
-    _ = begin_inventory("billing")
-    for call in calls(id, new_file()) {
-      (method, some(plain)) = call.route.cut(' ') else panic("a route has a path")
+  with_calls(all => {
+    for call in all {
+      (method, plain) = call.method_and_path()
       own = pairs.filter(pair => {
         (name, _) = pair.cut('=')
         call.takes.words().has(name) and not plain.contains(name)

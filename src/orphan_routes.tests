@@ -106,19 +106,19 @@ test "when a purge and an attach race, exactly one of them wins" {
 
 test "an upload that was never attached stays until an operator sets it aside" {
   with_server(() => {
-    (stray, used) = (new_file(), new_file())
+    (unused, used) = (new_file(), new_file())
     link("billing", "r", used)
     move_clock(day * 400)
     listed = client("olga").get("/unattached")
-    expect listed.int_at("items.size") == 1 and listed.text_at("items.0.id") == stray
+    expect listed.int_at("items.size") == 1 and listed.text_at("items.0.id") == unused
     for name in ["ann", "billing"] {
       expect client(name).get("/unattached").status() == 403
-      expect client(name).post("/unattached/{stray}/set-aside", "").status() == 403
+      expect client(name).post("/unattached/{unused}/set-aside", "").status() == 403
     }
 
     expect client("olga").post("/unattached/{used}/set-aside", "").status() == 409
-    expect client("olga").post("/unattached/{stray}/set-aside", "").text_at("status") == "orphan"
-    expect purge_as("olga", [stray]).text_at("refused.0.reason") == "in_grace_period"
+    expect client("olga").post("/unattached/{unused}/set-aside", "").text_at("status") == "orphan"
+    expect purge_as("olga", [unused]).text_at("refused.0.reason") == "in_grace_period"
   })
 }
 

@@ -320,11 +320,11 @@ test "only the last page of a list is short, and one inventory ends any number o
     expect own_list("billing").is_empty()
     _ = review_as("olga", empty, "approve")
     wait_until_applied(empty)
-    strays: List<Text> = List.filled_by(3, _ => new_file())
-    for id in strays { _ = client("olga").post("/unattached/{id}/set-aside", "") }
+    unused: List<Text> = List.filled_by(3, _ => new_file())
+    for id in unused { _ = client("olga").post("/unattached/{id}/set-aside", "") }
     wait(2s)
 
-    expect pages_of("/orphans?only_purgeable=true&limit=2") == [strays[..2], strays[2..]]
+    expect pages_of("/orphans?only_purgeable=true&limit=2") == [unused[..2], unused[2..]]
     waiting = pages_of("/orphans?waiting_on=billing&limit=1000")
     expect waiting.map(page => page.size) == [1_000, 1_000, 500]
     expect waiting.flat_map(page => page).sorted() == references.map(((_, id)) => id).sorted()
