@@ -149,7 +149,7 @@ pub fn Real.listed(self, filter: OrphanFilter) -> List<Int> {
   page.items.map(item => @ids.find(item.id) else panic("an unknown file")).sorted()
 }
 
-// Leaves the links as a release without backings would have saved them.
+// Leaves the links as they would be in data without backings.
 pub fn Real.forget_backings(edit self) {
   for (key, link) in @state.links.all().to_list() {
     @state.links.put(key, links.Link { ..link, backing: none })

@@ -42,7 +42,7 @@ pub fn next_baseline(state: State, application: Text) -> Size {
 pub fn count_share(state: State, application: Text, latest: Int, baseline: Size) -> Share {
   Tally { compared, missing } = links.tally(state, application, latest)
 
-  // `vouching.count` has every link that was saved without a backing, even one that was made after
+  // `vouching.count` has every link from data without backings, even one that was made after
   // this inventory began, and so isn't among those compared.
   vouched = min(compared, vouching.count(state, application))
   Share { missing, compared, baseline, vouched }

@@ -33,7 +33,7 @@ pub data Finish is Json {
   compared: Int,
   missing: Int,
   hold_percent: Int,
-  vouched: Int? = none,  // One that an earlier release finished has none.
+  vouched: Int? = none,  // Data without backings has none (upgrades.stet).
 }
 
 pub data Review is Json { at: Moment, by: Text }
@@ -46,7 +46,7 @@ pub data Counts { pages: Int, dangling: Int, adopted: Int }
 // repeats.
 pub data Inventory {
   begun_at: Moment,
-  baseline: Size = 0,  // One from before these were kept has 0, so any drop of its is reviewed.
+  baseline: Size = 0,  // Data without baselines has 0 (upgrades.stet).
   status: Status = :open,
   references: Int = 0,
   finish: Finish? = none,

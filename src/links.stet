@@ -21,7 +21,7 @@ pub data Link {
   attached_at: Moment,
   made_during: Int,
   confirmed_during: Int,
-  backing: Backing? = none,  // One that an earlier release made may have none.
+  backing: Backing? = none,  // A link from data without backings may have none (upgrades.stet).
 }
 
 // The application, `confirmed_during`, and whether the link was also made then.

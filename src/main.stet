@@ -21,7 +21,7 @@ import ./retention
 import ./reviews
 import ./state { database }
 import ./sweep
-import ./waits
+import ./upgrades
 
 const user_quota = attachments.Options {
   max_bytes_per_owner: 100 << 30,
@@ -53,9 +53,7 @@ fn main() {
   with settings.Given = settings.give(chosen_policy),
       saved_state.Store =
         saved_state_disk.open(database, saved_state.Options { files: user_quota }) {
-    retention.protect_earlier_drops(chosen_policy.grace)
-    waits.note_earlier_acceptances()
-    waits.note_earlier_losses()
+    upgrades.run(chosen_policy.grace)
     cores.each(config.core_count(port), _ => {
       http.serve(
         host,

@@ -3,9 +3,7 @@
 // record of that drop.
 import server/http
 import server/jobs
-import server/rules
 import server/saved_state { Tx }
-import server/store
 import ./batches
 import ./inventories { Inventory, InventoryKey, Report }
 import ./policy { Grace }
@@ -29,49 +27,6 @@ pub fn add_jobs(edit router: http.Router<Text>) {
 pub fn protect(edit inventory: Inventory, dropped_at: Moment, grace: Grace) {
   until = dropped_at + grace * 2
   inventory.protected_until = max(until, inventory.protected_until else until)
-}
-
-// Gives the drops that an earlier release made a protection, once, so that no later GRACE changes
-// it. Call this before the server takes requests or runs its jobs.
-pub fn protect_earlier_drops(grace: Grace) {
-  drops = store.read_state(database.state(), state => unprotected_drops(state))
-  if drops.is_empty() { return }
-  database.change(rules.no_caller(), (state, tx) => {
-    tx.allow_when_full()
-    protect_all(edit state, drops, grace)
-  })
-}
-
-fn protect_all(edit state: State, drops: [(InventoryKey, Moment)], grace: Grace) {
-  claim every other: InventoryKey { is_same_or_protected(old state, state, other) }
-
-  for (key, dropped_at) in drops {
-    _ = state.inventories.update(key, inventory => protect(edit inventory, dropped_at, grace))
-  }
-}
-
-// The inventory is as it was, or else all that differs is its protection, which is no shorter.
-spec fn is_same_or_protected(before: State, after: State, key: InventoryKey) -> Bool {
-  identical(after.inventories.row(key), before.inventories.row(key))
-    or (before.inventories.row(key) is some(was)
-      and after.inventories.row(key) is some(inventory)
-      and inventory.protected_until is some(until)
-      and (was.protected_until else until) <= until
-      and inventory == Inventory { ..was, protected_until: until })
-}
-
-// The inventories that have dropped links and have no protection, and when those count as dropped.
-fn unprotected_drops(state: State) -> List<(InventoryKey, Moment)> {
-  state.inventories.all().to_list().filter_map(((key, inventory)) => {
-    finish = try inventory.finish
-    if inventory.protected_until is not none or inventory.discard_at is not none { return none }
-
-    // Ruling these out first spares an ordinary start any read of the disk.
-    if finish.missing == 0 or inventory.status is not :applying(_) | :applied { return none }
-    (application, number) = key
-    if state.findings.count_under((application, number, Report.dropped.name)) == 0 { return none }
-    (key, inventory.review?.at else finish.at)
-  })
 }
 
 // Hides each of the application's old inventories at once, or puts it in brief if it's protected,

@@ -1,42 +1,13 @@
-import json
 import tasks
-import time
-import server/scenarios {
-  Reply, count_files_containing, day, move_clock, set_disk_fault, start, wait, write_file,
-}
-import ./inventories { Counts, Finish, Page, Reference, References, Review }
-import ./main
+import server/scenarios { count_files_containing, day, move_clock, set_disk_fault, start, wait }
+import ./inventories { Counts, Page, Reference, References }
+import ./retention_scene { begin_more, expect_first_outlasts_second, expect_in_brief, report }
 import ./scene {
   Begun, approve_and_wait, begin_inventory, client, finish, link, link_new_files, new_file,
-  purge_as, review_as, send_inventory, send_page, token_settings, wait_until_applied, with_grace,
-  with_server,
+  purge_as, review_as, send_inventory, send_page, wait_until_applied, with_grace, with_server,
 }
 
 with scenarios
-
-fn begin_more(count: Int) {
-  for _ in 0..count { _ = begin_inventory("billing") }
-}
-
-fn report(inventory: Begun, name: Str) -> Reply { client("billing").get("{inventory.path}/{name}") }
-
-fn expect_in_brief(inventory: Begun, dropped: Int) {
-  for name in ["dangling", "adopted"] {
-    for reader in ["billing", "olga"] {
-      reply = client(reader).get("{inventory.path}/{name}")
-      expect reply.status() == 410 and reply.text_at("error") == "report_expired"
-    }
-  }
-
-  for reader in ["billing", "olga"] {
-    expect client(reader).get(inventory.path).int_at("dropped") == dropped
-    expect client(reader).get("{inventory.path}/dropped").int_at("items.size") == dropped
-  }
-
-  for part in ["", "/dangling", "/adopted", "/dropped", "/missing"] {
-    expect client("crm").get("{inventory.path}{part}").status() == 403
-  }
-}
 
 // Billing's first inventory has one item in each report, and is the oldest of 30. It has dropped
 // r0's link to this file.
@@ -48,41 +19,6 @@ fn send_thirty(after_drop: fn(Text)) -> (Begun, Text) {
   after_drop(dropped)
   for _ in 2..=30 { _ = send_inventory(references) }
   (first, dropped)
-}
-
-fn listed_numbers() -> List<Int> {
-  list = client("billing").get("/apps/billing/inventories")
-  List.filled_by(list.int_at("items.size"), i => list.int_at("items.{i}.number"))
-}
-
-// Goes on from `send_thirty`.
-fn expect_first_outlasts_second(first: Begun, dropped: Text) {
-  details = client("billing").get(first.path)
-  expect details.text_at("status") == "applied" and details.int_at("references") == 21
-  for count in ["pages", "dangling", "adopted", "dropped"] { expect details.int_at(count) == 1 }
-  for name in ["dangling", "adopted", "dropped"] {
-    expect report(first, name).int_at("items.size") == 1
-  }
-
-  begin_more(1)
-  expect_in_brief(first, dropped: 1)
-  expect client("billing").get(first.path).body == details.body
-
-  begin_more(1)
-  wait(5s)
-  for is_restarted in [false, true] {
-    if is_restarted { start([]) }
-    expect_in_brief(first, dropped: 1)
-    for reader in ["billing", "olga"] {
-      expect client(reader).get(first.path).body == details.body
-      expect client(reader).get("{first.path}/dropped").json_at("items.0")
-        == json.object().put("record", "r0").put("file", dropped).finish()
-    }
-
-    expect client("billing").get("/apps/billing/inventories/2").status() == 404
-    expect listed_numbers() == List.filled_by(30, i => 32 - i) + [1]
-    expect client("billing").get("/apps/billing/inventories").json_at("items.30") == details.body
-  }
 }
 
 test "an application's latest 30 inventories are kept, along with one that's still held" {
@@ -315,66 +251,6 @@ test "an inventory can be discarded while it's still being trimmed" {
   discard_batch(edit state, edit tx, ("billing", 1))
   expect not state.inventories.has(("billing", 1))
   expect state.findings.count_under(("billing", 1)) + state.pages.count_under(("billing", 1)) == 0
-}
-
-// The last release that had no protections saved this, as it played `send_thirty`. The files'
-// contents and the store's reserves are left out.
-const earlier_data = embed "../test/data_without_protections/"
-const earlier_dropped_file = "066467a34adb298a039038883b5ad5aa"
-const earlier_finish = "2027-01-06T14:35:44.341Z"
-
-// Starts the server on that data, with a GRACE of 1h, a minute after its first inventory.
-fn with_earlier_data(scene: fn(Begun)) {
-  scenarios.run(main.main, autostart: false, settings: token_settings(), () => {
-    for (name, bytes) in earlier_data { write_file("data/{name}", bytes) }
-    finished = time.parse(earlier_finish) else panic("that's a time")
-    move_clock(finished + 1m - Clock.now())
-    start(["GRACE=1h"])
-    scene(Begun { app: "billing", path: "/apps/billing/inventories/1" })
-  })
-}
-
-test "an inventory that an earlier release applied is kept in brief" {
-  with_earlier_data(first => {
-    expect client("billing").get(first.path).text_at("finish.at") == earlier_finish
-    expect_first_outlasts_second(first, earlier_dropped_file)
-  })
-}
-
-test "an earlier release's drop is protected by the GRACE of the first start after it" {
-  with_earlier_data(first => {
-    start(["GRACE={each("1s", "30d")}"])
-    move_clock(1h + 58m)
-    begin_more(1)
-    expect_in_brief(first, dropped: 1)
-    move_clock(2m)
-    begin_more(1)
-    expect client("billing").get(first.path).status() == 404
-  })
-}
-
-test "an earlier release's drops count from the approval, or else from the finish" {
-  begun_at = Moment.epoch()
-  finished = Inventory {
-    begun_at,
-    status: each(inventories.Status.applied, :applying(begun_at + 9h)),
-    finish: Finish { at: begun_at + 1h, pages: 0, compared: 1, missing: 1, hold_percent: 10 },
-  }
-
-  approved = Inventory { ..finished, review: Review { at: begun_at + 5h, by: "olga" } }
-  discarded = Inventory { ..finished, discard_at: begun_at + 9h }
-  var state = State {}
-  for at, inventory in [finished, approved, discarded, approved] {
-    state.inventories.put(("billing", at + 1), inventory)
-  }
-
-  // The last of them has dropped nothing, since its missing link was attached again.
-  for number in 1..=3 {
-    inventories.report(edit state, number, :dropped, ("billing", "r", "f"))
-  }
-
-  expect unprotected_drops(state)
-    == [(("billing", 1), begun_at + 1h), (("billing", 2), begun_at + 5h)]
 }
 
 test "the server still starts on a full disk" {

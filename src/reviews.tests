@@ -1,10 +1,9 @@
 import tasks
-import server/scenarios { kill, set_disk_fault, start, wait, write_file }
-import ./main
+import server/scenarios { kill, set_disk_fault, start, wait }
 import ./scene {
-  Begun, Reference, approve_and_wait, begin_inventory, begin_with, client, finish, link, link_all,
-  link_new_files, link_path, new_file, references_to, review_as, send_inventory, send_page,
-  status_of, token_settings, unlink, wait_until_applied, with_server,
+  Begun, Reference, approve_and_wait, begin_inventory, begin_with, client, expect_held_for, finish,
+  link, link_all, link_new_files, link_path, new_file, references_to, review_as, send_inventory,
+  send_page, status_of, unlink_all, wait_until_applied, with_server,
 }
 
 with scenarios
@@ -95,18 +94,6 @@ test "once an inventory is accepted, the links that it adopted count in the next
   })
 }
 
-fn unlink_all(references: [Reference]) {
-  for (record, id) in references { unlink("billing", record, id) }
-}
-
-fn expect_held_for(inventory: Begun, missed: [Reference]) {
-  reply = finish(inventory, 1)
-  expect reply.text_at("status") == "held" and reply.int_at("finish.missing") == missed.size
-  expect missed.size * 10 > reply.int_at("finish.vouched")
-  wait(5s)
-  for (_, id) in missed { expect status_of(id) == "attached" }
-}
-
 test "a rejected inventory's links don't make up for those that are detached" {
   with_server(() => {
     (real, junk) = (link_new_files(100), references_to(new_file(), "j", 100))
@@ -182,29 +169,6 @@ fn attach_again(references: [Reference]) {
   for (record, id) in references {
     expect client("billing").put(link_path("billing", record, id), "").status() == 200
   }
-}
-
-// The last release that kept no backings saved this. Billing had attached one file to r0 to r9, and
-// its inventory 1 listed that under r0 to r19 and was applied. Inventory 2 listed only another
-// file, under j0 to j19, and is held.
-const earlier_data = embed "../test/data_without_backings/"
-const real_id = "066479a289b879bd34fc839415529ac1"
-const junk_id = "066479a289c81833b433ffdead58dbaf"
-
-test "an earlier release's links are vouched for if they're no newer than an accepted inventory" {
-  scenarios.run(main.main, autostart: false, settings: token_settings(), () => {
-    for (name, bytes) in earlier_data { write_file("data/{name}", bytes) }
-    start([])
-    held = client("olga").get("/reviews")
-    expect held.int_at("items.0.finish.missing") == 20 and not held.contains("vouched")
-
-    real = references_to(real_id, "r", 20)
-    junk = references_to(junk_id, "j", 20)
-    unlink_all(real[..5])
-    third = begin_with([real[7..] + junk])
-    expect_held_for(third, real[5..7])
-    expect client("olga").get(third.path).int_at("finish.vouched") == 15
-  })
 }
 
 test "an unfinished inventory can't be approved" {

@@ -178,7 +178,7 @@ fn has_own_link(state: State, application: Text, file_id: Text) -> Bool {
   state.links.all_with_key(it => it.file, file_id).under(application).count() > 0
 }
 
-// An earlier release's orphan has lost just its last link, as of the upgrade.
+// An orphan from data without waits has lost just its last link, as of the upgrade.
 fn losses_of(state: State, file: File) -> List<Loss> {
   if file.losses.is_empty() and file.status is :orphan(orphan) and orphan.last_link is some(last) {
     during = state.latest_at_upgrade.get(last.app) else latest(state, last.app)

@@ -549,8 +549,8 @@ test "a file waits on an application that lets go of it, from that one's latest 
 }
 
 // The file is an orphan that billing lost during its inventory 1, and that's past its grace period.
-// An earlier release's has that loss only as its last link.
-fn waiting_on_billing(is_earlier: Bool) -> State {
+// One from data without waits has that loss only as its last link.
+fn waiting_on_billing(is_upgraded: Bool) -> State {
   last_link = LastLink { app: "billing", record: "r", inventory: none }
   var state = State {}
   state.files.put("f", file_with(:orphan(Orphan {
@@ -560,7 +560,7 @@ fn waiting_on_billing(is_earlier: Bool) -> State {
   })))
 
   state.latest_inventory.put("billing", 2)
-  if is_earlier {
+  if is_upgraded {
     state.latest_at_upgrade.put("billing", 1)
   } else {
     set_losses(edit state, [loss("billing", 1)])
@@ -570,14 +570,14 @@ fn waiting_on_billing(is_earlier: Bool) -> State {
 }
 
 test "a loss outlasts another application's rescue of the file" {
-  is_earlier = each(false, true)
-  before = waiting_on_billing(is_earlier)
-  kept = Loss { app: "billing", during: 1, is_from_upgrade: is_earlier }
+  is_upgraded = each(false, true)
+  before = waiting_on_billing(is_upgraded)
+  kept = Loss { app: "billing", during: 1, is_from_upgrade: is_upgraded }
   for losses in [
     List<Loss>(),
     [Loss { ..kept, during: 0 }],
     [Loss { ..kept, app: "crm" }],
-    [Loss { ..kept, is_from_upgrade: not is_earlier }],
+    [Loss { ..kept, is_from_upgrade: not is_upgraded }],
     [kept],
   ] {
     expect losses.has(kept) == is_allowed(before, by_application("crm"), state => {
@@ -587,8 +587,8 @@ test "a loss outlasts another application's rescue of the file" {
   }
 }
 
-test "an earlier release's losses are stamped once, with the latest number" {
-  before = waiting_on_billing(is_earlier: each(false, true))
+test "assumed losses are stamped once, with the latest number" {
+  before = waiting_on_billing(is_upgraded: each(false, true))
   for number in [0, 2] {
     expect (number == 2 and not before.latest_at_upgrade.has("billing"))
       == is_allowed(before, by_job(), state => state.latest_at_upgrade.put("billing", number))
@@ -613,7 +613,7 @@ test "an application's word is just its latest accepted inventory" {
 }
 
 test "a purge records just the applications that the file still waited on" {
-  var before = waiting_on_billing(is_earlier: each(false, true))
+  var before = waiting_on_billing(is_upgraded: each(false, true))
   accepted = each(0..=2)
   if accepted > 0 { set_last_accepted(edit before, accepted) }
   waiting: List<Text> = if accepted == 2 { [] } else { ["billing"] }

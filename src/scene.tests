@@ -1,6 +1,6 @@
 // What the scenario tests share. They run the real server on a simulated network, disk and clock.
 import json
-import server/scenarios { Reply, TestClient, as_user, wait_for }
+import server/scenarios { Reply, TestClient, as_user, wait, wait_for }
 import ./main
 
 pub fn token(name: Str) -> Text { "{name}-0123456789abcdef" }
@@ -158,4 +158,30 @@ pub fn link_ballast(app: Str, count: Size) -> List<Reference> {
 // Billing attaches that many new files, one each to the records r0, r1 and so on.
 pub fn link_new_files(count: Size) -> List<Reference> {
   link_all("billing", List.filled_by(count, i => ("r{i}", new_file())))
+}
+
+// The JSON of an orphan's `waiting_on`.
+pub fn waits_of(id: Str) -> Text {
+  client("olga").get("/files/{id}").json_at("orphan.waiting_on")
+}
+
+pub fn unconfirmed_by(id: Str) -> Text {
+  client("olga").get("/files/{id}").json_at("purged.unconfirmed_by")
+}
+
+pub fn reasons(outcome: Reply) -> List<Text> {
+  List.filled_by(outcome.int_at("refused.size"), i => outcome.text_at("refused.{i}.reason"))
+}
+
+pub fn unlink_all(references: [Reference]) {
+  for (record, id) in references { unlink("billing", record, id) }
+}
+
+// Finishes an inventory of one page, which has to be held for just those links.
+pub fn expect_held_for(inventory: Begun, missed: [Reference]) {
+  reply = finish(inventory, 1)
+  expect reply.text_at("status") == "held" and reply.int_at("finish.missing") == missed.size
+  expect missed.size * 10 > reply.int_at("finish.vouched")
+  wait(5s)
+  for (_, id) in missed { expect status_of(id) == "attached" }
 }

@@ -21,7 +21,7 @@ pub type State {
   pub link_groups: store.Table<Group, Int> = store.Table(),        // how many links each has
   pub latest_inventory: store.Table<Text, Int> = store.Table(),    // its number, by application
   pub last_accepted: store.Table<Text, Accepted> = store.Table(),  // by application
-  // The latest number at the first start that kept waits, for an earlier release's orphans.
+  // Each application's latest number when data without waits was upgraded (upgrades.stet).
   pub latest_at_upgrade: store.Table<Text, Int> = store.Table(),
   pub inventories: store.Table<InventoryKey, Inventory, store.InMemory, InventoryIndexes> =
     store.Table(),

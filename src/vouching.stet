@@ -24,6 +24,7 @@
 import ./inventories
 import ./links { Link }
 import ./state { State }
+import ./upgrades
 
 // A `Backing` is saved in every link and in the keys of `link_groups`, with this in place of none.
 // Only its methods need to know that.
@@ -90,30 +91,14 @@ fn restamped(stamp: Int, backing: Backing, now: Numbers) -> Backing {
   )
 }
 
-// An earlier release didn't save how a link was made, so this goes by when it was, and by whether
-// the last accepted inventory missed it.
-fn is_taken_as_vouched(link: Link, now: Numbers) -> Bool {
-  link.made_during <= now.accepted <= link.confirmed_during
-}
-
-// Its stamp says all there is to say, unless the held inventory missed it. Leaving its row the same
-// size lets an inventory list it while memory is full.
-fn stays_without_backing(link: Link, now: Numbers) -> Bool {
-  is_missed_by_held = now.held is some(held) and link.confirmed_during < held
-  link.backing is none and is_taken_as_vouched(link, now) and not is_missed_by_held
-}
-
-fn assumed_backing(link: Link, now: Numbers) -> Backing {
-  if is_taken_as_vouched(link, now) { Backing.of(now.accepted, held: none) } else { Backing {} }
-}
-
 // The backing that a link gets as it's attached or listed. `was` is its row, if it has one.
 pub fn next_backing(state: State, application: Text, was: Link?, how: Mention) -> Backing? {
   var backing = Backing {}
   if was is some(link) {
     now = numbers(state, application)
-    if stays_without_backing(link, now) { return none }
-    backing = restamped(link.confirmed_during, link.backing else assumed_backing(link, now), now)
+    if upgrades.stays_without_backing(link, now) { return none }
+    earlier = link.backing else upgrades.assumed_backing(link, now)
+    backing = restamped(link.confirmed_during, earlier, now)
   }
 
   if how is :attached { backing.is_attached = true }

@@ -1,6 +1,6 @@
 import settings
 import ./driver { Real, real_policy }
-import ./history_steps { Step, Use, Uses }
+import ./history_steps { Step, Use }
 
 with settings.Given = settings.give(real_policy)
 
@@ -33,15 +33,4 @@ test "the example at the top of vouching.stet" {
     expect [a, b, c].map(use => shown(real, use)).join(" | ") == expected
     expect count(real.state, "billing") == vouched
   }
-}
-
-test "an earlier release's good links take no more room for being listed after a broken export" {
-  var real = Real.with_files()
-  good: Uses = [Use { record: :first, file: 0 }, Use { record: :first, file: 1 }]
-  real.apply(:whole_inventory(:billing, good))
-  real.forget_backings()
-  real.apply(:whole_inventory(:billing, [Use { record: :second, file: 2 }]))
-  real.apply(:review(:billing, :reject))
-  real.apply(:whole_inventory(:billing, good))
-  expect real.state.links.all().to_list().count(((_, link)) => link.backing is none) == 2
 }

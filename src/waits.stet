@@ -4,16 +4,16 @@
 // inventory number. The wait is over once an inventory with a higher number has been accepted. So
 // accepting one writes a single row, however many waits it ends.
 import json { Json }
-import server/rules
 import ./files { File }
 import ./guarantees
 import ./inventories { InventoryKey }
 import ./links
-import ./state { database, State }
+import ./state { State }
+import ./upgrades
 
 // The last time that an application lost the last of its own links to a file. A new link needn't
 // remove this, since the file can't be an orphan again until a newer loss has replaced it.
-// `is_from_upgrade` marks the one that an earlier release's orphan is given for its last link.
+// `is_from_upgrade` marks the one that `upgrades.assumed_loss` gives.
 pub data Loss { app: Text, during: Int, is_from_upgrade: Bool = false }
 
 // An application's latest accepted inventory. This outlasts the inventory's own row.
@@ -43,17 +43,16 @@ pub fn note_accepted(edit state: State, key: InventoryKey, begun_at: Moment) {
   state.last_accepted.put(application, Accepted { number, begun_at })
 }
 
-fn has_accepted_after(state: State, application: Str, number: Int) -> Bool {
+pub fn has_accepted_after(state: State, application: Str, number: Int) -> Bool {
   state.last_accepted.get(application) is some(accepted) and accepted.number > number
 }
 
-// Read a file's losses through this, since an earlier release's orphan has none in its row.
+// Read a file's losses through this, since an orphan from data without waits has none in its row.
 pub fn losses(state: State, file: File) -> List<Loss> {
   claim are_losses(state, file, result)
 
-  app = earlier_last_link(file) else return file.losses
-  during = state.latest_at_upgrade.get(app) else panic("the first start noted this")
-  [Loss { app, during, is_from_upgrade: true }]
+  assumed = upgrades.assumed_loss(state, file) else return file.losses
+  [assumed]
 }
 
 pub spec fn are_losses(state: State, file: File, losses: [Loss]) -> Bool {
@@ -63,12 +62,6 @@ pub spec fn are_losses(state: State, file: File, losses: [Loss]) -> Bool {
   } else {
     losses == file.losses
   }
-}
-
-// The application whose link the file lost last, if it's an orphan that an earlier release saved.
-fn earlier_last_link(file: File) -> Text? {
-  :orphan(orphan) = file.status else return none
-  if file.losses.is_empty() { orphan.last_link?.app } else { none }
 }
 
 // The applications that an orphan waits on, in order of name.
@@ -158,60 +151,6 @@ pub fn totals(state: State) -> Map<Text, Waiting> {
     edit total = found.get_or_insert(application, Waiting {})
     total.files += part.files
     total.bytes += part.bytes
-  }
-
-  found
-}
-
-// An earlier release kept no `last_accepted`, so it starts from the inventories that are still
-// kept. Call this before the server takes requests or runs its jobs.
-pub fn note_earlier_acceptances() {
-  for key in unnoted_acceptances(database.state()) {
-    database.change(rules.no_caller(), (state, tx) => {
-      tx.allow_when_full()
-      inventory = inventories.find(state, key)
-      if inventory.status is not :applying(_) | :applied { panic("the inventory was accepted") }
-      note_accepted(edit state, key, inventory.begun_at)
-    })
-  }
-}
-
-// Each application's latest accepted inventory that's still kept, unless it has been noted.
-fn unnoted_acceptances(state: State) -> List<InventoryKey> {
-  var latest = Map<Text, Int>()
-  for ((application, number), inventory) in state.inventories.all().to_list() {
-    is_kept = inventory.discard_at is none
-    if is_kept and inventory.status is :applying(_) | :applied { latest[application] = number }
-  }
-
-  latest
-    .filter((application, number) => not has_accepted_after(state, application, number - 1))
-    .map((application, number) => (application, number))
-}
-
-// Fixes when the last links of an earlier release's orphans count as lost, and adds up those
-// orphans. Their own rows are left alone, so that this fits even when memory is full. Call it
-// before the server takes requests or runs its jobs.
-pub fn note_earlier_losses() {
-  for application, waiting in unnoted_losses(database.state()) {
-    database.change(rules.no_caller(), (state, tx) => {
-      tx.allow_when_full()
-      during = inventories.latest_number(state, application)
-      state.latest_at_upgrade.insert(application, during)
-      state.orphan_totals.insert((application, during), waiting)
-    })
-  }
-}
-
-fn unnoted_losses(state: State) -> Map<Text, Waiting> {
-  var found = Map<Text, Waiting>()
-  for row in state.files.all_by(it => it.grace_ends) {
-    orphan = row.value()
-    application = earlier_last_link(orphan) else continue
-    if state.latest_at_upgrade.has(application) { continue }
-    edit total = found.get_or_insert(application, Waiting {})
-    total.files += 1
-    total.bytes += orphan.size
   }
 
   found

@@ -1,21 +1,14 @@
 import json
 import tasks
-import time
-import server/scenarios { Reply, day, kill, move_clock, start, wait, write_file }
-import ./inventories { Counts, Inventory }
-import ./main
+import server/scenarios { day, kill, move_clock, start, wait }
 import ./scene {
-  Begun, approve_and_wait, begin_inventory, client, confirm, finish, ids_in, link, link_new_files,
-  link_path, new_file, new_orphan, own_list, purge_as, purge_without, review_as, send_inventory,
-  send_page, status_of, token, token_settings, unlink, wait_until_applied, with_grace,
+  approve_and_wait, begin_inventory, client, confirm, finish, ids_in, link, link_new_files,
+  link_path, new_file, new_orphan, own_list, purge_as, purge_without, reasons, review_as,
+  send_inventory, send_page, status_of, token, unconfirmed_by, unlink, wait_until_applied, waits_of,
+  with_grace,
 }
 
 with scenarios
-
-// The JSON of an orphan's `waiting_on`.
-fn waits_of(id: Str) -> Text {
-  client("olga").get("/files/{id}").json_at("orphan.waiting_on")
-}
 
 test "a file waits on each application that let go of it, until that one's next inventory" {
   with_grace("1s", () => {
@@ -133,14 +126,6 @@ test "an upload that was never attached waits on nobody" {
 }
 
 fn listed(query: Str) -> List<Text> { ids_in(client("olga").get("/orphans?{query}")) }
-
-fn unconfirmed_by(id: Str) -> Text {
-  client("olga").get("/files/{id}").json_at("purged.unconfirmed_by")
-}
-
-fn reasons(outcome: Reply) -> List<Text> {
-  List.filled_by(outcome.int_at("refused.size"), i => outcome.text_at("refused.{i}.reason"))
-}
 
 test "a dropped file isn't purged until the next inventory, which may rescue it" {
   with_grace("1s", () => {
@@ -340,135 +325,4 @@ test "only the last page of a list is short, and one inventory ends any number o
     expect pages_of("/orphans?only_purgeable=true&limit=1000").map(page => page.size)
       == [1_000, 1_000, 503]
   })
-}
-
-// The last release that had no waits saved this, without the files' contents and the store's
-// reserves. Billing had let go of three files, and crm had then let go of one of them too. Billing
-// had its empty inventory 1 accepted, and began inventory 2. An operator then set aside an upload
-// that was never attached, and purged one of billing's files.
-const earlier_data = embed "../test/data_without_waits/"
-const earlier_begun_at = "2027-01-07T05:03:47.660Z"
-const detached = "066473c3b42a4981ae1decb175fee42d"
-const never_attached = "066473c3b43600f25ee29d72facb0108"
-const detached_by_both = "066473c3b43dd025ed20e8f7ab0127fa"
-const purged_earlier = "066473c3b445a0851b00c35a813375bb"
-
-// The scene has to start the server.
-fn with_earlier_data(scene: fn()) {
-  scenarios.run(main.main, autostart: false, settings: token_settings() + ["GRACE=1s"], () => {
-    for (name, bytes) in earlier_data { write_file("data/{name}", bytes) }
-    begun_at = time.parse(earlier_begun_at) else panic("that's a time")
-    move_clock(begun_at + 1m - Clock.now())
-    scene()
-  })
-}
-
-fn expect_upgraded() {
-  expect waits_of(detached) == `["billing"]` and waits_of(detached_by_both) == `["crm"]`
-  expect waits_of(never_attached) == "[]" and unconfirmed_by(purged_earlier) == "[]"
-  shown = client("olga").get("/apps")
-  expect shown.json_at("items.0.last_accepted")
-    == json.object().put("number", 1).put("begun_at", earlier_begun_at).finish()
-  for at in 0..2 {
-    expect shown.json_at("items.{at}.waiting") == `{"files":1,"bytes":3}`
-  }
-}
-
-test "an earlier release's orphan waits on its last link, as if that were lost at the upgrade" {
-  with_earlier_data(() => {
-    start([])
-    expect_upgraded()
-    expect reasons(purge_as("olga", [detached])) == ["unconfirmed"]
-
-    second = Begun { app: "billing", path: "/apps/billing/inventories/2" }
-    expect finish(second, 0).text_at("status") == "applying"
-    expect waits_of(detached) == `["billing"]`
-
-    // A later start doesn't count as another loss.
-    third = begin_inventory("billing")
-    start([])
-    _ = finish(third, 0)
-    expect waits_of(detached) == "[]"
-    start([])
-    expect waits_of(detached) == "[]"
-  })
-}
-
-test "an earlier release's wait outlasts another application's rescue" {
-  with_earlier_data(() => {
-    start([])
-    link("crm", "r", detached)
-    expect client("olga").get("/apps").int_at("items.0.waiting.files") == 0
-    unlink("crm", "r", detached)
-    expect waits_of(detached) == `["billing","crm"]`
-
-    _ = purge_without([detached_by_both], ["crm"])
-    expect unconfirmed_by(detached_by_both) == `["crm"]`
-    start([])
-    shown = client("olga").get("/apps")
-    for at in 0..2 {
-      expect shown.json_at("items.{at}.waiting") == `{"files":1,"bytes":3}`
-    }
-  })
-}
-
-test "an earlier release's wait isn't in the application's list, whatever another does" {
-  with_earlier_data(() => {
-    start([])
-    expect own_list("billing").is_empty() and own_list("crm").is_empty()
-    link("crm", "r", detached)
-    expect own_list("billing").is_empty()
-    unlink("crm", "r", detached)
-    start([])
-    expect own_list("billing").is_empty() and own_list("crm") == [detached]
-
-    link("billing", "r", detached)
-    unlink("billing", "r", detached)
-    expect own_list("billing") == [detached]
-  })
-}
-
-// The last release that had no lists for applications saved this, starting from `earlier_data`.
-// Billing let go of three new files, one of which crm had linked, and attached the third again. Crm
-// then rescued `detached`.
-const data_without_lists = embed "../test/data_without_lists/"
-const orphaned = "0664758daf8ee0de20ad5bfeb1f595ad"
-const kept_by_crm = "0664758daf96b0d0f56e9b28ff4967d8"
-
-test "waits that began before there were lists are listed" {
-  scenarios.run(main.main, autostart: false, settings: token_settings(), () => {
-    for (name, bytes) in data_without_lists { write_file("data/{name}", bytes) }
-    start([])
-    expect own_list("billing") == [detached, orphaned, kept_by_crm] and own_list("crm").is_empty()
-    expect waits_of(orphaned) == `["billing"]` and waits_of(detached_by_both) == `["crm"]`
-  })
-}
-
-test "whatever fails during the upgrade, a later start finishes it" {
-  with_earlier_data(() => {
-    simulate(() => start([]))
-    start([])
-    expect_upgraded()
-  })
-}
-
-test "the last accepted inventory starts from those that are still kept" {
-  begun_at = Moment.epoch()
-  applied = Inventory { begun_at, status: :applied }
-  in_brief = Inventory { ..applied, brief: Counts { pages: 0, dangling: 0, adopted: 0 } }
-  var state = State {}
-  for (key, inventory) in [
-    (("billing", 1), applied),
-    (("billing", 2), Inventory { begun_at, status: :applying(begun_at) }),
-    (("billing", 3), Inventory { begun_at, status: each(:open, :held, :rejected, :superseded) }),
-    (("crm", 1), in_brief),
-    (("crm", 2), Inventory { ..applied, discard_at: begun_at }),
-    (("hr", 1), Inventory { begun_at, status: :abandoned }),
-  ] {
-    state.inventories.put(key, inventory)
-  }
-
-  expect unnoted_acceptances(state) == [("billing", 2), ("crm", 1)]
-  note_accepted(edit state, ("billing", 2), begun_at)
-  expect unnoted_acceptances(state) == [("crm", 1)]
 }
