@@ -1,6 +1,5 @@
 // The routes with which applications send inventories, and read what they showed.
 import json { Json }
-import serving
 import server/http { Request, Response }
 import server/verbs { Verbs }
 import ./access { Application, ApplicationOrOperator }
@@ -10,6 +9,7 @@ import ./inventories {
 }
 import ./paging { Listing, Wanted }
 import ./policy
+import ./reserve
 import ./state { database, State }
 
 // This fits a full page of the longest references, even with every byte escaped.
@@ -71,15 +71,8 @@ pub fn respond(status: u16, state: State, key: InventoryKey) -> Response {
   http.json_of(status, details(state, key))
 }
 
-// A correct inventory is the way out when a broken export has filled memory, so all of one that
-// adds no link may then use the store's reserve. Asking first keeps inventories from using up the
-// disk's reserve too. The store refuses additions from 75%, which a write may reach as it's made.
-fn is_memory_short() -> Bool { serving.lasts_past(70, 0) }
-
 fn begin(application: Application, request: Request) -> Response {
-  is_short = is_memory_short()
-  database.write(request, application.caller, (state, tx) => {
-    if is_short { tx.allow_when_full() }
+  reserve.write_inventory_step(request, application.caller, (state, tx) => {
     key = inventories.begin(edit state, tx)
     respond(201, state, key)
   })
@@ -94,11 +87,8 @@ fn add_page(
   page: PageNumber,
   new: NewPage,
 ) -> Response {
-  is_short = is_memory_short()
-  database.write(request, application.caller, (state, tx) => {
-    links_before = state.links.size()
+  reserve.write_inventory_step(request, application.caller, (state, tx) => {
     inventories.add_page(edit state, tx, number, page, new.references)
-    if is_short and state.links.size() == links_before { tx.allow_when_full() }
     respond(200, state, (tx.user_id, number))
   })
 }
@@ -106,9 +96,7 @@ fn add_page(
 data Ending is Json { pages: PageCount }
 
 fn finish(application: Application, request: Request, number: Int, ending: Ending) -> Response {
-  is_short = is_memory_short()
-  database.write(request, application.caller, (state, tx) => {
-    if is_short { tx.allow_when_full() }
+  reserve.write_inventory_step(request, application.caller, (state, tx) => {
     inventories.finish(edit state, tx, number, ending.pages, policy.current())
     respond(200, state, (tx.user_id, number))
   })

@@ -2,6 +2,7 @@
 // own links. NOTES.md lists what must always hold, and `State.rules` enforces it.
 
 import cores
+import error
 import settings
 import system
 import server/attachments
@@ -17,6 +18,7 @@ import ./link_routes
 import ./orphan_routes
 import ./policy { Policy }
 import ./privacy
+import ./reserve
 import ./retention
 import ./reviews
 import ./state { database }
@@ -40,6 +42,11 @@ fn add_routes(edit router: http.Router<Text>) {
   router.health("/healthz", () => true)
 }
 
+// Makes the response for every failure, whichever route it came from.
+fn errors(request: http.Request, failure: error.Error) -> http.Response {
+  http.coded_errors(request, reserve.with_advice(request, failure))
+}
+
 fn main() {
   system.private_file_modes()  // so that this machine's other users can't read what it saves
   host = settings.host("HOST") else "127.0.0.1"
@@ -60,7 +67,7 @@ fn main() {
         port,
         http_config,
         request => credentials.sign_in(request),
-        orphan_routes.errors,
+        errors,
         add_routes,
         store: database.upkeep(),
       )

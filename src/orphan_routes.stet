@@ -9,6 +9,7 @@ import ./file_routes { FileView, operator_view }
 import ./files
 import ./paging { Listing, Wanted }
 import ./policy
+import ./reserve
 import ./state { database, State }
 import ./waits
 
@@ -77,21 +78,7 @@ type Names = List<Text> where it.size <= 100
 data Approval is Json { files: FileIds, without: Names = [] }
 
 fn purge(operator: Operator, request: Request, approval: Approval) -> Response {
-  database.write(request, operator.caller, (state, tx) => {
-    tx.allow_when_full()
+  reserve.write_purge(request, operator.caller, (state, tx) => {
     http.json_of(200, files.purge(edit state, tx, approval.files, approval.without))
   })
-}
-
-// A purge is all or nothing, and a large one needs more than a request may hold while memory is
-// full. Its handler is then stopped, so the server's `errors` function has to give the advice.
-pub fn errors(request: Request, failure: error.Error) -> Response {
-  is_for_memory = failure.server_kind() is :over_memory or failure.cause is :no_memory
-  if not (request.route() == "/purges" and is_for_memory and failure.had_no_effect()) {
-    return http.coded_errors(request, failure)
-  }
-
-  advice: Literal =
-    "Memory is full, so nothing was purged. Send fewer files, such as 100 at a time."
-  http.coded_errors(request, error.with_client_message(copy failure, advice))
 }

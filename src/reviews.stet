@@ -1,5 +1,4 @@
 // An operator's review of the inventories that are held.
-import backoff
 import error
 import json { Json }
 import server/http { Request, Response }
@@ -11,6 +10,7 @@ import ./inventory_routes { InventoryView }
 import ./link_routes { LinkView }
 import ./links
 import ./paging { Listing, Wanted }
+import ./reserve
 import ./state { database, State }
 import ./waits
 
@@ -64,15 +64,9 @@ fn list_missing(
 
 data NewReview is Json { decision: Decision }
 
-// An approval is part of the way out when a broken export has filled memory. So it may use the
-// store's reserve, and waits a little if the export's last pages have taken even that for a moment.
 fn review(operator: Operator, request: Request, app: Str, number: Int, new: NewReview) -> Response {
-  backoff.retry(
-    () => database.write(request, operator.caller, (state, tx) => {
-      tx.allow_when_full()
-      decide(edit state, tx, (app, number), new.decision)
-      inventory_routes.respond(200, state, (app, number))
-    }),
-    should_retry: e => e.status == 507 and e.had_no_effect(),
-  )
+  reserve.write_review(request, operator.caller, (state, tx) => {
+    decide(edit state, tx, (app, number), new.decision)
+    inventory_routes.respond(200, state, (app, number))
+  })
 }

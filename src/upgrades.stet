@@ -12,12 +12,12 @@
 //   for until it's next attached or listed, and `assumed_backing` then stands in.
 //
 // Each kind also lacks whatever the kinds below it do.
-import server/rules
 import server/store
 import ./files { File }
 import ./inventories { Inventory, InventoryKey, Report }
 import ./links { Link }
 import ./policy { Grace }
+import ./reserve
 import ./retention
 import ./state { database, State }
 import ./vouching { Backing, Numbers }
@@ -36,10 +36,7 @@ pub fn run(grace: Grace) {
 fn protect_drops(grace: Grace) {
   drops = store.read_state(database.state(), state => unprotected_drops(state))
   if drops.is_empty() { return }
-  database.change(rules.no_caller(), (state, tx) => {
-    tx.allow_when_full()
-    protect_all(edit state, drops, grace)
-  })
+  reserve.save_upgrade((state, _) => { protect_all(edit state, drops, grace) })
 }
 
 fn protect_all(edit state: State, drops: [(InventoryKey, Moment)], grace: Grace) {
@@ -80,8 +77,7 @@ fn unprotected_drops(state: State) -> List<(InventoryKey, Moment)> {
 // Data without waits: `last_accepted` starts from the inventories that are still kept.
 fn note_acceptances() {
   for key in unnoted_acceptances(database.state()) {
-    database.change(rules.no_caller(), (state, tx) => {
-      tx.allow_when_full()
+    reserve.save_upgrade((state, _) => {
       inventory = inventories.find(state, key)
       if inventory.status is not :applying(_) | :applied { panic("the inventory was accepted") }
       waits.note_accepted(edit state, key, inventory.begun_at)
@@ -106,8 +102,7 @@ fn unnoted_acceptances(state: State) -> List<InventoryKey> {
 // orphans. Their own rows are left alone, so that this fits even when memory is full.
 fn note_losses() {
   for application, waiting in unnoted_losses(database.state()) {
-    database.change(rules.no_caller(), (state, tx) => {
-      tx.allow_when_full()
+    reserve.save_upgrade((state, _) => {
       during = inventories.latest_number(state, application)
       state.latest_at_upgrade.insert(application, during)
       state.orphan_totals.insert((application, during), waiting)
