@@ -282,10 +282,18 @@ pub fn finish(edit state: State, tx: Tx, number: Int, pages: PageCount, policy: 
     vouched: share.vouched,
   }
 
-  is_suspicious = share.needs_review(policy)
-  inventory.status = if is_suspicious { :held } else { :applying(tx.now) }
-  if not is_suspicious { waits.note_accepted(edit state, key, inventory.begun_at) }
-  state.inventories.put(key, inventory)
+  if share.needs_review(policy) {
+    state.inventories.put(key, Inventory { ..inventory, status: :held })
+  } else {
+    accept(edit state, tx, key, inventory)
+  }
+}
+
+// Saves a finished inventory as accepted, with or without a review. The sweep then drops the links
+// that it missed, and the waits that started before it began are over.
+pub fn accept(edit state: State, tx: Tx, key: InventoryKey, inventory: Inventory) {
+  waits.note_accepted(edit state, key, inventory.begun_at)
+  state.inventories.put(key, Inventory { ..inventory, status: :applying(tx.now) })
 }
 
 fn supersede_held(edit state: State, application: Str) {

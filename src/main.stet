@@ -20,7 +20,7 @@ import ./policy { Policy }
 import ./privacy
 import ./reserve
 import ./retention
-import ./reviews
+import ./review_routes
 import ./state { database }
 import ./sweep
 import ./upgrades
@@ -34,7 +34,7 @@ fn add_routes(edit router: http.Router<Text>) {
   file_routes.add_routes(edit router)
   link_routes.add_routes(edit router)
   inventory_routes.add_routes(edit router)
-  reviews.add_routes(edit router)
+  review_routes.add_routes(edit router)
   orphan_routes.add_routes(edit router)
   app_routes.add_routes(edit router)
   sweep.add_job(edit router)
