@@ -8,7 +8,7 @@ import server/saved_state { Tx }
 import server/verbs { NoDatabase }
 import ./files { File }
 import ./links { LinkKey }
-import ./queries { Stray }
+import ./queries { Names, NoQuery, Stray }
 import ./state { State }
 
 // Roles aren't ranks: an operator can't upload, or speak for an application.
@@ -50,17 +50,19 @@ pub fn Credentials.sign_in(self, request: http.SignInRequest) -> auth.SignIn<Tex
   auth.by_proof(auth.verify_token(request.bearer(), @users), user_role)
 }
 
-// Each `admit` looks at the query last, so that a caller who may not use a route is told that.
-pub data Asked { stray: Stray }
+// A handler's first parameter is one of the callers below, whose Q is what the route takes in its
+// query (queries.stet). Each `admit` looks at that last, so that a caller who may not use a route
+// is told so.
+pub data Asked<Q> { stray: Stray<Q> }
 
 // Anyone who's signed in. The route then asks `visible_file` what they may see.
-pub check Viewer { pub caller: SignedIn<Text> }
+pub check Viewer<Q = NoQuery> { pub caller: SignedIn<Text> }
 
-pub Viewer is verbs.Caller<Text> {
+pub Viewer<Q: Names> is verbs.Caller<Text> {
   checks = []
   may_write = false
 
-  fn admit(take by: SignedIn<Text>, given: Asked, edit _tx: NoDatabase) -> Viewer {
+  fn admit(take by: SignedIn<Text>, given: Asked<Q>, edit _tx: NoDatabase) -> Viewer<Q> {
     claim succeeds == (given.stray.name is none)
 
     given.stray.refuse()
@@ -68,12 +70,12 @@ pub Viewer is verbs.Caller<Text> {
   }
 }
 
-pub check User { pub caller: SignedIn<Text> }
+pub check User<Q = NoQuery> { pub caller: SignedIn<Text> }
 
-pub User is verbs.Caller<Text> {
+pub User<Q: Names> is verbs.Caller<Text> {
   checks = ["user"]
 
-  fn admit(take by: SignedIn<Text>, given: Asked, edit _tx: NoDatabase) -> User {
+  fn admit(take by: SignedIn<Text>, given: Asked<Q>, edit _tx: NoDatabase) -> User<Q> {
     claim succeeds == (old by.role == user_role and given.stray.name is none)
 
     if by.role != user_role { fail error.forbidden() }
@@ -82,12 +84,12 @@ pub User is verbs.Caller<Text> {
   }
 }
 
-pub check Operator { pub caller: SignedIn<Text> }
+pub check Operator<Q = NoQuery> { pub caller: SignedIn<Text> }
 
-pub Operator is verbs.Caller<Text> {
+pub Operator<Q: Names> is verbs.Caller<Text> {
   checks = ["operator"]
 
-  fn admit(take by: SignedIn<Text>, given: Asked, edit _tx: NoDatabase) -> Operator {
+  fn admit(take by: SignedIn<Text>, given: Asked<Q>, edit _tx: NoDatabase) -> Operator<Q> {
     claim succeeds == (old by.role == operator_role and given.stray.name is none)
 
     if by.role != operator_role { fail error.forbidden() }
@@ -101,19 +103,23 @@ pub fn check_operator(tx: Tx) {
   if tx.role != operator_role { fail error.forbidden() }
 }
 
-pub data InApplication { app: Text, stray: Stray }  // `app` is the path's :app
+pub data InApplication<Q> { app: Text, stray: Stray<Q> }  // `app` is the path's :app
 
 fn is_application(caller: SignedIn<Text>, name: Str) -> Bool {
   caller.role == application_role and caller.id == name
 }
 
 // The application that the path names.
-pub check Application { pub caller: SignedIn<Text> }
+pub check Application<Q = NoQuery> { pub caller: SignedIn<Text> }
 
-pub Application is verbs.Caller<Text> {
+pub Application<Q: Names> is verbs.Caller<Text> {
   checks = ["application"]
 
-  fn admit(take by: SignedIn<Text>, given: InApplication, edit _tx: NoDatabase) -> Application {
+  fn admit(
+    take by: SignedIn<Text>,
+    given: InApplication<Q>,
+    edit _tx: NoDatabase,
+  ) -> Application<Q> {
     claim succeeds
       == (old by.role == application_role and old by.id == given.app and given.stray.name is none)
 
@@ -124,17 +130,17 @@ pub Application is verbs.Caller<Text> {
 }
 
 // Someone who may read about the application that the path names.
-pub check ApplicationOrOperator { pub application: Text }
+pub check ApplicationOrOperator<Q = NoQuery> { pub application: Text }
 
-pub ApplicationOrOperator is verbs.Caller<Text> {
+pub ApplicationOrOperator<Q: Names> is verbs.Caller<Text> {
   checks = ["application or operator"]
   may_write = false
 
   fn admit(
     take by: SignedIn<Text>,
-    given: InApplication,
+    given: InApplication<Q>,
     edit _tx: NoDatabase,
-  ) -> ApplicationOrOperator {
+  ) -> ApplicationOrOperator<Q> {
     claim succeeds
       == ((old by.role == operator_role
           or (old by.role == application_role and old by.id == given.app))

@@ -18,7 +18,7 @@ pub fn add_routes(edit router: http.Router<Text>) {
 
 pub data AppView is Json { app: Text, links: Int, last_accepted: Accepted?, waiting: Waiting }
 
-fn list(_: Operator, request: Request, wanted: Wanted) -> Listing<AppView> {
+fn list(_: Operator<Wanted>, request: Request, wanted: Wanted) -> Listing<AppView> {
   database.read(request, state => applications(state, wanted))
 }
 
@@ -43,7 +43,7 @@ pub fn applications(state: State, wanted: Wanted) -> Listing<AppView> {
 pub data WaitingFile is Json { id: Text, name: Text, size: Int }
 
 fn list_waiting(
-  reader: ApplicationOrOperator,
+  reader: ApplicationOrOperator<Wanted>,
   request: Request,
   wanted: Wanted,
 ) -> Listing<WaitingFile> {

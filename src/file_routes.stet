@@ -75,7 +75,7 @@ pub fn operator_view(state: State, id: Str, file: File) -> FileView {
 
 data Upload is http.Query { name: FileName, media_type: MediaType = "application/octet-stream" }
 
-fn upload(user: User, edit out: http.Stream, request: Request, given: Upload) {
+fn upload(user: User<Upload>, edit out: http.Stream, request: Request, given: Upload) {
   attachments.receive(
     request,
     rules.caller(user.caller),
@@ -91,7 +91,7 @@ fn upload(user: User, edit out: http.Stream, request: Request, given: Upload) {
   )
 }
 
-fn list_own(user: User, request: Request, wanted: Wanted) -> Listing<FileView> {
+fn list_own(user: User<Wanted>, request: Request, wanted: Wanted) -> Listing<FileView> {
   database.read(request, state => own_files(state, user.caller.id, wanted))
 }
 

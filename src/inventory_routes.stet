@@ -102,7 +102,11 @@ fn finish(application: Application, request: Request, number: Int, ending: Endin
   })
 }
 
-fn list(reader: ApplicationOrOperator, request: Request, wanted: Wanted) -> Listing<InventoryView> {
+fn list(
+  reader: ApplicationOrOperator<Wanted>,
+  request: Request,
+  wanted: Wanted,
+) -> Listing<InventoryView> {
   database.read(request, state => own_inventories(state, reader.application, wanted))
 }
 
@@ -127,7 +131,7 @@ fn show(reader: ApplicationOrOperator, request: Request, number: Int) -> Invento
 data FindingView is Json { record: Text, file: Text, reason: DanglingReason? }
 
 fn show_report(
-  reader: ApplicationOrOperator,
+  reader: ApplicationOrOperator<Wanted>,
   request: Request,
   number: Int,
   report: Report,

@@ -45,7 +45,7 @@ fn detach(application: Application, request: Request, record: WithSlashes, id: S
 }
 
 fn list_for_record(
-  reader: ApplicationOrOperator,
+  reader: ApplicationOrOperator<Wanted>,
   request: Request,
   record: WithSlashes,
   wanted: Wanted,
@@ -66,7 +66,12 @@ fn record_links(
   paging.listing(rows.page(wanted.from, wanted.limit, (key, link) => view(key, link)))
 }
 
-fn list_for_file(_: Operator, request: Request, id: Str, wanted: Wanted) -> Listing<LinkView> {
+fn list_for_file(
+  _: Operator<Wanted>,
+  request: Request,
+  id: Str,
+  wanted: Wanted,
+) -> Listing<LinkView> {
   database.read(request, state => {
     if not state.files.has(id) { fail error.not_found() }
     rows = state.links.all_with_key(it => it.file, id)

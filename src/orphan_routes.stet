@@ -9,6 +9,7 @@ import ./file_routes { FileView, operator_view }
 import ./files
 import ./paging { Listing, Wanted }
 import ./policy
+import ./queries { Both }
 import ./reserve
 import ./state { database, State }
 import ./waits
@@ -20,7 +21,7 @@ pub fn add_routes(edit router: http.Router<Text>) {
   router.write("POST /purges", purge)
 }
 
-fn list_unattached(_: Operator, request: Request, wanted: Wanted) -> Listing<FileView> {
+fn list_unattached(_: Operator<Wanted>, request: Request, wanted: Wanted) -> Listing<FileView> {
   database.read(request, state => {
     rows = state.files.all_by(it => it.unattached_since)
     paging.listing(
@@ -42,7 +43,7 @@ pub data OrphanFilter { only_purgeable: Bool = false, waiting_on: Text? = none }
 pub OrphanFilter is http.Query { null_is_none = false }
 
 fn list_orphans(
-  _: Operator,
+  _: Operator<Both<OrphanFilter, Wanted>>,
   request: Request,
   filter: OrphanFilter,
   wanted: Wanted,

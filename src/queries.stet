@@ -1,44 +1,48 @@
-// The names that each route takes in its query. The library ignores any other, so a misspelt filter
-// would list files that an operator didn't mean to purge. Each caller's `admit` refuses one.
+// Refuses a name in the query that the route doesn't take. The library ignores one, so a misspelt
+// filter would list files that an operator didn't mean to purge.
+//
+// A handler's caller says which names those are, by the record that the handler reads them into.
+// `Operator<Wanted>` takes the fields of `Wanted`, and a plain `Operator` takes none.
 import error
+import format
 import url
 import server/http { Request }
 
-// The first name in the request's query that its route doesn't take.
-pub data Stray { name: Text? }
+// What a route takes in its query.
+pub trait Names { const names: List<Str> }
 
-pub Stray is http.Input {
+// A record of the query takes the names of its fields.
+every http.Query is Names {
+  names = format.names_of<Self, http.InQuery>()
+}
+
+pub data NoQuery {}
+pub NoQuery is Names { names = [] }
+
+// For a handler that reads its query into two records.
+pub data Both<A, B> {}
+pub Both<A: Names, B: Names> is Names { names = A.names + B.names }
+
+// The first name in the request's query that isn't one of Q's.
+pub data Stray<Q> { name: Text? }
+
+pub Stray<Q: Names> is http.Input {
   source = :request
 
-  fn read(request: Request, _name: Str) -> Stray {
+  fn read(request: Request, _name: Str) -> Stray<Q> {
     (_, some(query)) = request.target().cut('?') else return Stray { name: none }
-    taken = names_taken(request)
     Stray {
       name: url.parse_query(query)
         .map(param => param.name)
-        .first_where(name => not taken.has(name)),
+        .first_where(name => not Q.names.has(name)),
     }
   }
 }
 
-pub fn Stray.refuse(self) {
+pub fn Stray.refuse<Q>(self) {
   claim succeeds == (@name is none)
 
   if @name is some(name) {
     fail error.with_field(error.bad_request("this route doesn't take that name in its query"), name)
-  }
-}
-
-// A route that isn't here takes none.
-fn names_taken(request: Request) -> List<Text> {
-  method = if request.method == "HEAD" { "GET" } else { request.method }
-  match "{method} {request.route()}" {
-    "POST /files" => ["name", "media_type"]
-    "GET /orphans" => ["from", "limit", "only_purgeable", "waiting_on"]
-    "GET /files" | "GET /files/:id/links" | "GET /unattached" | "GET /reviews" | "GET /apps"
-      | "GET /apps/:app/waiting" | "GET /apps/:app/records/:record*/files"
-      | "GET /apps/:app/inventories" | "GET /apps/:app/inventories/:number/missing"
-      | "GET /apps/:app/inventories/:number/:report" => ["from", "limit"]
-    _ => []
   }
 }

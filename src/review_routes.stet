@@ -18,7 +18,7 @@ pub fn add_routes(edit router: http.Router<Text>) {
   router.write("POST /apps/:app/inventories/:number/review", review)
 }
 
-fn list_held(_: Operator, request: Request, wanted: Wanted) -> Listing<InventoryView> {
+fn list_held(_: Operator<Wanted>, request: Request, wanted: Wanted) -> Listing<InventoryView> {
   database.read(request, state => {
     rows = state.inventories.all_by(it => it.held)
     paging.listing(rows.page(wanted.from, wanted.limit, (key, inventory) => {
@@ -29,7 +29,7 @@ fn list_held(_: Operator, request: Request, wanted: Wanted) -> Listing<Inventory
 
 // These are the links that an approval would drop. The list can only get shorter.
 fn list_missing(
-  reader: ApplicationOrOperator,
+  reader: ApplicationOrOperator<Wanted>,
   request: Request,
   number: Int,
   wanted: Wanted,
