@@ -7,7 +7,8 @@ from itertools import count
 
 sys.path.insert(0, os.path.join(os.path.dirname(__file__), "../test"))
 from harness import (
-    approve, attach_new, call, done, insist_on_inventory, new_purgeable, start_server, try_purge,
+    PATIENCE, approve, attach_new, call, done, new_purgeable, running_server, send_inventory,
+    try_purge,
 )
 
 ROUND = 1_000
@@ -25,24 +26,16 @@ def fill_memory():
             return done(f"filled memory with about {first} of billing's files")
 
 
-server = start_server(DATA="approval", STET_MEMORY="128M")
-try:
+with running_server(DATA="approval", STET_MEMORY="128M"):
     attach_new("crm", range(20_000))
-    held = insist_on_inventory("crm", [])
+    held = send_inventory("crm", [], patience=PATIENCE)
     assert call("olga", "GET", held)["status"] == "held"
     fill_memory()
-    assert approve(held, seconds=60)["dropped"] == 20_000
+    assert approve(held, seconds=60, patience=PATIENCE)["dropped"] == 20_000
     done("applied crm's inventory")
-finally:
-    server.kill()
-    server.wait()
 
-server = start_server(DATA="purge", STET_MEMORY="128M")
-try:
+with running_server(DATA="purge", STET_MEMORY="128M"):
     ids = new_purgeable(2_000)
     fill_memory()
     assert try_purge(ids[:1_000]) or try_purge(ids[:100])
     done("purged 1,000 files, or else 100")
-finally:
-    server.kill()
-    server.wait()

@@ -3,18 +3,18 @@
 from itertools import count
 
 from harness import (
-    FULL, approve, attach_new, call, done, insist_on, insist_on_inventory, run_broken_export, send,
-    send_inventory, start_server, upload, wait_until,
+    FULL, PATIENCE, approve, attach_new, begin_inventory, call, done, run_broken_export,
+    running_server, send, send_inventory, upload, wait_until_applied,
 )
 
 
 def fill_and_recover(good_links, earlier_links, seconds):
-    server = start_server(DATA=f"after-{earlier_links}", STET_MEMORY="128M")
-    try:
+    with running_server(DATA=f"after-{earlier_links}", STET_MEMORY="128M"):
         good = attach_new("billing", range(good_links))
         junk = upload(b"junk")["id"]
         if earlier_links:
-            held = send_inventory([{"record": f"j{i}", "file": junk} for i in range(earlier_links)])
+            bad = [{"record": f"j{i}", "file": junk} for i in range(earlier_links)]
+            held = send_inventory("billing", bad)
             assert call("olga", "GET", held)["status"] == "held"
         run_broken_export(junk, seconds)
 
@@ -22,25 +22,21 @@ def fill_and_recover(good_links, earlier_links, seconds):
         for number in count():
             if send("billing", "PUT", f"/apps/billing/records/k{number}/files/{junk}")[0] in FULL:
                 break
-        call("billing", "POST", "/apps/billing/inventories")
+        begin_inventory("billing")
         [billing] = call("olga", "GET", "/apps")["items"]
         done(f"filled memory with {billing['links']} links, {earlier_links} from an earlier run")
 
         if earlier_links:
-            insist_on("olga", "POST", f"{held}/review", {"decision": "reject"})
-        correct = approve(insist_on_inventory("billing", good))
+            call("olga", "POST", f"{held}/review", {"decision": "reject"}, PATIENCE)
+        correct = approve(send_inventory("billing", good, patience=PATIENCE), patience=PATIENCE)
         assert (correct["adopted"], correct["dropped"]) == (0, billing["links"] - good_links)
         assert call("olga", "GET", "/apps")["items"][0]["links"] == good_links
         assert [file["id"] for file in call("olga", "GET", "/orphans")["items"]] == [junk]
         done("dropped just the bad links")
 
-        first = insist_on_inventory("crm", good)
-        wait_until(lambda: call("olga", "GET", first)["status"] == "applied")
-        assert call("olga", "GET", first)["adopted"] == good_links
+        first = send_inventory("crm", good, patience=PATIENCE)
+        assert wait_until_applied(first)["adopted"] == good_links
         done("applied crm's first inventory")
-    finally:
-        server.kill()
-        server.wait()
 
 
 if __name__ == "__main__":

@@ -4,8 +4,8 @@
 The export also leaves out good links, so the approval makes orphans that wait on its application.
 """
 from harness import (
-    FULL, call, done, send, send_inventory, start_server, upload, upload_many, wait_until,
-    waiting_ids,
+    NoRoom, call, done, running_server, send, send_inventory, upload, upload_many,
+    wait_until_applied, waiting_ids,
 )
 
 LINKS = 20_000
@@ -20,29 +20,25 @@ def fill_memory(file):
     """Sends inventories of records that were never named before, until a request is refused."""
     for export in range(1, 60):
         try:
-            path = send_inventory(new_records(export, file))
-        except AssertionError as refusal:
-            _, _, status, _ = refusal.args[0]
-            assert status in FULL, refusal
+            path = send_inventory("billing", new_records(export, file))
+        except NoRoom:
             return export
         assert call("olga", "GET", path)["status"] == "held"
     raise AssertionError("memory never filled")
 
 
-server = start_server(STET_MEMORY="128M", GRACE="1h")
-try:
+with running_server(STET_MEMORY="128M", GRACE="1h"):
     file = upload(b"stored")["id"]
     good = [{"record": "good", "file": id} for id in upload_many(GOOD_FILES)]
-    first = send_inventory(new_records(0, file) + good)
-    wait_until(lambda: call("olga", "GET", first)["status"] == "applied")
+    first = send_inventory("billing", new_records(0, file) + good)
+    wait_until_applied(first)
     done(f"filled memory with broken export {fill_memory(file)}")
 
     [held] = call("olga", "GET", "/reviews")["items"]
     path = f"/apps/billing/inventories/{held['number']}"
     approval = send("olga", "POST", f"{path}/review", '{"decision":"approve"}', "application/json")
     assert approval[0] == 200, approval
-    wait_until(lambda: call("olga", "GET", path)["status"] == "applied")
-    assert call("olga", "GET", path)["dropped"] == held["finish"]["missing"]
+    assert wait_until_applied(path)["dropped"] == held["finish"]["missing"]
     assert call("olga", "GET", f"/files/{good[0]['file']}")["orphan"]["waiting_on"] == ["billing"]
     assert waiting_ids() == sorted(reference["file"] for reference in good)
     done("applied the held inventory")
@@ -50,6 +46,3 @@ try:
     newcomer = upload(b"new")["id"]
     assert send("billing", "PUT", f"/apps/billing/records/new/files/{newcomer}")[0] == 201
     done("took an upload and an attachment")
-finally:
-    server.kill()
-    server.wait()

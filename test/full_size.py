@@ -8,15 +8,14 @@ import os
 import time
 
 from harness import (
-    PAGE, call, done, send, send_inventory, start_server, upload, upload_many, wait_until,
-    waiting_ids,
+    PAGE, call, done, running_server, send, send_inventory, upload, upload_many, wait_until,
+    wait_until_applied, waiting_ids,
 )
 
 LINKS = int(os.environ.get("LINKS", 100_000))
 MAX_FILE = 100 << 20
 
-server = start_server()
-try:
+with running_server():
     contents = os.urandom(MAX_FILE)
     large = upload(contents)
     assert large["sha256"] == hashlib.sha256(contents).hexdigest()
@@ -25,35 +24,34 @@ try:
 
     # JSON writes each of these bytes as six.
     longest = [{"record": f"{i:04}" + "\1" * 251, "file": "\1" * 255} for i in range(PAGE)]
-    assert call("billing", "GET", send_inventory(longest))["dangling"] == PAGE
+    assert call("billing", "GET", send_inventory("billing", longest))["dangling"] == PAGE
     done("sent the largest page")
 
     kept = upload(b"kept")["id"]
     references = [
         {"record": f"invoice-{i}", "file": large["id"] if i % 2 else kept} for i in range(LINKS)
     ]
-    assert call("billing", "GET", send_inventory(references))["adopted"] == LINKS
+    assert call("billing", "GET", send_inventory("billing", references))["adopted"] == LINKS
     done(f"adopted {LINKS} links")
 
-    halved = send_inventory(references[::2])
+    halved = send_inventory("billing", references[::2])
     assert call("billing", "GET", halved)["status"] == "held"
     done("sent half of them again")
 
     call("olga", "POST", f"{halved}/review", {"decision": "approve"})
-    server.kill()
-    server.wait()
-    server = start_server()
+
+# Leaving that block has killed the server.
+with running_server():
     done("restarted during the sweep")
 
     newcomer = upload(b"new")["id"]
     call("billing", "PUT", f"/apps/billing/records/new/files/{newcomer}")
-    wait_until(lambda: call("olga", "GET", halved)["status"] == "applied")
-    assert call("olga", "GET", halved)["dropped"] == LINKS // 2
+    assert wait_until_applied(halved)["dropped"] == LINKS // 2
     done("dropped the other half")
 
     assert call("olga", "GET", f"/files/{large['id']}")["orphan"]["waiting_on"] == ["billing"]
     assert waiting_ids() == [large["id"]]
-    send_inventory(references[::2] + [{"record": "new", "file": newcomer}])
+    send_inventory("billing", references[::2] + [{"record": "new", "file": newcomer}])
     assert waiting_ids() == []
     done("confirmed that")
 
@@ -74,6 +72,3 @@ try:
     without = ["billing"] + [f"{i:0255}" for i in range(99)]
     assert call("olga", "POST", "/purges", {"files": lost, "without": without})["purged"] == lost
     done("made the largest purge")
-finally:
-    server.kill()
-    server.wait()

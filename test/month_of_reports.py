@@ -2,21 +2,21 @@
 """Sends a month of inventories whose reports wouldn't fit in the built server's memory."""
 import os
 
-from harness import call, done, send_inventory, start_server, upload, wait_until
+from harness import call, done, running_server, send_inventory, upload, wait_until_applied
 
 
 def send_new_records(file, count):
     """Lists only new records that use the file, and waits until that inventory is applied."""
-    path = send_inventory([{"record": os.urandom(127).hex(), "file": file} for _ in range(count)])
+    references = [{"record": os.urandom(127).hex(), "file": file} for _ in range(count)]
+    path = send_inventory("billing", references)
     if call("olga", "GET", path)["status"] == "held":
         call("olga", "POST", f"{path}/review", {"decision": "approve"})
-    wait_until(lambda: call("olga", "GET", path)["status"] == "applied")
+    wait_until_applied(path)
     return path
 
 
 for reports, nightly in [(["dangling"], 16_000), (["adopted", "dropped"], 6_000)]:
-    server = start_server(DATA=reports[0], STET_MEMORY="128M")
-    try:
+    with running_server(DATA=reports[0], STET_MEMORY="128M"):
         file = "lost" if "dangling" in reports else upload(b"stored")["id"]
         paths = [send_new_records(file, nightly) for night in range(30)]
         for path in paths[1:]:
@@ -24,6 +24,3 @@ for reports, nightly in [(["dangling"], 16_000), (["adopted", "dropped"], 6_000)
 
         call("billing", "PUT", f"/apps/billing/records/new/files/{upload(b'new')['id']}")
         done(f"took an upload after a month of {' and '.join(reports)} references")
-    finally:
-        server.kill()
-        server.wait()
