@@ -1,7 +1,11 @@
 #!/usr/bin/env python3
-"""Fills the built server's memory with a broken export's links, and has an operator get it back.
+"""Approves a held inventory while the built server's memory is full.
 
-The export also leaves out good links, so the approval makes orphans that wait on its application.
+The approval has to get through at the first try, and drop all that it counted as missing, though
+that makes thousands of orphans that wait on its application. Small writes then have to work again.
+
+The inventory is a broken export's, so approving it drops good links. That's what makes the orphans,
+and is why README.md says to reject it. broken_export.py takes README.md's way out.
 """
 from harness import (
     NoRoom, call, done, running_server, send, send_inventory, upload, upload_many,
